@@ -1,0 +1,103 @@
+// The gate of the yard, where a connection joins or logs in.
+import error
+import server/account
+import server/credentials
+import server/listener
+import server/rate
+import server/rules
+import ./player { Name, Player, parse_name }
+import ./state { database }
+
+const max_line_size = 256
+const joins_per_address = rate.Rate { name: "joins", n: 200, per: 1h }
+
+const greeting = """
+  The Bell Tuners' Yard
+    join NAME PASSWORD    if you're new (it's sent in the clear, so make one up)
+    login NAME PASSWORD   if you've been here before
+  """
+
+type Outcome = admitted(Name) | try_again(Text) | turned_away(Text)
+
+// Returns who has come in, or none if the connection should close.
+pub fn admit(edit connection: listener.Connection) -> Name? {
+  connection.send("{greeting}\n\n")
+  loop {
+    connection.mark_idle()
+    line = connection.read_line(max_line_size).utf8() else return none
+    if line.is_blank() { continue }
+    match answer(connection, line) {
+      :admitted(name) => return name
+      :try_again(reply) => connection.send("{reply}\n\n")
+      :turned_away(reply) => {
+        connection.send("{reply}\n\n")
+        return none
+      }
+    }
+  }
+}
+
+fn answer(connection: listener.Connection, line: Str) -> Outcome {
+  (verb, rest) = line.trim().cut(' ')
+  (word, password) = (rest else "").trim().cut(' ')
+  match (verb.lower_ascii()[..], parse_name(word), password) {
+    ("join", some(name), some(given)) => join(connection, name, given.trim())
+    ("login", some(name), some(given)) => log_in(connection, name, given.trim())
+    ("join" | "login", _, _) =>
+      :try_again("No: give a name of 2 to 16 letters or digits, and then a password.")
+    ("help", _, _) => :try_again(greeting)
+    ("quit", _, _) => :turned_away("Goodbye.")
+
+    // The client may be speaking another protocol, so its later lines mustn't run as commands.
+    else => :turned_away("No: begin with join or login.")
+  }
+}
+
+fn join(connection: listener.Connection, name: Name, password: Str) -> Outcome {
+  taken = "No: that name is taken."
+  if database.state().players.has(name) { return :try_again(taken) }
+  if not rate.spend(joins_per_address, "{connection.source()}", 1) {
+    return :turned_away("No: too many have joined from your address. Try later.")
+  }
+
+  password_hash = account.check_and_hash(password, account.PasswordRules {}) catch e {
+    if e.status != 400 { return trouble(e) }
+    return :try_again("No: a password needs 8 characters or more, and can't be a common one.")
+  }
+
+  // Someone else may have taken the name while the password was being hashed.
+  is_new = database.change(rules.no_caller(), (state, _) => {
+    if state.players.has(name) { return false }
+    state.players.insert(name, Player { password_hash })
+    true
+  }) catch e {
+    return trouble(e)
+  }
+
+  if is_new { :admitted(name) } else { :try_again(taken) }
+}
+
+fn trouble(failure: error.Error) -> Outcome {
+  Log.line("can't add a player: {failure}")
+  if failure.had_no_effect() {
+    return :try_again("No: the yard can't take you on now. Try later.")
+  }
+
+  :try_again("Unsure: you may have joined. Try to log in.")
+}
+
+fn log_in(connection: listener.Connection, name: Name, password: Str) -> Outcome {
+  given = credentials.wrap_password(name, password)
+  match account.authenticate_conn(connection.socket, given, asked => find_player(asked)) {
+    :known(_) => :admitted(name)
+    :down | :failed(_) => :turned_away("No: the gate can't check your password now. Try later.")
+    :unknown | :bad | :expired | :bad_with_reason(_) => :turned_away("No: wrong name or password.")
+  }
+}
+
+// Returns the player's id, password hash and role.
+fn find_player(word: Str) -> (Text, Text, Int)? {
+  name = try parse_name(word)
+  found = try database.state().players.get(name)
+  (name, found.password_hash, 0)
+}

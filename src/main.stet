@@ -1,0 +1,40 @@
+// yard --listen HOST:PORT [--data DIR]
+//
+// The Bell Tuners' Yard, a game that's played a line at a time over TCP.
+import cli
+import net
+import system
+import tasks
+import server/account
+import server/listener
+import server/saved_state
+import ./state { database }
+import ./talk
+
+data Options is cli.Cli {
+  listen: net.Address,  // where players connect
+  data: cli.File?,      // the folder that holds the yard (data by default)
+}
+
+fn serve(address: net.Address) {
+  has_listened = listener.serve(
+    address.host,
+    address.port,
+    talk.options,
+    port => Console.line("listening on {address.line_with_port(port)}"),
+    connection => talk.handle_connection(edit connection),
+    talk.send_goodbye,
+  )
+  if not has_listened { tasks.quit(1) }
+}
+
+fn main() {
+  system.private_file_modes()  // The data holds password hashes.
+  options = cli.read<Options>("yard")
+  folder: Path = options.data?.path() else "data"
+  account.reserve_hash_memory()
+  with saved_state.Store = database.open_in(folder),
+      account.LoginCache = account.MemoryLoginCache() {
+    database.upkeep().run(() => serve(options.listen))
+  }
+}
