@@ -1,0 +1,125 @@
+// The metal of one bell, and the invented model of how it sounds.
+//
+// Each band is poured with a hidden surplus of metal, and the bell is true when exactly that has
+// been shaved off. Every shaving short of it, or past it, moves several tones by a fixed step.
+// Saved bells hold only their metal, so changing a number in `Band` retunes every one of them.
+import arrays
+import random
+import server/store
+import ./scale { Note, Tenths, Tone, posted_pitch }
+
+// Thickness is counted in shavings, each a tenth of a millimeter. `drop` is how far one shaving
+// lowers each tone in ordinary metal, in hundredths of a hertz and in the order of `Tone`.
+pub table Band | thinnest: Int | drop: [Int; 5] {
+  crown        | 120           | [15, 6, 0, 2, 0]
+  shoulder     | 100           | [4, 25, 3, 0, 2]
+  waist        | 110           | [3, 0, 8, 40, 5]
+  hip          | 160           | [2, 4, 30, 8, 8]
+  bow          | 280           | [2, 3, 10, 6, 35]
+  lip          | 60            | [-5, -8, -10, -12, -15]
+}
+
+pub type Shavings = Int where 1 <= it <= 999
+pub data Cut { band: Band, shavings: Shavings }
+pub data TooThin { band: Band }
+
+type Surplus = Int where 0 <= it <= 40
+type Spare = Int where 10 <= it <= 25
+type Temper = Int where 80 <= it <= 120
+
+// How one band came out of the mold. `spare` is how far it can be shaved past true, and `temper`
+// is how strongly it responds, as a percentage of ordinary metal.
+pub type Pour { surplus: Surplus, spare: Spare, temper: Temper }
+
+type Ring { pour: Pour, shaved: Int = 0 } where 0 <= shaved <= pour.surplus + pour.spare
+
+pub type Casting { pub readonly note: Note, rings: [Ring; 6] }
+
+pub Pour is store.Row
+pub Ring is store.Row
+pub Casting is store.Row
+
+pub fn Casting.new(note: Note, pours: [Pour; 6]) -> Casting {
+  Casting { note, rings: arrays.map(pours, pour => Ring { pour }) }
+}
+
+// The lip gets no surplus, so a new casting is sharp in every tone.
+pub fn Casting.rough(note: Note, seed: Int) -> Casting {
+  var rng = random.new(seed)
+  Casting(note, arrays.map(Band.all, band => Pour {
+    surplus: if band is :lip { 0 } else { 12 + rng.below(29) },
+    spare: 10 + rng.below(16),
+    temper: 80 + rng.below(41),
+  }))
+}
+
+// ## The wall
+
+pub fn Casting.shaved(self, band: Band) -> Int { @rings[Int(band)].shaved }
+
+pub fn Casting.thickness(self, band: Band) -> Int {
+  // No wall is ever too thin.
+  claim result >= band.thinnest
+
+  ring = @rings[Int(band)]
+  band.thinnest + ring.pour.surplus + ring.pour.spare - ring.shaved
+}
+
+pub spec fn asked_of(band: Band, cuts: [Cut]) -> Int {
+  cuts.sum(cut => if cut.band == band { cut.shavings } else { 0 })
+}
+
+// Makes all of the cuts, or none of them.
+pub fn Casting.shave(edit self, cuts: [Cut]) fails TooThin {
+  claim succeeds == every band: Band {
+    (old self).thickness(band) - asked_of(band, cuts) >= band.thinnest
+  }
+
+  claim if succeeds {
+    every band: Band {
+      @thickness(band) == (old self).thickness(band) - asked_of(band, cuts)
+    }
+  }
+
+  claim if fails { self == old self }
+  claim @is_cut_from(old self)
+
+  var rings = copy @rings
+  for cut in cuts {
+    ring = rings[Int(cut.band)]
+    shaved = ring.shaved + cut.shavings
+    if shaved > ring.pour.surplus + ring.pour.spare { fail TooThin { band: cut.band } }
+    rings[Int(cut.band)] = Ring { ..ring, shaved }
+  }
+
+  @rings = rings
+}
+
+// Whether this is the same casting as `earlier`, with no metal put back.
+pub fn Casting.is_cut_from(self, earlier: Casting) -> Bool {
+  @note == earlier.note and Band.all.all(band => {
+    @rings[Int(band)].pour == earlier.rings[Int(band)].pour
+      and @thickness(band) <= earlier.thickness(band)
+  })
+}
+
+// ## The sound
+
+// The total is rounded once, to what a player can count. Rounding each cut would make their order
+// matter.
+pub fn Casting.pitch(self, tone: Tone) -> Tenths {
+  // This is in hundredths of a hertz times percent, of which a thousand make a tenth.
+  sharpness = Band.all.sum(band => {
+    ring = @rings[Int(band)]
+    band.drop[Int(tone)] * ring.pour.temper * (ring.pour.surplus - ring.shaved)
+  })
+
+  posted_pitch(@note, tone) + (sharpness + 500).floor_div(1000)
+}
+
+// The cuts that make a new casting true. Players have to find them by ear.
+fn Casting.ideal_cuts(self) -> List<Cut> {
+  Band.all.filter_map(band => {
+    Cut { band, shavings: try Shavings.of(@rings[Int(band)].pour.surplus) }
+  })
+}

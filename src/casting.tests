@@ -1,0 +1,61 @@
+import arrays
+
+// A do in ordinary metal. Each band but the lip has a surplus of 20, and each has 10 to spare.
+fn plain() -> Casting {
+  Casting(:do, arrays.map(Band.all, band => Pour {
+    surplus: if band is :lip { 0 } else { 20 },
+    spare: 10,
+    temper: 100,
+  }))
+}
+
+fn Casting.pitches(self) -> List<Tenths> { Tone.all.map(tone => @pitch(tone)) }
+
+test "a cut shifts several tones at once" {
+  var casting = plain()
+  expect casting.pitches() == [1252, 2476, 2982, 3712, 4900]
+  casting.shave([Cut { band: :waist, shavings: 10 }])
+  expect casting.pitches() == [1249, 2476, 2974, 3672, 4895]
+  casting.shave([Cut { band: :lip, shavings: 10 }])
+  expect casting.pitches() == [1254, 2484, 2984, 3684, 4910]
+}
+
+test "temper scales a band's effect" {
+  var pours = [Pour { surplus: 0, spare: 10, temper: 100 }; 6]
+  pours[0] = Pour { surplus: 20, spare: 10, temper: 80 }
+  expect Casting(:la, pours).pitches() == [2024, 4010, 4800, 6003, 8000]
+}
+
+test "a band can be cut to its limit, and no further" {
+  var casting = plain()
+  expect casting.shave([Cut { band: :hip, shavings: 31 }]) fails TooThin { band: :hip }
+  casting.shave([Cut { band: :hip, shavings: 30 }])
+  expect casting.thickness(:hip) == 160
+  expect casting.shave([Cut { band: :hip, shavings: 1 }]) fails TooThin { band: :hip }
+}
+
+test "cuts that are too deep together take nothing off" {
+  var casting = plain()
+  bow = Cut { band: :bow, shavings: 16 }
+  expect casting.shave([Cut { band: :crown, shavings: 1 }, bow, bow]) fails TooThin { band: :bow }
+  expect casting == plain()
+}
+
+test "a rough casting is sharp in every tone, and can be made true" (note: Note, seed: Int) {
+  var casting = Casting.rough(note, seed)
+  expect Tone.all.all(tone => casting.pitch(tone) > posted_pitch(note, tone) + tone.tolerance)
+  casting.shave(casting.ideal_cuts())
+  expect Tone.all.all(tone => casting.pitch(tone) == posted_pitch(note, tone))
+}
+
+test "single shavings in any order sound like the whole cuts" (seed: Int, shuffle: Int) {
+  var whole = Casting.rough(:mi, seed), piecemeal = Casting.rough(:mi, seed)
+  var rng = random.new(shuffle)
+  cuts = Band.all.map(band => Cut { band, shavings: 1 + rng.below(10) })
+  whole.shave(cuts)
+
+  var singles = cuts.flat_map(cut => List.filled(cut.shavings, Cut { ..cut, shavings: 1 }))
+  rng.shuffle(edit singles)
+  for single in singles { piecemeal.shave([single]) }
+  expect piecemeal.pitches() == whole.pitches()
+}
