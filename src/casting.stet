@@ -45,6 +45,8 @@ pub fn Casting.new(note: Note, pours: [Pour; 6]) -> Casting {
 
 // The lip gets no surplus, so a new casting is sharp in every tone.
 pub fn Casting.rough(note: Note, seed: Int) -> Casting {
+  claim result.note == note and every band: Band { result.shaved(band) == 0 }
+
   var rng = random.new(seed)
   Casting(note, arrays.map(Band.all, band => Pour {
     surplus: if band is :lip { 0 } else { 12 + rng.below(29) },
@@ -119,7 +121,50 @@ pub fn Casting.pitch(self, tone: Tone) -> Tenths {
 
 // The cuts that make a new casting true. Players have to find them by ear.
 fn Casting.ideal_cuts(self) -> List<Cut> {
-  Band.all.filter_map(band => {
-    Cut { band, shavings: try Shavings.of(@rings[Int(band)].pour.surplus) }
-  })
+  claim every band: Band { asked_of(band, result) == @rings[Int(band)].pour.surplus }
+
+  var cuts = List<Cut>()
+  for done, band in Band.all {
+    invariant every other: Band {
+      asked_of(other, cuts) == if Int(other) < done { @rings[Int(other)].pour.surplus } else { 0 }
+    }
+
+    shavings = @rings[Int(band)].pour.surplus
+    if shavings > 0 { cuts.push(Cut { band, shavings }) }
+  }
+
+  cuts
+}
+
+// ## Laws
+// The game never calls these. Each is proved for every casting and every list of cuts.
+
+// Returns none if the cuts are refused.
+fn Casting.after(self, cuts: [Cut]) -> Casting? {
+  var casting = copy self
+  casting.shave(cuts) catch _ { return none }
+  casting
+}
+
+// The same cuts in another order are refused or accepted alike, and leave the same bell.
+pub proof fn order_is_ignored(casting: Casting, cuts: [Cut], reordered: [Cut]) {
+  require is_permutation(cuts, reordered)
+
+  claim casting.after(cuts) == casting.after(reordered)
+}
+
+// Nor does it matter whether they're made together or in separate sittings.
+pub proof fn grouping_is_ignored(casting: Casting, first: [Cut], second: [Cut], all: [Cut]) {
+  require all == first + second
+
+  claim casting.after(all)
+    == if casting.after(first) is some(halfway) { halfway.after(second) } else { none }
+}
+
+// Some cuts that the wall allows bring every tone of a new casting exactly to its posted pitch.
+pub proof fn can_be_made_true(note: Note, seed: Int) {
+  spec rough = Casting.rough(note, seed)
+
+  claim rough.after(rough.ideal_cuts()) is some(tuned)
+    and every tone: Tone { tuned.pitch(tone) == posted_pitch(note, tone) }
 }

@@ -7,23 +7,23 @@
 pub type Tenths = Int
 
 pub table Note | label: Str | prime_hertz: Int {
-  do      | "do"      | 240
-  re      | "re"      | 270
-  mi      | "mi"      | 300
-  fa      | "fa"      | 320
-  sol     | "sol"     | 360
-  la      | "la"      | 400
-  ti      | "ti"      | 450
-  high_do | "high-do" | 480
+  do           | "do"       | 240
+  re           | "re"       | 270
+  mi           | "mi"       | 300
+  fa           | "fa"       | 320
+  sol          | "sol"      | 360
+  la           | "la"       | 400
+  ti           | "ti"       | 450
+  high_do      | "high-do"  | 480
 }
 
 // `ratio` is to the prime, in tenths.
 pub table Tone | ratio: Int | tolerance: Tenths {
-  hum     | 5  | 3
-  prime   | 10 | 4
-  tierce  | 12 | 5
-  quint   | 15 | 8
-  nominal | 20 | 5
+  hum          | 5          | 3
+  prime        | 10         | 4
+  tierce       | 12         | 5
+  quint        | 15         | 8
+  nominal      | 20         | 5
 }
 
 pub fn posted_pitch(note: Note, tone: Tone) -> Tenths { note.prime_hertz * tone.ratio }
