@@ -1,6 +1,6 @@
 // These tests run the real main on a simulated network, disk and clock.
 import tasks
-import server/scenarios { power_loss, start, write_bytes }
+import server/scenarios { power_loss, send_sigterm, set_disk_fault, start, wait, write_bytes }
 
 with scenarios
 
@@ -71,5 +71,42 @@ test "when two players ask for one name at once, only one gets it" {
 
     expect replies.count(reply => reply.starts_with("Welcome")) == 1
     expect replies.has("No: that name is taken.")
+  })
+}
+
+// ## Commands
+
+test "a player's slips are explained, and don't close the connection" {
+  with_server(() => {
+    join("ann")
+    expect send("ann", "dance") == "No: that isn't a command. Try help."
+    expect send("ann", "show").starts_with("No: write `show BELL` to ")
+    expect send("ann", "show 1") == "No: there's no bell 1."
+    expect send("ann", "{"x".repeat(600)} cast do") == "No: a line can have 512 bytes at most."
+    expect send("ann", "\nbells") == "You keep no bells."
+
+    reply = write_bytes("ann", "quit\n", 1s)
+    expect reply.bytes() == "Goodbye.\n\n" and reply.is_closed()
+  })
+}
+
+test "an action that can't be saved is refused" {
+  with_server(() => {
+    join("ann")
+    set_disk_fault(:full)
+    expect send("ann", "cast do") == "No: the yard can't record that now, so nothing was done."
+    set_disk_fault(:ok)
+    expect send("ann", "bells") == "You keep no bells."
+  })
+}
+
+test "a quiet player stays until the yard closes, and a quiet stranger doesn't" {
+  with_server(() => {
+    join("ann")
+    _ = receive("stranger")
+    wait(3m)
+    expect receive("stranger") == "You've been quiet too long. Goodbye."
+    send_sigterm()
+    expect receive("ann") == "The yard is closing. Your work is saved."
   })
 }

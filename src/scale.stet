@@ -31,3 +31,12 @@ pub fn posted_pitch(note: Note, tone: Tone) -> Tenths { note.prime_hertz * tone.
 expect posted_pitch(:do, :hum) == 1200
 expect posted_pitch(:do, :quint) == posted_pitch(:sol, :prime)
 expect posted_pitch(:la, :tierce) == posted_pitch(:high_do, :prime)
+
+// Writes tenths of a hertz or of a millimeter, as in 12.5.
+pub fn decimal(tenths: Int) -> Text {
+  require tenths >= 0
+
+  "{tenths / 10}.{tenths % 10}"
+}
+
+expect decimal(1205) == "120.5" and decimal(3) == "0.3"

@@ -1,9 +1,21 @@
 // Handles one connection. Each reply ends with an empty line.
+import error
 import net
 import tasks
 import server/account
 import server/listener
+import server/rate
+import server/rules
+import ./actions { Turn }
 import ./gate
+import ./player { Name }
+import ./protocol { Action }
+import ./queries
+import ./refusal { Refusal }
+import ./state { database }
+
+const max_line_size = 512
+const actions_per_player = rate.Rate { name: "actions", n: 1_000, per: 1h }
 
 pub const options: listener.Options = listener.Options {
   idle_timeout: 2m,
@@ -15,7 +27,56 @@ pub const options: listener.Options = listener.Options {
 
 pub fn handle_connection(edit connection: listener.Connection) {
   player = gate.admit(edit connection) else return
-  connection.send("Welcome, {player}.\n\n")
+  connection.idle_timeout = forever  // A player may only listen. TCP keepalive drops a dead one.
+  connection.send("Welcome, {player}. Type help for the commands.\n\n")
+  loop {
+    connection.mark_idle()
+    line = connection.read_line(max_line_size) catch :too_long {
+      connection.skip_line()
+      connection.send("No: a line can have {max_line_size} bytes at most.\n\n")
+      continue
+    }
+
+    if line.trim().is_empty() { continue }
+    reply = respond(player, line) else return connection.send("Goodbye.\n\n")
+    connection.send("{reply}\n\n")
+  }
+}
+
+// Returns none if the player is leaving.
+fn respond(player: Name, line: [u8]) -> Text? {
+  command = protocol.parse(line) catch e { return "No: {e.explain()}" }
+  match command {
+    :query(query) => queries.run(database.state(), player, query) catch e { "No: {e.explain()}" }
+    :action(action) => act(player, action)
+    :quit => none
+  }
+}
+
+// Replies only once the action is on disk.
+fn act(player: Name, action: Action) -> Text {
+  if not rate.spend(actions_per_player, player, 1) {
+    return "No: you've done a great deal this hour. Rest a while."
+  }
+
+  seed = Random.below(Int.max_value())
+  database.change(rules.no_caller(), (state, tx) => {
+    actions.run(edit state, Turn { player, now: tx.now, seed }, action)
+  }) catch e {
+    match e {
+      Refusal(refusal) => "No: {refusal.explain()}"
+      error.Error(failure) => explain_unsaved(failure)
+    }
+  }
+}
+
+fn explain_unsaved(failure: error.Error) -> Text {
+  Log.line("can't save an action: {failure}")
+  if failure.had_no_effect() {
+    return "No: the yard can't record that now, so nothing was done."
+  }
+
+  "Unsure: that may or may not have been done. Look before you repeat it."
 }
 
 pub fn send_goodbye(socket: net.Conn, reason: listener.EndReason) {

@@ -1,0 +1,32 @@
+// Helpers for tests that play the game on a plain State, with no server.
+import ./actions { Turn }
+import ./player { Name, Player }
+import ./protocol
+import ./queries
+import ./state { State }
+
+pub data Game { state: State, now: Moment = Moment.epoch(), seed: Int = 1 }
+
+pub fn Game.new(players: [Name] = ["ann", "bo"]) -> Game {
+  var state = State {}
+  for name in players { state.players.insert(name, Player { password_hash: "" }) }
+  Game { state }
+}
+
+// Returns the reply to a line. As in the store, a refused action's edits are thrown away.
+pub fn Game.play(edit self, player: Name, line: Str) -> Text {
+  match protocol.parse(line) {
+    :query(query) => queries.run(@state, player, query)
+    :action(action) => {
+      var draft = copy @state
+      reply = actions.run(edit draft, Turn { player, now: @now, seed: @seed }, action)
+      @state = draft
+      reply
+    }
+    :quit => panic("only a connection can quit")
+  }
+}
+
+pub fn Game.play_all(edit self, player: Name, lines: [Str]) {
+  for line in lines { _ = @play(player, line) }
+}

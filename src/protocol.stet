@@ -1,0 +1,55 @@
+// Turns a player's line into a command.
+import ./bell { BellId }
+import ./scale { Note }
+
+pub table Verb | arguments: Str | summary: Str {
+  cast         | "NOTE"         | "pour a rough bell: do re mi fa sol la ti high-do"
+  bells        | ""             | "list the bells that you keep"
+  show         | "BELL"         | "see a bell's wall, and the tones wanted of it"
+  help         | ""             | "see this list"
+  quit         | ""             | "leave (your work is saved)"
+}
+
+pub fn Verb.usage(self) -> Text { "{@name} {@arguments}".trim_end() }
+
+// An action changes the yard, and a query only looks at it.
+pub type Action = cast(Note)
+pub type Query = bells | show(BellId) | help
+pub type Command = action(Action) | query(Query) | quit
+
+pub type ParseError = unknown | misused(Verb) | unprintable
+
+pub fn ParseError.explain(self) -> Text {
+  match self {
+    :unknown => "that isn't a command. Try help."
+    :misused(verb) => "write `{verb.usage()}` to {verb.summary}."
+    :unprintable => "a line has to be UTF-8 text, with no control characters."
+  }
+}
+
+pub fn parse(line: [u8]) -> Command fails ParseError {
+  text = line.trim().utf8() else fail ParseError.unprintable
+  for character in text.chars {
+    if character.is_unsafe_to_print() { fail ParseError.unprintable }
+  }
+
+  (first, rest) = text.cut(' ')
+  verb = Verb.from_name(first.lower_ascii()) else fail ParseError.unknown
+  parse_arguments(verb, (rest else "").trim()) else fail ParseError.misused(verb)
+}
+
+fn parse_arguments(verb: Verb, text: Str) -> Command? {
+  lowered = text.lower_ascii()
+  match (verb, lowered.words().list()) {
+    (:cast, [note]) => :action(:cast(try parse_note(note)))
+    (:bells, []) => :query(:bells)
+    (:show, [id]) => :query(:show(try parse_number(id)))
+    (:help, _) => :query(:help)
+    (:quit, []) => :quit
+    else => none
+  }
+}
+
+fn parse_note(word: Str) -> Note? { Note.all.first_where(note => note.label == word) }
+
+fn parse_number(word: Str) -> Int? { Int.of(try word.parse_digits(10)) }

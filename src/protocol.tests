@@ -1,0 +1,10 @@
+expect parse("  CAST  High-Do ") == :action(:cast(:high_do))
+expect parse("show 12") == :query(:show(12))
+expect parse("dance") fails :unknown
+expect parse(each("cast", "cast doh", "cast do re")) fails :misused(:cast)
+expect parse(each("show -1", "show x", "show 99999999999999999999")) fails :misused(:show)
+expect parse([0xff]) fails :unprintable
+
+test "any line is a command or gets an explanation" (verb: Verb, rest: List<u8>) {
+  _ = parse(concat([verb.name, " ", rest])) catch e { expect e.explain() != "" }
+}

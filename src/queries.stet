@@ -1,0 +1,51 @@
+// The commands that only look at the yard.
+import ./bell { Bell, BellId }
+import ./casting { Band }
+import ./player { Name }
+import ./protocol { Query, Verb }
+import ./refusal { Refusal }
+import ./scale { Tone, decimal, posted_pitch }
+import ./state { State }
+
+// Returns the reply.
+pub fn run(state: State, player: Name, query: Query) -> Text fails Refusal {
+  match query {
+    :bells => list_kept(state, player)
+    :show(id) => show(id, state.bell(id))
+    :help => Verb.all.map(verb => "{verb.usage().pad_end(22)}{verb.summary}").join("\n")
+  }
+}
+
+fn summary(id: BellId, bell: Bell) -> Text {
+  place = match bell.place {
+    :bench(keeper) => "on {keeper}'s bench"
+  }
+
+  "Bell {id} ({bell.casting.note.label}) is {place}."
+}
+
+fn list_kept(state: State, player: Name) -> Text {
+  kept = state.bells_kept_by(player)
+  if kept.is_empty() { return "You keep no bells." }
+  kept.map(((id, bell)) => summary(id, bell)).join("\n")
+}
+
+fn show(id: BellId, bell: Bell) -> Text {
+  var reply = "{summary(id, bell)}\n  band      wall (mm)  shavings off  shavings left"
+  for band in Band.all {
+    wall = bell.casting.thickness(band)
+    shaved = bell.casting.shaved(band)
+    left = wall - band.thinnest
+    reply.add("\n  {band.name.pad_end(9)}{decimal(wall).pad_start(10)}")
+    reply.add("{"{shaved}".pad_start(14)}{"{left}".pad_start(15)}")
+    reply.add("  {"#".repeat(left.ceil_div(3))}{".".repeat(shaved.ceil_div(3))}")
+  }
+
+  reply.add("\nThe tower wants:")
+  for tone in Tone.all {
+    wanted = decimal(posted_pitch(bell.casting.note, tone))
+    reply.add("\n  {tone.name.pad_end(9)}{wanted} Hz, give or take {decimal(tone.tolerance)}")
+  }
+
+  reply
+}
