@@ -1,14 +1,16 @@
 // The commands that change the yard. Each edits a draft of the State, which is thrown away if the
 // command is refused.
-import ./bell { Bell }
-import ./casting { Casting }
+import ./bell { Bell, BellId, Mount }
+import ./casting { Band, Casting, Cut }
 import ./player { Name }
 import ./protocol { Action }
 import ./refusal { Refusal }
-import ./scale { Note }
+import ./scale { Note, decimal }
 import ./state { State }
 
 const max_bells_kept = 5
+const lathe_count = 24
+const lathe_idle_limit = 30m
 
 // Who is acting and when. `seed` decides how a casting comes out.
 pub data Turn { player: Name, now: Moment, seed: Int }
@@ -17,6 +19,9 @@ pub data Turn { player: Name, now: Moment, seed: Int }
 pub fn run(edit state: State, turn: Turn, action: Action) -> Text fails Refusal {
   match action {
     :cast(note) => cast(edit state, turn, note)
+    :mount(id) => mount(edit state, turn, id)
+    :unmount => unmount(edit state, turn)
+    :cut(cuts) => cut(edit state, turn, cuts)
   }
 }
 
@@ -31,4 +36,54 @@ fn cast(edit state: State, turn: Turn, note: Note) -> Text {
   id = state.bells.size() + 1  // Bells are never removed.
   state.bells.insert(id, Bell(Casting.rough(note, turn.seed), turn.player))
   "You break the mold off bell {id}, a rough {note.label}, and set it on your bench."
+}
+
+// ## At the lathe
+
+fn mount(edit state: State, turn: Turn, id: BellId) -> Text {
+  state.bell(id).check_keeper(turn.player)
+  if state.mounted_by(turn.player) is some((earlier, _)) {
+    state.edit_bell(earlier, bell => bell.unmount())
+  }
+
+  lathe = clear_a_lathe(edit state, turn.now)
+  state.edit_bell(id, bell => bell.mount(turn.player, Mount { lathe, last_used: turn.now }))
+  "Bell {id} turns on lathe {lathe}."
+}
+
+// Returns an empty lathe. If there's none, it clears the one that has been idle the longest.
+fn clear_a_lathe(edit state: State, now: Moment) -> Int {
+  var in_use = List<(BellId, Mount)>()
+  for lathe in 1..=lathe_count {
+    (id, bell) = state.bells.find(it => it.lathe, lathe) else return lathe
+    :lathe(_, mounted) = bell.place else panic("only mounted bells are in the index of lathes")
+    in_use.push((id, mounted))
+  }
+
+  (id, idlest) = in_use.min_by(((_, mounted)) => mounted.last_used) else panic("there are lathes")
+  if now - idlest.last_used < lathe_idle_limit { fail Refusal.lathes_busy }
+  state.edit_bell(id, bell => bell.unmount())
+  idlest.lathe
+}
+
+fn unmount(edit state: State, turn: Turn) -> Text {
+  (id, _) = state.mounted_by(turn.player) else fail Refusal.nothing_mounted
+  state.edit_bell(id, bell => bell.unmount())
+  "Bell {id} is back on your bench."
+}
+
+fn cut(edit state: State, turn: Turn, cuts: [Cut]) -> Text {
+  (id, _) = state.mounted_by(turn.player) else fail Refusal.nothing_mounted
+  state.edit_bell(id, bell => bell.shave(turn.player, cuts, turn.now))
+
+  metal = state.bell(id).casting
+  var reply = "Bronze curls away from bell {id}."
+  for band in Band.all {
+    if not cuts.any(made => made.band == band) { continue }
+    wall = metal.thickness(band)
+    left = (wall - band.thinnest).with_noun("shaving", "shavings")
+    reply.add("\n  The {band.name} is {decimal(wall)} mm thick, with {left} left.")
+  }
+
+  reply
 }

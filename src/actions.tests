@@ -16,3 +16,52 @@ test "a player keeps at most five bells" {
   expect game.play("ann", "cast do") fails Refusal.hands_full("ann")
   expect game.play("bo", "cast do").contains("bell 6")
 }
+
+// ## At the lathe
+
+fn Game.wall(self, id: BellId, band: Band) -> Int { @state.bell(id).casting.thickness(band) }
+
+test "only a bell's keeper can mount it, and only a mounted bell can be cut" {
+  var game = Game()
+  _ = game.play("ann", "cast do")
+  expect game.play("bo", "mount 1") fails Refusal.not_yours
+  expect game.play("ann", "cut hip 1") fails Refusal.nothing_mounted
+  expect game.play("ann", "mount 1") == "Bell 1 turns on lathe 1."
+  expect game.play("bo", "cut hip 1") fails Refusal.nothing_mounted
+  expect game.play("ann", "unmount") == "Bell 1 is back on your bench."
+  expect game.play("ann", each("unmount", "cut hip 1")) fails Refusal.nothing_mounted
+}
+
+test "a cut can take the wall to its limit, and no further" {
+  var game = Game()
+  game.play_all("ann", ["cast do", "mount 1"])
+  left = game.wall(1, :waist) - 110
+  expect game.play("ann", "cut waist {left + 1}") fails Refusal.too_thin(:waist)
+  expect game.play("ann", "cut waist 1 waist {left - 1}")
+    == "Bronze curls away from bell 1.\n  The waist is 11.0 mm thick, with 0 shavings left."
+  expect game.play("ann", "cut lip 1 waist 1") fails Refusal.too_thin(:waist)
+}
+
+test "mounting a second bell takes the first off, and cuts go to the second" {
+  var game = Game()
+  game.play_all("ann", ["cast do", "cast re", "mount 1", "mount 2", "cut bow 4"])
+  expect game.play("ann", "bells")
+    == "Bell 1 (do) is on ann's bench.\nBell 2 (re) is with ann on lathe 1."
+  expect game.wall(1, :bow) == game.wall(2, :bow) + 4
+}
+
+test "when every lathe is taken, the one idle the longest is cleared after half an hour" {
+  var game = Game()
+  for number in 1..=24 {
+    game.play_all("p{number}", ["cast do", "mount {number}"])
+    game.now += 1s
+  }
+
+  game.play_all("p1", ["cut hip 1"])
+  game.play_all("ann", ["cast do"])
+  game.now = Moment.epoch() + 30m
+  expect game.play("ann", "mount 25") fails Refusal.lathes_busy
+  game.now += 1s
+  expect game.play("ann", "mount 25") == "Bell 25 turns on lathe 2."
+  expect game.play("p2", "bells") == "Bell 2 (do) is on p2's bench."
+}

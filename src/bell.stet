@@ -1,20 +1,69 @@
 // One bell's life in the yard. Other modules can't write its fields, and each method makes its own
 // checks.
 import server/store
-import ./casting { Casting }
+import ./casting { Band, Casting, Cut, asked_of }
 import ./player { Name }
+import ./refusal { Refusal }
 
 pub type BellId = Int
 
-pub type Place = | bench(keeper: Name)
+pub data Mount { lathe: Int, last_used: Moment }
+
+pub type Place = bench(keeper: Name) | lathe(keeper: Name, mount: Mount)
 
 pub type Bell { pub readonly casting: Casting, pub readonly place: Place }
+  // Whatever is done to a bell, no metal comes back.
+  claim every method { @casting.is_cut_from(old @casting) }
+
 pub Bell is store.Row
 
 pub fn Bell.new(casting: Casting, keeper: Name) -> Bell { Bell { casting, place: :bench(keeper) } }
 
 pub fn Bell.keeper(self) -> Name? {
   match @place {
-    :bench(keeper) => keeper
+    :bench(keeper) | :lathe(keeper, _) => keeper
   }
+}
+
+pub fn Bell.check_keeper(self, player: Name) {
+  if @keeper() != player { fail Refusal.not_yours }
+}
+
+// ## At the lathe
+
+pub fn Bell.mount(edit self, by: Name, mount: Mount) {
+  claim succeeds == ((old self).keeper() == by)
+  claim @keeper() == (old self).keeper() and @casting == old @casting
+
+  @check_keeper(by)
+  @place = :lathe(by, mount)
+}
+
+// Anyone who needs an idle lathe may cause this, so the bell stays with its keeper.
+pub fn Bell.unmount(edit self) {
+  claim @keeper() == (old self).keeper() and @casting == old @casting
+
+  if @place is :lathe(keeper, _) { @place = :bench(keeper) }
+}
+
+pub fn Bell.shave(edit self, by: Name, cuts: [Cut], now: Moment) {
+  // The keeper of a mounted bell can make any cuts that the wall allows, and nobody else can cut.
+  claim succeeds
+    == (old @place is :lathe(keeper, _) and keeper == by and every band: Band {
+      (old @casting).thickness(band) - asked_of(band, cuts) >= band.thinnest
+    })
+
+  claim if succeeds {
+    every band: Band {
+      @casting.thickness(band) == (old @casting).thickness(band) - asked_of(band, cuts)
+    }
+  }
+
+  claim if fails { self == old self }
+  claim @keeper() == (old self).keeper()
+
+  @check_keeper(by)
+  :lathe(_, mount) = @place else fail Refusal.nothing_mounted
+  @casting.shave(cuts) catch e { fail Refusal.too_thin(e.band) }
+  @place = :lathe(by, Mount { ..mount, last_used: now })
 }

@@ -110,3 +110,44 @@ test "a quiet player stays until the yard closes, and a quiet stranger doesn't" 
     expect receive("ann") == "The yard is closing. Your work is saved."
   })
 }
+
+// ## Cuts
+
+// Reads a column of a band's row in `show 1`: 2 for the shavings off, or 3 for those left.
+fn shown(connection: Str, band: Str, column: Int) -> Int {
+  reply = send(connection, "show 1")
+  row = reply.lines().first_where(line => line.starts_with("  {band} ")) else panic("no such row")
+  row.words().list()[column].to_int() else panic("not a number")
+}
+
+fn join_and_mount(name: Str) {
+  join(name)
+  _ = send(name, "cast do")
+  expect send(name, "mount 1") == "Bell 1 turns on lathe 1."
+}
+
+test "when two cuts race for the last of the wall, only one is made" {
+  with_server(() => {
+    join_and_mount("ann")
+    log_in("twin", "ann")
+    left = shown("ann", "bow", 3)
+    replies = simulate(only: [], () => tasks.map(["ann", "twin"], at => send(at, "cut bow {left}")))
+    expect replies.count(reply => reply.starts_with("Bronze")) == 1
+    expect replies.has("No: that would leave the bow too thin. Nothing was cut.")
+    expect shown("ann", "bow", 2) == left
+  })
+}
+
+test "whatever fails, cuts are made whole or not at all, and the reply is honest" {
+  with_server(() => {
+    join_and_mount("ann")
+    reply = simulate(() => send("ann", "cut hip 2 bow 3"))
+
+    power_loss()
+    start([])
+    log_in("back", "ann")
+    shaved = (shown("back", "hip", 2), shown("back", "bow", 2))
+    expect (shaved == (2, 3) and not reply.starts_with("No:"))
+      or (shaved == (0, 0) and not reply.starts_with("Bronze"))
+  })
+}

@@ -1,11 +1,15 @@
 // Turns a player's line into a command.
 import ./bell { BellId }
+import ./casting { Band, Cut, Shavings }
 import ./scale { Note }
 
 pub table Verb | arguments: Str | summary: Str {
   cast         | "NOTE"         | "pour a rough bell: do re mi fa sol la ti high-do"
   bells        | ""             | "list the bells that you keep"
   show         | "BELL"         | "see a bell's wall, and the tones wanted of it"
+  mount        | "BELL"         | "put one of your bells on a lathe"
+  unmount      | ""             | "put it back on your bench"
+  cut          | "BAND N ..."   | "shave N tenths of a millimeter off each band named"
   help         | ""             | "see this list"
   quit         | ""             | "leave (your work is saved)"
 }
@@ -13,7 +17,7 @@ pub table Verb | arguments: Str | summary: Str {
 pub fn Verb.usage(self) -> Text { "{@name} {@arguments}".trim_end() }
 
 // An action changes the yard, and a query only looks at it.
-pub type Action = cast(Note)
+pub type Action = cast(Note) | mount(BellId) | unmount | cut(List<Cut>)
 pub type Query = bells | show(BellId) | help
 pub type Command = action(Action) | query(Query) | quit
 
@@ -40,14 +44,31 @@ pub fn parse(line: [u8]) -> Command fails ParseError {
 
 fn parse_arguments(verb: Verb, text: Str) -> Command? {
   lowered = text.lower_ascii()
-  match (verb, lowered.words().list()) {
+  words = lowered.words().list()
+  match (verb, words[..]) {
     (:cast, [note]) => :action(:cast(try parse_note(note)))
     (:bells, []) => :query(:bells)
     (:show, [id]) => :query(:show(try parse_number(id)))
+    (:mount, [id]) => :action(:mount(try parse_number(id)))
+    (:unmount, []) => :action(:unmount)
+    (:cut, [_, ..]) => :action(:cut(try parse_cuts(words)))
     (:help, _) => :query(:help)
     (:quit, []) => :quit
     else => none
   }
+}
+
+fn parse_cuts(words: [Str]) -> List<Cut>? {
+  var cuts = List<Cut>()
+  for pair in words.chunks(2) {
+    [band, count] = pair else return none
+    cuts.push(Cut {
+      band: try Band.from_name(band),
+      shavings: try Shavings.of(try parse_number(count)),
+    })
+  }
+
+  cuts
 }
 
 fn parse_note(word: Str) -> Note? { Note.all.first_where(note => note.label == word) }

@@ -3,6 +3,14 @@ expect parse("show 12") == :query(:show(12))
 expect parse("dance") fails :unknown
 expect parse(each("cast", "cast doh", "cast do re")) fails :misused(:cast)
 expect parse(each("show -1", "show x", "show 99999999999999999999")) fails :misused(:show)
+
+expect parse("cut hip 3 Lip 1")
+  == :action(:cut([Cut { band: :hip, shavings: 3 }, Cut { band: :lip, shavings: 1 }]))
+
+expect parse(
+  each("cut", "cut hip", "cut hip 0", "cut hip -1", "cut hip 1000", "cut hip 1 lip", "cut toe 1")
+) fails :misused(:cut)
+
 expect parse([0xff]) fails :unprintable
 
 test "any line is a command or gets an explanation" (verb: Verb, rest: List<u8>) {

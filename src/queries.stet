@@ -19,6 +19,7 @@ pub fn run(state: State, player: Name, query: Query) -> Text fails Refusal {
 fn summary(id: BellId, bell: Bell) -> Text {
   place = match bell.place {
     :bench(keeper) => "on {keeper}'s bench"
+    :lathe(keeper, mount) => "with {keeper} on lathe {mount.lathe}"
   }
 
   "Bell {id} ({bell.casting.note.label}) is {place}."

@@ -5,12 +5,16 @@ import ./bell { Bell, BellId }
 import ./player { Name, Player }
 import ./refusal { Refusal }
 
-pub data BellIndexes { keeper: store.Index<Name> }
+pub data BellIndexes { keeper: store.Index<Name>, lathe: store.Index<Int> }
 
 pub BellIndexes is store.Indexes<BellId, Bell> {
   fn add_keys(edit self, _id: BellId, bell: Bell) {
     match bell.place {
       :bench(keeper) => @keeper.add(keeper)
+      :lathe(keeper, mount) => {
+        @keeper.add(keeper)
+        @lathe.add_unique(mount.lathe)
+      }
     }
   }
 }
@@ -28,6 +32,13 @@ pub State is saved_state.Stored {
   fn rules(before: State, after: State, edit tx: saved_state.Tx) {
     names_are_kept = after.players.all_old_rows(before.players, _ => false)
     tx.guard_rule("nobody takes over a player's name", names_are_kept)
+
+    metal_stays_off = after.bells.all_changes(before.bells, (_, earlier, later) => {
+      was = earlier else return true
+      later is some(bell) and bell.casting.is_cut_from(was.casting)
+    })
+
+    tx.guard_rule("removed metal never returns", metal_stays_off)
   }
 }
 
@@ -35,4 +46,13 @@ pub fn State.bell(self, id: BellId) -> Bell { @bells.get(id) else fail Refusal.n
 
 pub fn State.bells_kept_by(self, player: Name) -> List<(BellId, Bell)> {
   @bells.all_with_key(it => it.keeper, player).to_list()
+}
+
+pub fn State.edit_bell(edit self, id: BellId, change: fn(edit Bell) fails Refusal) {
+  if not @bells.update(id, bell => change(edit bell)) { fail Refusal.no_such_bell(id) }
+}
+
+// A player has one lathe at most.
+pub fn State.mounted_by(self, player: Name) -> (BellId, Bell)? {
+  @bells_kept_by(player).first_where(((_, bell)) => bell.place is :lathe(_, _))
 }
