@@ -110,6 +110,9 @@ pub fn Casting.is_cut_from(self, earlier: Casting) -> Bool {
 // The total is rounded once, to what a player can count. Rounding each cut would make their order
 // matter.
 pub fn Casting.pitch(self, tone: Tone) -> Tenths {
+  // However it's cut, a bell stays within the range of the forks.
+  claim 1_050 <= result <= 9_950
+
   // This is in hundredths of a hertz times percent, of which a thousand make a tenth.
   sharpness = Band.all.sum(band => {
     ring = @rings[Int(band)]
@@ -117,6 +120,10 @@ pub fn Casting.pitch(self, tone: Tone) -> Tenths {
   })
 
   posted_pitch(@note, tone) + (sharpness + 500).floor_div(1000)
+}
+
+pub fn Casting.tones_out_of_tolerance(self) -> List<Tone> {
+  Tone.all.filter(tone => (@pitch(tone) - posted_pitch(@note, tone)).abs() > tone.tolerance)
 }
 
 // The cuts that make a new casting true. Players have to find them by ear.

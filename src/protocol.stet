@@ -1,24 +1,27 @@
 // Turns a player's line into a command.
 import ./bell { BellId }
 import ./casting { Band, Cut, Shavings }
-import ./scale { Note }
+import ./forks { Fork }
+import ./scale { Note, Tone }
 
-pub table Verb | arguments: Str | summary: Str {
-  cast         | "NOTE"         | "pour a rough bell: do re mi fa sol la ti high-do"
-  bells        | ""             | "list the bells that you keep"
-  show         | "BELL"         | "see a bell's wall, and the tones wanted of it"
-  mount        | "BELL"         | "put one of your bells on a lathe"
-  unmount      | ""             | "put it back on your bench"
-  cut          | "BAND N ..."   | "shave N tenths of a millimeter off each band named"
-  help         | ""             | "see this list"
-  quit         | ""             | "leave (your work is saved)"
+pub table Verb | arguments: Str  | summary: Str {
+  cast         | "NOTE"          | "pour a rough bell: do re mi fa sol la ti high-do"
+  bells        | ""              | "list the bells that you keep"
+  show         | "BELL"          | "see a bell's wall, and the tones wanted of it"
+  mount        | "BELL"          | "put one of your bells on a lathe"
+  unmount      | ""              | "put it back on your bench"
+  strike       | ""              | "hear which fork each of its tones is nearest"
+  listen       | "TONE FORK ..." | "count a tone's pulses against forks (100, 105 ... 1000)"
+  cut          | "BAND N ..."    | "shave N tenths of a millimeter off each band named"
+  help         | ""              | "see this list"
+  quit         | ""              | "leave (your work is saved)"
 }
 
 pub fn Verb.usage(self) -> Text { "{@name} {@arguments}".trim_end() }
 
 // An action changes the yard, and a query only looks at it.
 pub type Action = cast(Note) | mount(BellId) | unmount | cut(List<Cut>)
-pub type Query = bells | show(BellId) | help
+pub type Query = bells | show(BellId) | strike | listen(Tone, List<Fork>) | help
 pub type Command = action(Action) | query(Query) | quit
 
 pub type ParseError = unknown | misused(Verb) | unprintable
@@ -51,6 +54,9 @@ fn parse_arguments(verb: Verb, text: Str) -> Command? {
     (:show, [id]) => :query(:show(try parse_number(id)))
     (:mount, [id]) => :action(:mount(try parse_number(id)))
     (:unmount, []) => :action(:unmount)
+    (:strike, []) => :query(:strike)
+    (:listen, [tone, _, ..]) =>
+      :query(:listen(try Tone.from_name(tone), try parse_forks(words[1..])))
     (:cut, [_, ..]) => :action(:cut(try parse_cuts(words)))
     (:help, _) => :query(:help)
     (:quit, []) => :quit
@@ -69,6 +75,12 @@ fn parse_cuts(words: [Str]) -> List<Cut>? {
   }
 
   cuts
+}
+
+fn parse_forks(words: [Str]) -> List<Fork>? {
+  var forks = List<Fork>()
+  for word in words { forks.push(try Fork.of(try parse_number(word))) }
+  forks
 }
 
 fn parse_note(word: Str) -> Note? { Note.all.first_where(note => note.label == word) }

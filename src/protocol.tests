@@ -11,6 +11,12 @@ expect parse(
   each("cut", "cut hip", "cut hip 0", "cut hip -1", "cut hip 1000", "cut hip 1 lip", "cut toe 1")
 ) fails :misused(:cut)
 
+expect parse("listen hum 100 1000") == :query(:listen(:hum, [100, 1000]))
+
+expect parse(
+  each("listen hum", "listen hum 121", "listen hum 95", "listen 120 120")
+) fails :misused(:listen)
+
 expect parse([0xff]) fails :unprintable
 
 test "any line is a command or gets an explanation" (verb: Verb, rest: List<u8>) {

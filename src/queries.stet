@@ -1,6 +1,7 @@
 // The commands that only look at the yard.
 import ./bell { Bell, BellId }
-import ./casting { Band }
+import ./casting { Band, Casting }
+import ./forks { Fork }
 import ./player { Name }
 import ./protocol { Query, Verb }
 import ./refusal { Refusal }
@@ -12,6 +13,8 @@ pub fn run(state: State, player: Name, query: Query) -> Text fails Refusal {
   match query {
     :bells => list_kept(state, player)
     :show(id) => show(id, state.bell(id))
+    :strike => strike(mounted_casting(state, player))
+    :listen(tone, against) => listen(mounted_casting(state, player), tone, against)
     :help => Verb.all.map(verb => "{verb.usage().pad_end(22)}{verb.summary}").join("\n")
   }
 }
@@ -46,6 +49,45 @@ fn show(id: BellId, bell: Bell) -> Text {
   for tone in Tone.all {
     wanted = decimal(posted_pitch(bell.casting.note, tone))
     reply.add("\n  {tone.name.pad_end(9)}{wanted} Hz, give or take {decimal(tone.tolerance)}")
+  }
+
+  reply
+}
+
+// ## Measuring
+
+fn mounted_casting(state: State, player: Name) -> Casting {
+  (_, bell) = state.mounted_by(player) else fail Refusal.nothing_mounted
+  bell.casting
+}
+
+table impression(tones_astray: Int) -> Str {
+  0     => "It rings sweetly, as one note."
+  1     => "It very nearly sings."
+  2..=3 => "It rings, but something in it sours."
+  else  => "It clangs like a bucket."
+}
+
+fn strike(casting: Casting) -> Text {
+  var reply = "You strike the bell. {impression(casting.tones_out_of_tolerance().size)}"
+  for tone in Tone.all {
+    fork = forks.nearest_fork(casting.pitch(tone))
+    wanted = decimal(posted_pitch(casting.note, tone))
+    reply.add("\n  {tone.name.pad_end(9)}nearest the {fork} fork, and should be {wanted}")
+  }
+
+  reply
+}
+
+fn listen(casting: Casting, tone: Tone, against: [Fork]) -> Text {
+  var reply = "You sound the {tone.name}, and count for ten seconds."
+  for fork in against {
+    heard = match forks.count_pulses(casting.pitch(tone), fork) {
+      some(count) => "{count.with_noun("pulse", "pulses").pad_end(11)}{forks.draw_pulses(count)}"
+      none => "too fast to count"
+    }
+
+    reply.add("\n  fork {fork}: {heard}")
   }
 
   reply

@@ -1,0 +1,24 @@
+import ./playing { Game }
+
+test "measuring needs a bell on your own lathe" {
+  var game = Game()
+  game.play_all("ann", ["cast do", "mount 1"])
+  expect game.play("bo", each("strike", "listen hum 120")) fails Refusal.nothing_mounted
+}
+
+test "the replies give a tone's nearest fork and its pulses" (seed: Int, tone: Tone) {
+  var game = Game { ..Game(), seed }
+  game.play_all("ann", ["cast fa", "mount 1"])
+  pitch = game.state.bell(1).casting.pitch(tone)
+  below = pitch / 50 * 5
+  nearest = if pitch % 50 < 25 { below } else { below + 5 }
+
+  struck = game.play("ann", "strike")
+  expect struck.starts_with("You strike the bell. It clangs like a bucket.")
+  expect struck.contains("{tone.name.pad_end(9)}nearest the {nearest} fork")
+
+  heard = game.play("ann", "listen {tone.name} {below} {below + 5} {below + 15}")
+  expect heard.contains("fork {below}: {pitch % 50} pulse")
+  expect heard.contains("fork {below + 5}: {50 - pitch % 50} pulse")
+  expect heard.ends_with("fork {below + 15}: too fast to count")
+}
