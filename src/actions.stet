@@ -22,19 +22,24 @@ pub fn run(edit state: State, turn: Turn, action: Action) -> Text fails Refusal 
     :mount(id) => mount(edit state, turn, id)
     :unmount => unmount(edit state, turn)
     :cut(cuts) => cut(edit state, turn, cuts)
+    :hand(id, to) => hand_over(edit state, turn, id, to)
+    :leave(id) => leave(edit state, turn, id)
+    :adopt(id) => adopt(edit state, turn, id)
+    :scrap(id) => scrap(edit state, turn, id)
   }
 }
 
-fn check_free_hand(state: State, player: Name) {
-  if state.bells.count_by(it => it.keeper, player) >= max_bells_kept {
+// Call this after giving the player a bell.
+fn check_quota(state: State, player: Name) {
+  if state.bells.count_by(it => it.keeper, player) > max_bells_kept {
     fail Refusal.hands_full(player)
   }
 }
 
 fn cast(edit state: State, turn: Turn, note: Note) -> Text {
-  check_free_hand(state, turn.player)
   id = state.bells.size() + 1  // Bells are never removed.
   state.bells.insert(id, Bell(Casting.rough(note, turn.seed), turn.player))
+  check_quota(state, turn.player)
   "You break the mold off bell {id}, a rough {note.label}, and set it on your bench."
 }
 
@@ -86,4 +91,29 @@ fn cut(edit state: State, turn: Turn, cuts: [Cut]) -> Text {
   }
 
   reply
+}
+
+// ## Changing hands
+
+fn hand_over(edit state: State, turn: Turn, id: BellId, to: Name) -> Text {
+  if not state.players.has(to) { fail Refusal.no_such_player(to) }
+  state.edit_bell(id, bell => bell.hand_over(turn.player, to))
+  check_quota(state, to)
+  "Bell {id} is on {to}'s bench now."
+}
+
+fn leave(edit state: State, turn: Turn, id: BellId) -> Text {
+  state.edit_bell(id, bell => bell.leave(turn.player))
+  "You leave bell {id} in the yard, for anyone to finish."
+}
+
+fn adopt(edit state: State, turn: Turn, id: BellId) -> Text {
+  state.edit_bell(id, bell => bell.adopt(turn.player))
+  check_quota(state, turn.player)
+  "You wheel bell {id} to your bench."
+}
+
+fn scrap(edit state: State, turn: Turn, id: BellId) -> Text {
+  state.edit_bell(id, bell => bell.scrap(turn.player))
+  "One blow of the sledge, and bell {id} is scrap."
 }

@@ -65,3 +65,40 @@ test "when every lathe is taken, the one idle the longest is cleared after half 
   expect game.play("ann", "mount 25") == "Bell 25 turns on lathe 2."
   expect game.play("p2", "bells") == "Bell 2 (do) is on p2's bench."
 }
+
+// ## Changing hands
+
+test "a bell that's handed over keeps its cuts, and its old keeper can't touch it" {
+  var game = Game()
+  game.play_all("ann", ["cast do", "mount 1", "cut hip 3"])
+  expect game.play("ann", "hand 1 cy") fails Refusal.no_such_player("cy")
+  expect game.play("ann", "hand 1 ann") fails Refusal.already_yours
+  expect game.play("ann", "hand 1 Bo") == "Bell 1 is on bo's bench now."
+  expect game.state.bell(1).casting.shaved(:hip) == 3
+  expect game.play("ann", "cut hip 1") fails Refusal.nothing_mounted
+  expect game.play(
+    "ann",
+    each("mount 1", "hand 1 bo", "leave 1", "scrap 1"),
+  ) fails Refusal.not_yours
+  expect game.play("ann", "adopt 1") fails Refusal.not_left
+  game.play_all("bo", ["mount 1", "cut hip 1"])
+}
+
+test "a bell that's left in the yard goes to whoever adopts it" {
+  var game = Game()
+  game.play_all("ann", ["cast do", "mount 1", "leave 1"])
+  expect game.play("bo", "mount 1") fails Refusal.not_yours
+  expect game.play("bo", "adopt 1") == "You wheel bell 1 to your bench."
+  expect game.play("ann", "adopt 1") fails Refusal.not_left
+}
+
+test "full hands can't be given a bell, and scrapping one frees them" {
+  var game = Game()
+  game.play_all("ann", ["cast do"; 5])
+  game.play_all("bo", ["cast re", "cast mi", "leave 7"])
+  expect game.play("bo", "hand 6 ann") fails Refusal.hands_full("ann")
+  expect game.play("ann", "adopt 7") fails Refusal.hands_full("ann")
+  game.play_all("ann", ["scrap 1", "adopt 7"])
+  expect game.play("ann", "show 1").starts_with("Bell 1 (do) is on the scrap heap.")
+  expect game.play("bo", "adopt 1") fails Refusal.not_left
+}

@@ -9,7 +9,7 @@ pub type BellId = Int
 
 pub data Mount { lathe: Int, last_used: Moment }
 
-pub type Place = bench(keeper: Name) | lathe(keeper: Name, mount: Mount)
+pub type Place = bench(keeper: Name) | lathe(keeper: Name, mount: Mount) | yard | scrap_heap
 
 pub type Bell { pub readonly casting: Casting, pub readonly place: Place }
   // Whatever is done to a bell, no metal comes back.
@@ -22,6 +22,7 @@ pub fn Bell.new(casting: Casting, keeper: Name) -> Bell { Bell { casting, place:
 pub fn Bell.keeper(self) -> Name? {
   match @place {
     :bench(keeper) | :lathe(keeper, _) => keeper
+    :yard | :scrap_heap => none
   }
 }
 
@@ -66,4 +67,39 @@ pub fn Bell.shave(edit self, by: Name, cuts: [Cut], now: Moment) {
   :lathe(_, mount) = @place else fail Refusal.nothing_mounted
   @casting.shave(cuts) catch e { fail Refusal.too_thin(e.band) }
   @place = :lathe(by, Mount { ..mount, last_used: now })
+}
+
+// ## Changing hands
+
+pub fn Bell.hand_over(edit self, by: Name, to: Name) {
+  claim succeeds == ((old self).keeper() == by and to != by)
+  claim self == if succeeds { Bell { ..old self, place: :bench(to) } } else { old self }
+
+  @check_keeper(by)
+  if to == by { fail Refusal.already_yours }
+  @place = :bench(to)
+}
+
+pub fn Bell.leave(edit self, by: Name) {
+  claim succeeds == ((old self).keeper() == by)
+  claim self == if succeeds { Bell { ..old self, place: :yard } } else { old self }
+
+  @check_keeper(by)
+  @place = :yard
+}
+
+pub fn Bell.adopt(edit self, by: Name) {
+  claim succeeds == (old @place is :yard)
+  claim self == if succeeds { Bell { ..old self, place: :bench(by) } } else { old self }
+
+  if @place is not :yard { fail Refusal.not_left }
+  @place = :bench(by)
+}
+
+pub fn Bell.scrap(edit self, by: Name) {
+  claim succeeds == ((old self).keeper() == by)
+  claim self == if succeeds { Bell { ..old self, place: :scrap_heap } } else { old self }
+
+  @check_keeper(by)
+  @place = :scrap_heap
 }

@@ -151,3 +151,16 @@ test "whatever fails, cuts are made whole or not at all, and the reply is honest
       or (shaved == (0, 0) and not reply.starts_with("Bronze"))
   })
 }
+
+// ## Changing hands
+
+test "when two players adopt a bell at once, only one gets it" {
+  with_server(() => {
+    join_and_mount("ann")
+    join("bo")
+    _ = send("ann", "leave 1")
+    replies = simulate(only: [], () => tasks.map(["ann", "bo"], at => send(at, "adopt 1")))
+    expect replies.count(reply => reply.contains("You wheel bell 1")) == 1
+    expect replies.count(reply => reply.contains("No: that bell hasn't been left")) == 1
+  })
+}

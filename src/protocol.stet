@@ -2,6 +2,7 @@
 import ./bell { BellId }
 import ./casting { Band, Cut, Shavings }
 import ./forks { Fork }
+import ./player { Name, parse_name }
 import ./scale { Note, Tone }
 
 pub table Verb | arguments: Str  | summary: Str {
@@ -13,15 +14,36 @@ pub table Verb | arguments: Str  | summary: Str {
   strike       | ""              | "hear which fork each of its tones is nearest"
   listen       | "TONE FORK ..." | "count a tone's pulses against forks (100, 105 ... 1000)"
   cut          | "BAND N ..."    | "shave N tenths of a millimeter off each band named"
+  hand         | "BELL PLAYER"   | "hand an unfinished bell to another player"
+  leave        | "BELL"          | "leave it in the yard for anyone to finish"
+  yard         | "[BEFORE]"      | "see the lathes, and the bells left for anyone"
+  adopt        | "BELL"          | "take on a bell that was left in the yard"
+  scrap        | "BELL"          | "break up a ruined bell, for good"
   help         | ""              | "see this list"
-  quit         | ""              | "leave (your work is saved)"
+  quit         | ""              | "go home (your work is saved)"
 }
 
 pub fn Verb.usage(self) -> Text { "{@name} {@arguments}".trim_end() }
 
 // An action changes the yard, and a query only looks at it.
-pub type Action = cast(Note) | mount(BellId) | unmount | cut(List<Cut>)
-pub type Query = bells | show(BellId) | strike | listen(Tone, List<Fork>) | help
+pub type Action =
+  | cast(Note)
+  | mount(BellId)
+  | unmount
+  | cut(List<Cut>)
+  | hand(BellId, Name)
+  | leave(BellId)
+  | adopt(BellId)
+  | scrap(BellId)
+
+pub type Query =
+  | bells
+  | show(BellId)
+  | strike
+  | listen(Tone, List<Fork>)
+  | yard(before: BellId?)
+  | help
+
 pub type Command = action(Action) | query(Query) | quit
 
 pub type ParseError = unknown | misused(Verb) | unprintable
@@ -58,6 +80,12 @@ fn parse_arguments(verb: Verb, text: Str) -> Command? {
     (:listen, [tone, _, ..]) =>
       :query(:listen(try Tone.from_name(tone), try parse_forks(words[1..])))
     (:cut, [_, ..]) => :action(:cut(try parse_cuts(words)))
+    (:hand, [id, name]) => :action(:hand(try parse_number(id), try parse_name(name)))
+    (:leave, [id]) => :action(:leave(try parse_number(id)))
+    (:yard, []) => :query(:yard(none))
+    (:yard, [id]) => :query(:yard(try parse_number(id)))
+    (:adopt, [id]) => :action(:adopt(try parse_number(id)))
+    (:scrap, [id]) => :action(:scrap(try parse_number(id)))
     (:help, _) => :query(:help)
     (:quit, []) => :quit
     else => none

@@ -2,6 +2,7 @@
 import ./bell { Bell, BellId }
 import ./casting { Band, Casting }
 import ./forks { Fork }
+import ./pages
 import ./player { Name }
 import ./protocol { Query, Verb }
 import ./refusal { Refusal }
@@ -15,6 +16,7 @@ pub fn run(state: State, player: Name, query: Query) -> Text fails Refusal {
     :show(id) => show(id, state.bell(id))
     :strike => strike(mounted_casting(state, player))
     :listen(tone, against) => listen(mounted_casting(state, player), tone, against)
+    :yard(before) => list_yard(state, before)
     :help => Verb.all.map(verb => "{verb.usage().pad_end(22)}{verb.summary}").join("\n")
   }
 }
@@ -23,6 +25,8 @@ fn summary(id: BellId, bell: Bell) -> Text {
   place = match bell.place {
     :bench(keeper) => "on {keeper}'s bench"
     :lathe(keeper, mount) => "with {keeper} on lathe {mount.lathe}"
+    :yard => "in the yard, for anyone to adopt"
+    :scrap_heap => "on the scrap heap"
   }
 
   "Bell {id} ({bell.casting.note.label}) is {place}."
@@ -32,6 +36,24 @@ fn list_kept(state: State, player: Name) -> Text {
   kept = state.bells_kept_by(player)
   if kept.is_empty() { return "You keep no bells." }
   kept.map(((id, bell)) => summary(id, bell)).join("\n")
+}
+
+fn list_yard(state: State, before: BellId?) -> Text {
+  mounted = state.bells.all_by(it => it.lathe).map(row => "\n  {summary(row.key(), row.value())}")
+  lathes = if mounted.is_empty() {
+    "The lathes are still."
+  } else {
+    "At the lathes:{mounted.join("")}"
+  }
+
+  left = state.bells
+    .all_by(it => it.in_yard)
+    .before(before)
+    .reversed()
+    .limit(pages.rows_to_fetch)
+    .map(row => (row.key(), summary(row.key(), row.value())))
+  if left.is_empty() { return "{lathes}\nNo bells are waiting for a keeper." }
+  "{lathes}\n{pages.render("Waiting for a keeper:", left, "yard")}"
 }
 
 fn show(id: BellId, bell: Bell) -> Text {

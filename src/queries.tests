@@ -22,3 +22,18 @@ test "the replies give a tone's nearest fork and its pulses" (seed: Int, tone: T
   expect heard.contains("fork {below + 5}: {50 - pitch % 50} pulse")
   expect heard.ends_with("fork {below + 15}: too fast to count")
 }
+
+test "the yard lists the lathes, and pages through the bells that were left" {
+  var game = Game()
+  expect game.play("bo", "yard") == "The lathes are still.\nNo bells are waiting for a keeper."
+  for id in 1..=21 { game.play_all("ann", ["cast ti", "leave {id}"]) }
+  game.play_all("ann", ["cast do", "mount 22"])
+  expect game.play("bo", "yard")
+    .ends_with("Bell 2 (ti) is in the yard, for anyone to adopt.\nFor older ones: yard 2")
+  expect game.play("bo", "yard 2") == """
+    At the lathes:
+      Bell 22 (do) is with ann on lathe 1.
+    Waiting for a keeper:
+      Bell 1 (ti) is in the yard, for anyone to adopt.
+    """
+}

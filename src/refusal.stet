@@ -3,8 +3,11 @@ import ./casting { Band }
 
 pub type Refusal =
   | no_such_bell(Int)
+  | no_such_player(Text)
   | hands_full(keeper: Text)
   | not_yours
+  | already_yours
+  | not_left
   | nothing_mounted
   | lathes_busy
   | too_thin(Band)
@@ -12,8 +15,11 @@ pub type Refusal =
 pub fn Refusal.explain(self) -> Text {
   match self {
     :no_such_bell(id) => "there's no bell {id}."
+    :no_such_player(name) => "nobody here is called {name}."
     :hands_full(keeper) => "{keeper} already keeps as many unfinished bells as anyone may."
     :not_yours => "that bell isn't in your keeping."
+    :already_yours => "that bell is in your keeping already."
+    :not_left => "that bell hasn't been left in the yard."
     :nothing_mounted => "you have no bell on a lathe. Mount one first."
     :lathes_busy => "every lathe is in use. One comes free when it has stood idle for a while."
     :too_thin(band) => "that would leave the {band.name} too thin. Nothing was cut."

@@ -5,16 +5,22 @@ import ./bell { Bell, BellId }
 import ./player { Name, Player }
 import ./refusal { Refusal }
 
-pub data BellIndexes { keeper: store.Index<Name>, lathe: store.Index<Int> }
+pub data BellIndexes {
+  keeper: store.Index<Name>,
+  lathe: store.Index<Int>,
+  in_yard: store.Index<BellId>,
+}
 
 pub BellIndexes is store.Indexes<BellId, Bell> {
-  fn add_keys(edit self, _id: BellId, bell: Bell) {
+  fn add_keys(edit self, id: BellId, bell: Bell) {
     match bell.place {
       :bench(keeper) => @keeper.add(keeper)
       :lathe(keeper, mount) => {
         @keeper.add(keeper)
         @lathe.add_unique(mount.lathe)
       }
+      :yard => @in_yard.add(id)
+      :scrap_heap => {}
     }
   }
 }
