@@ -26,6 +26,7 @@ pub fn run(edit state: State, turn: Turn, action: Action) -> Text fails Refusal 
     :leave(id) => leave(edit state, turn, id)
     :adopt(id) => adopt(edit state, turn, id)
     :scrap(id) => scrap(edit state, turn, id)
+    :offer(id) => offer(edit state, turn, id)
   }
 }
 
@@ -116,4 +117,11 @@ fn adopt(edit state: State, turn: Turn, id: BellId) -> Text {
 fn scrap(edit state: State, turn: Turn, id: BellId) -> Text {
   state.edit_bell(id, bell => bell.scrap(turn.player))
   "One blow of the sledge, and bell {id} is scrap."
+}
+
+// ## The tower
+
+fn offer(edit state: State, turn: Turn, id: BellId) -> Text {
+  state.edit_bell(id, bell => bell.hang(turn.player))
+  "Every tone is within tolerance. Bell {id} is hoisted into the tower, and will ring every hour."
 }

@@ -102,3 +102,42 @@ test "full hands can't be given a bell, and scrapping one frees them" {
   expect game.play("ann", "show 1").starts_with("Bell 1 (do) is on the scrap heap.")
   expect game.play("bo", "adopt 1") fails Refusal.not_left
 }
+
+// ## The tower
+
+test "the tower refuses a rough bell, and names the tones at fault" {
+  var game = Game()
+  _ = game.play("ann", "cast do")
+  expect game.play("ann", "offer 1") fails Refusal.out_of_tolerance([
+    :hum,
+    :prime,
+    :tierce,
+    :quint,
+    :nominal,
+  ])
+  expect game.play("ann", "tower").starts_with("No bells")
+}
+
+test "an overcut bell is rescued at the lip, and the tower credits both tuners" {
+  var game = Game()
+  _ = game.make_true_bell("ann", :mi)
+  game.play_all("ann", ["cut bow 2", "hand 1 bo"])
+  expect game.play("bo", "offer 1") fails Refusal.out_of_tolerance([:nominal])
+  game.play_all("bo", ["mount 1", "cut lip 2"])
+  expect game.play("ann", "offer 1") fails Refusal.not_yours
+  expect game.play("bo", "offer 1").starts_with("Every tone is within tolerance.")
+  expect game.play("ann", "tower")
+    == "In the tower:\n  Bell 1 (mi) is in the tower, tuned by ann, bo."
+}
+
+test "a bell in the tower is beyond anyone's reach" {
+  var game = Game()
+  _ = game.make_true_bell("ann", :do)
+  _ = game.play("ann", "offer 1")
+  expect game.play("ann", "cut hip 1") fails Refusal.nothing_mounted
+  expect game.play(
+    "ann",
+    each("mount 1", "scrap 1", "leave 1", "hand 1 bo", "offer 1"),
+  ) fails Refusal.not_yours
+  expect game.play("bo", "adopt 1") fails Refusal.not_left
+}

@@ -4,14 +4,27 @@ import server/store
 import ./casting { Band, Casting, Cut, asked_of }
 import ./player { Name }
 import ./refusal { Refusal }
+import ./scale { Tone, posted_pitch }
 
 pub type BellId = Int
 
 pub data Mount { lathe: Int, last_used: Moment }
 
-pub type Place = bench(keeper: Name) | lathe(keeper: Name, mount: Mount) | yard | scrap_heap
+pub type Place = bench(keeper: Name) | lathe(keeper: Name, mount: Mount) | yard | scrap_heap | tower
 
-pub type Bell { pub readonly casting: Casting, pub readonly place: Place }
+pub type Bell {
+  pub readonly casting: Casting,
+  pub readonly place: Place,
+  pub readonly tuners: List<Name> = [],
+}
+  // Every bell in the tower is in tune.
+  claim if @place is :tower { Tone.all.all(tone => @casting.is_within_tolerance(tone)) }
+
+  // A bell that's in the tower or on the scrap heap stays as it is.
+  claim every method {
+    if old @place is :tower | :scrap_heap { self == old self }
+  }
+
   // Whatever is done to a bell, no metal comes back.
   claim every method { @casting.is_cut_from(old @casting) }
 
@@ -22,7 +35,7 @@ pub fn Bell.new(casting: Casting, keeper: Name) -> Bell { Bell { casting, place:
 pub fn Bell.keeper(self) -> Name? {
   match @place {
     :bench(keeper) | :lathe(keeper, _) => keeper
-    :yard | :scrap_heap => none
+    :yard | :scrap_heap | :tower => none
   }
 }
 
@@ -67,6 +80,7 @@ pub fn Bell.shave(edit self, by: Name, cuts: [Cut], now: Moment) {
   :lathe(_, mount) = @place else fail Refusal.nothing_mounted
   @casting.shave(cuts) catch e { fail Refusal.too_thin(e.band) }
   @place = :lathe(by, Mount { ..mount, last_used: now })
+  _ = @tuners.push_unique(by)
 }
 
 // ## Changing hands
@@ -102,4 +116,23 @@ pub fn Bell.scrap(edit self, by: Name) {
 
   @check_keeper(by)
   @place = :scrap_heap
+}
+
+// ## The tower
+
+pub fn Bell.hang(edit self, by: Name) {
+  // The tower takes a bell from its keeper exactly when every tone is within its tolerance.
+  claim succeeds
+    == ((old self).keeper() == by and every tone: Tone {
+      -tone.tolerance
+        <= (old @casting).pitch(tone) - posted_pitch(old @casting.note, tone)
+        <= tone.tolerance
+    })
+
+  claim self == if succeeds { Bell { ..old self, place: :tower } } else { old self }
+
+  @check_keeper(by)
+  astray = @casting.tones_out_of_tolerance()
+  if not astray.is_empty() { fail Refusal.out_of_tolerance(astray) }
+  @place = :tower
 }

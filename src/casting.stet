@@ -122,12 +122,18 @@ pub fn Casting.pitch(self, tone: Tone) -> Tenths {
   posted_pitch(@note, tone) + (sharpness + 500).floor_div(1000)
 }
 
-pub fn Casting.tones_out_of_tolerance(self) -> List<Tone> {
-  Tone.all.filter(tone => (@pitch(tone) - posted_pitch(@note, tone)).abs() > tone.tolerance)
+pub fn Casting.is_within_tolerance(self, tone: Tone) -> Bool {
+  wanted = posted_pitch(@note, tone)
+  wanted - tone.tolerance <= @pitch(tone) <= wanted + tone.tolerance
 }
 
-// The cuts that make a new casting true. Players have to find them by ear.
-fn Casting.ideal_cuts(self) -> List<Cut> {
+pub fn Casting.tones_out_of_tolerance(self) -> List<Tone> {
+  Tone.all.filter(tone => not @is_within_tolerance(tone))
+}
+
+// The cuts that make a new casting true. This is for proofs and tests, since players have to find
+// them by ear.
+pub fn Casting.ideal_cuts(self) -> List<Cut> {
   claim every band: Band { asked_of(band, result) == @rings[Int(band)].pour.surplus }
 
   var cuts = List<Cut>()

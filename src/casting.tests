@@ -59,3 +59,18 @@ test "single shavings in any order sound like the whole cuts" (seed: Int, shuffl
   for single in singles { piecemeal.shave([single]) }
   expect piecemeal.pitches() == whole.pitches()
 }
+
+test "a tone may be at the edge of its tolerance, sharp or flat, and no further" {
+  var sharp = plain()
+  sharp.shave(sharp.ideal_cuts().filter(cut => cut.band is not :crown))
+  sharp.shave([Cut { band: :crown, shavings: 17 }])
+  expect sharp.pitch(:hum) == 1205 and sharp.tones_out_of_tolerance() == [:hum]
+  sharp.shave([Cut { band: :crown, shavings: 1 }])
+  expect sharp.pitch(:hum) == 1203 and sharp.tones_out_of_tolerance() == []
+
+  var flat = copy sharp
+  flat.shave([Cut { band: :crown, shavings: 4 }])
+  expect flat.pitch(:hum) == 1197 and flat.tones_out_of_tolerance() == []
+  flat.shave([Cut { band: :crown, shavings: 1 }])
+  expect flat.pitch(:hum) == 1196 and flat.tones_out_of_tolerance() == [:hum]
+}

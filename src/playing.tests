@@ -1,8 +1,10 @@
 // Helpers for tests that play the game on a plain State, with no server.
 import ./actions { Turn }
+import ./bell { BellId }
 import ./player { Name, Player }
 import ./protocol
 import ./queries
+import ./scale { Note }
 import ./state { State }
 
 pub data Game { state: State, now: Moment = Moment.epoch(), seed: Int = 1 }
@@ -29,4 +31,15 @@ pub fn Game.play(edit self, player: Name, line: Str) -> Text {
 
 pub fn Game.play_all(edit self, player: Name, lines: [Str]) {
   for line in lines { _ = @play(player, line) }
+}
+
+// Casts and mounts a bell, and cuts it exactly true.
+pub fn Game.make_true_bell(edit self, player: Name, note: Note) -> BellId {
+  id = @state.bells.size() + 1
+  @play_all(player, ["cast {note.label}", "mount {id}"])
+  for cut in @state.bell(id).casting.ideal_cuts() {
+    _ = @play(player, "cut {cut.band.name} {cut.shavings}")
+  }
+
+  id
 }

@@ -19,6 +19,8 @@ pub table Verb | arguments: Str  | summary: Str {
   yard         | "[BEFORE]"      | "see the lathes, and the bells left for anyone"
   adopt        | "BELL"          | "take on a bell that was left in the yard"
   scrap        | "BELL"          | "break up a ruined bell, for good"
+  offer        | "BELL"          | "ask the tower to accept one of your bells"
+  tower        | "[BEFORE]"      | "see the bells that hang there"
   help         | ""              | "see this list"
   quit         | ""              | "go home (your work is saved)"
 }
@@ -35,6 +37,7 @@ pub type Action =
   | leave(BellId)
   | adopt(BellId)
   | scrap(BellId)
+  | offer(BellId)
 
 pub type Query =
   | bells
@@ -42,6 +45,7 @@ pub type Query =
   | strike
   | listen(Tone, List<Fork>)
   | yard(before: BellId?)
+  | tower(before: BellId?)
   | help
 
 pub type Command = action(Action) | query(Query) | quit
@@ -86,6 +90,9 @@ fn parse_arguments(verb: Verb, text: Str) -> Command? {
     (:yard, [id]) => :query(:yard(try parse_number(id)))
     (:adopt, [id]) => :action(:adopt(try parse_number(id)))
     (:scrap, [id]) => :action(:scrap(try parse_number(id)))
+    (:offer, [id]) => :action(:offer(try parse_number(id)))
+    (:tower, []) => :query(:tower(none))
+    (:tower, [id]) => :query(:tower(try parse_number(id)))
     (:help, _) => :query(:help)
     (:quit, []) => :quit
     else => none

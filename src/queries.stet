@@ -17,6 +17,7 @@ pub fn run(state: State, player: Name, query: Query) -> Text fails Refusal {
     :strike => strike(mounted_casting(state, player))
     :listen(tone, against) => listen(mounted_casting(state, player), tone, against)
     :yard(before) => list_yard(state, before)
+    :tower(before) => list_tower(state, before)
     :help => Verb.all.map(verb => "{verb.usage().pad_end(22)}{verb.summary}").join("\n")
   }
 }
@@ -27,6 +28,7 @@ fn summary(id: BellId, bell: Bell) -> Text {
     :lathe(keeper, mount) => "with {keeper} on lathe {mount.lathe}"
     :yard => "in the yard, for anyone to adopt"
     :scrap_heap => "on the scrap heap"
+    :tower => "in the tower, tuned by {bell.tuners.join(", ")}"
   }
 
   "Bell {id} ({bell.casting.note.label}) is {place}."
@@ -54,6 +56,17 @@ fn list_yard(state: State, before: BellId?) -> Text {
     .map(row => (row.key(), summary(row.key(), row.value())))
   if left.is_empty() { return "{lathes}\nNo bells are waiting for a keeper." }
   "{lathes}\n{pages.render("Waiting for a keeper:", left, "yard")}"
+}
+
+fn list_tower(state: State, before: BellId?) -> Text {
+  hung = state.bells
+    .all_by(it => it.in_tower)
+    .before(before)
+    .reversed()
+    .limit(pages.rows_to_fetch)
+    .map(row => (row.key(), summary(row.key(), row.value())))
+  if hung.is_empty() { return "No bells to list. The tower's beams are waiting." }
+  pages.render("In the tower:", hung, "tower")
 }
 
 fn show(id: BellId, bell: Bell) -> Text {

@@ -1,5 +1,6 @@
 // Why the yard turned a command down. A refused command changes nothing.
 import ./casting { Band }
+import ./scale { Tone }
 
 pub type Refusal =
   | no_such_bell(Int)
@@ -11,6 +12,7 @@ pub type Refusal =
   | nothing_mounted
   | lathes_busy
   | too_thin(Band)
+  | out_of_tolerance(List<Tone>)
 
 pub fn Refusal.explain(self) -> Text {
   match self {
@@ -23,5 +25,7 @@ pub fn Refusal.explain(self) -> Text {
     :nothing_mounted => "you have no bell on a lathe. Mount one first."
     :lathes_busy => "every lathe is in use. One comes free when it has stood idle for a while."
     :too_thin(band) => "that would leave the {band.name} too thin. Nothing was cut."
+    :out_of_tolerance(tones) =>
+      "the tower finds these out of tolerance: {tones.map(tone => tone.name).join(", ")}."
   }
 }

@@ -9,6 +9,7 @@ pub data BellIndexes {
   keeper: store.Index<Name>,
   lathe: store.Index<Int>,
   in_yard: store.Index<BellId>,
+  in_tower: store.Index<BellId>,
 }
 
 pub BellIndexes is store.Indexes<BellId, Bell> {
@@ -20,6 +21,7 @@ pub BellIndexes is store.Indexes<BellId, Bell> {
         @lathe.add_unique(mount.lathe)
       }
       :yard => @in_yard.add(id)
+      :tower => @in_tower.add(id)
       :scrap_heap => {}
     }
   }
@@ -45,6 +47,9 @@ pub State is saved_state.Stored {
     })
 
     tx.guard_rule("removed metal never returns", metal_stays_off)
+
+    tower_is_fixed = after.bells.all_old_rows(before.bells, bell => bell.place is not :tower)
+    tx.guard_rule("a bell in the tower never changes", tower_is_fixed)
   }
 }
 
