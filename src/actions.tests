@@ -127,7 +127,7 @@ test "an overcut bell is rescued at the lip, and the tower credits both tuners" 
   expect game.play("ann", "offer 1") fails Refusal.not_yours
   expect game.play("bo", "offer 1").starts_with("Every tone is within tolerance.")
   expect game.play("ann", "tower")
-    == "In the tower:\n  Bell 1 (mi) is in the tower, tuned by ann, bo."
+    == "In the tower:\n  Bell 1 (mi) is in the tower, tuned by ann, bo.\nNo two of them disagree."
 }
 
 test "a bell in the tower is beyond anyone's reach" {

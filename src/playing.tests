@@ -33,13 +33,17 @@ pub fn Game.play_all(edit self, player: Name, lines: [Str]) {
   for line in lines { _ = @play(player, line) }
 }
 
-// Casts and mounts a bell, and cuts it exactly true.
-pub fn Game.make_true_bell(edit self, player: Name, note: Note) -> BellId {
+// Casts and mounts a bell, and cuts each band as many shavings past true as `slips` says.
+pub fn Game.make_bell(edit self, player: Name, note: Note, slips: [Int; 6]) -> BellId {
   id = @state.bells.size() + 1
   @play_all(player, ["cast {note.label}", "mount {id}"])
   for cut in @state.bell(id).casting.ideal_cuts() {
-    _ = @play(player, "cut {cut.band.name} {cut.shavings}")
+    _ = @play(player, "cut {cut.band.name} {cut.shavings + slips[Int(cut.band)]}")
   }
 
   id
+}
+
+pub fn Game.make_true_bell(edit self, player: Name, note: Note) -> BellId {
+  @make_bell(player, note, [0; 6])
 }

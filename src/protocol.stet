@@ -20,7 +20,8 @@ pub table Verb | arguments: Str  | summary: Str {
   adopt        | "BELL"          | "take on a bell that was left in the yard"
   scrap        | "BELL"          | "break up a ruined bell, for good"
   offer        | "BELL"          | "ask the tower to accept one of your bells"
-  tower        | "[BEFORE]"      | "see the bells that hang there"
+  tower        | "[BEFORE]"      | "see the bells that hang there, and hear them all"
+  ring         | "BELL BELL"     | "ring two of them together"
   help         | ""              | "see this list"
   quit         | ""              | "go home (your work is saved)"
 }
@@ -46,6 +47,7 @@ pub type Query =
   | listen(Tone, List<Fork>)
   | yard(before: BellId?)
   | tower(before: BellId?)
+  | ring(BellId, BellId)
   | help
 
 pub type Command = action(Action) | query(Query) | quit
@@ -93,6 +95,7 @@ fn parse_arguments(verb: Verb, text: Str) -> Command? {
     (:offer, [id]) => :action(:offer(try parse_number(id)))
     (:tower, []) => :query(:tower(none))
     (:tower, [id]) => :query(:tower(try parse_number(id)))
+    (:ring, [first, second]) => :query(:ring(try parse_number(first), try parse_number(second)))
     (:help, _) => :query(:help)
     (:quit, []) => :quit
     else => none

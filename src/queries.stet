@@ -8,6 +8,7 @@ import ./protocol { Query, Verb }
 import ./refusal { Refusal }
 import ./scale { Tone, decimal, posted_pitch }
 import ./state { State }
+import ./tower
 
 // Returns the reply.
 pub fn run(state: State, player: Name, query: Query) -> Text fails Refusal {
@@ -18,6 +19,7 @@ pub fn run(state: State, player: Name, query: Query) -> Text fails Refusal {
     :listen(tone, against) => listen(mounted_casting(state, player), tone, against)
     :yard(before) => list_yard(state, before)
     :tower(before) => list_tower(state, before)
+    :ring(first, second) => tower.ring_together(state, first, second)
     :help => Verb.all.map(verb => "{verb.usage().pad_end(22)}{verb.summary}").join("\n")
   }
 }
@@ -66,7 +68,7 @@ fn list_tower(state: State, before: BellId?) -> Text {
     .limit(pages.rows_to_fetch)
     .map(row => (row.key(), summary(row.key(), row.value())))
   if hung.is_empty() { return "No bells to list. The tower's beams are waiting." }
-  pages.render("In the tower:", hung, "tower")
+  "{pages.render("In the tower:", hung, "tower")}\n{tower.ring_all(state)}"
 }
 
 fn show(id: BellId, bell: Bell) -> Text {

@@ -8,6 +8,7 @@ pub type Refusal =
   | hands_full(keeper: Text)
   | not_yours
   | already_yours
+  | not_hung(Int)
   | not_left
   | nothing_mounted
   | lathes_busy
@@ -21,6 +22,7 @@ pub fn Refusal.explain(self) -> Text {
     :hands_full(keeper) => "{keeper} already keeps as many unfinished bells as anyone may."
     :not_yours => "that bell isn't in your keeping."
     :already_yours => "that bell is in your keeping already."
+    :not_hung(id) => "bell {id} isn't in the tower."
     :not_left => "that bell hasn't been left in the yard."
     :nothing_mounted => "you have no bell on a lathe. Mount one first."
     :lathes_busy => "every lathe is in use. One comes free when it has stood idle for a while."

@@ -4,12 +4,14 @@ import server/store
 import ./bell { Bell, BellId }
 import ./player { Name, Player }
 import ./refusal { Refusal }
+import ./scale { Tenths, Tone, posted_pitch }
 
 pub data BellIndexes {
   keeper: store.Index<Name>,
   lathe: store.Index<Int>,
   in_yard: store.Index<BellId>,
   in_tower: store.Index<BellId>,
+  voices: store.Index<(Tenths, Tenths)>,  // each tone in the tower, by posted and actual pitch
 }
 
 pub BellIndexes is store.Indexes<BellId, Bell> {
@@ -21,7 +23,12 @@ pub BellIndexes is store.Indexes<BellId, Bell> {
         @lathe.add_unique(mount.lathe)
       }
       :yard => @in_yard.add(id)
-      :tower => @in_tower.add(id)
+      :tower => {
+        @in_tower.add(id)
+        for tone in Tone.all {
+          @voices.add((posted_pitch(bell.casting.note, tone), bell.casting.pitch(tone)))
+        }
+      }
       :scrap_heap => {}
     }
   }
@@ -54,6 +61,12 @@ pub State is saved_state.Stored {
 }
 
 pub fn State.bell(self, id: BellId) -> Bell { @bells.get(id) else fail Refusal.no_such_bell(id) }
+
+pub fn State.hung_bell(self, id: BellId) -> Bell {
+  bell = @bell(id)
+  if bell.place is not :tower { fail Refusal.not_hung(id) }
+  bell
+}
 
 pub fn State.bells_kept_by(self, player: Name) -> List<(BellId, Bell)> {
   @bells.all_with_key(it => it.keeper, player).to_list()

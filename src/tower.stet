@@ -1,0 +1,79 @@
+// How the tower's bells sound together. Two bells disagree when they should share a pitch and
+// don't quite, which can happen even though each is within tolerance.
+import ./bell { Bell, BellId }
+import ./scale { Note, Tenths, Tone, decimal, posted_pitch }
+import ./state { State }
+
+// One tone of one bell.
+data Voice { bell: BellId, tone: Tone, posted: Tenths, pitch: Tenths }
+
+data Disagreement { flatter: Voice, sharper: Voice }
+
+fn voices(id: BellId, bell: Bell) -> List<Voice> {
+  Tone.all.map(tone => Voice {
+    bell: id,
+    tone,
+    posted: posted_pitch(bell.casting.note, tone),
+    pitch: bell.casting.pitch(tone),
+  })
+}
+
+fn disagreement(a: Voice, b: Voice) -> Disagreement? {
+  if a.posted != b.posted or a.pitch == b.pitch { return none }
+  if a.pitch < b.pitch {
+    Disagreement { flatter: a, sharper: b }
+  } else {
+    Disagreement { flatter: b, sharper: a }
+  }
+}
+
+fn Disagreement.describe(self) -> Text {
+  pulses = (@sharper.pitch - @flatter.pitch).with_noun("pulse", "pulses")
+  "{decimal(@flatter.posted)} Hz, {pulses}: bell {@flatter.bell}'s {@flatter.tone.name} is flat of "
+    + "bell {@sharper.bell}'s {@sharper.tone.name}"
+}
+
+fn report(found: [Disagreement], if_none: Str) -> Text {
+  if found.is_empty() { return if_none }
+  var text = "They disagree, and you count the pulses for ten seconds:"
+  for each_one in found { text.add("\n  {each_one.describe()}") }
+  text
+}
+
+// ## Two bells
+
+pub fn ring_together(state: State, first: BellId, second: BellId) -> Text {
+  ours = voices(first, state.hung_bell(first))
+  theirs = voices(second, state.hung_bell(second))
+  found = ours.flat_map(a => theirs.filter_map(b => disagreement(a, b)))
+  "You ring bells {first} and {second} together. {report(found, "Nothing pulses between them.")}"
+}
+
+// ## The whole tower
+
+fn all_posted_pitches() -> List<Tenths> {
+  var pitches = Note.all.flat_map(note => Tone.all.map(tone => posted_pitch(note, tone))).sorted()
+  pitches.dedup()
+  pitches
+}
+
+const posted_pitches: List<Tenths> = all_posted_pitches()
+
+// Returns the two voices that are furthest apart, at each pitch where any two differ. So the report
+// stays short, and takes two lookups for each pitch, however many bells there are.
+fn widest_disagreements(state: State) -> List<Disagreement> {
+  posted_pitches.filter_map(posted => {
+    flattest = state.bells.all_by(it => it.voices).under(posted).limit(1).to_list()
+    sharpest = state.bells.all_by(it => it.voices).under(posted).reversed().limit(1).to_list()
+    disagreement(voice_at(posted, try flattest.first()), voice_at(posted, try sharpest.first()))
+  })
+}
+
+fn voice_at(posted: Tenths, row: (BellId, Bell)) -> Voice {
+  voices(row.0, row.1).first_where(voice => voice.posted == posted)
+    else panic("a bell is indexed only under its own tones")
+}
+
+pub fn ring_all(state: State) -> Text {
+  report(widest_disagreements(state), "No two of them disagree.")
+}
