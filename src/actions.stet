@@ -2,6 +2,7 @@
 // command is refused.
 import ./bell { Bell, BellId, Mount }
 import ./casting { Band, Casting, Cut }
+import ./notebook { Entry, Topic }
 import ./player { Name }
 import ./protocol { Action }
 import ./refusal { Refusal }
@@ -27,6 +28,7 @@ pub fn run(edit state: State, turn: Turn, action: Action) -> Text fails Refusal 
     :adopt(id) => adopt(edit state, turn, id)
     :scrap(id) => scrap(edit state, turn, id)
     :offer(id) => offer(edit state, turn, id)
+    :note(topic, text) => pin_note(edit state, turn, topic, text)
   }
 }
 
@@ -42,6 +44,12 @@ fn cast(edit state: State, turn: Turn, note: Note) -> Text {
   state.bells.insert(id, Bell(Casting.rough(note, turn.seed), turn.player))
   check_quota(state, turn.player)
   "You break the mold off bell {id}, a rough {note.label}, and set it on your bench."
+}
+
+fn pin_note(edit state: State, turn: Turn, topic: Topic, text: Str) -> Text {
+  state.check_topic(topic)
+  state.notebook.add(topic, Entry { author: turn.player, text })
+  "Your note on {topic.title()} is pinned up."
 }
 
 // ## At the lathe

@@ -2,28 +2,31 @@
 import ./bell { BellId }
 import ./casting { Band, Cut, Shavings }
 import ./forks { Fork }
+import ./notebook { Topic }
 import ./player { Name, parse_name }
 import ./scale { Note, Tone }
 
-pub table Verb | arguments: Str  | summary: Str {
-  cast         | "NOTE"          | "pour a rough bell: do re mi fa sol la ti high-do"
-  bells        | ""              | "list the bells that you keep"
-  show         | "BELL"          | "see a bell's wall, and the tones wanted of it"
-  mount        | "BELL"          | "put one of your bells on a lathe"
-  unmount      | ""              | "put it back on your bench"
-  strike       | ""              | "hear which fork each of its tones is nearest"
-  listen       | "TONE FORK ..." | "count a tone's pulses against forks (100, 105 ... 1000)"
-  cut          | "BAND N ..."    | "shave N tenths of a millimeter off each band named"
-  hand         | "BELL PLAYER"   | "hand an unfinished bell to another player"
-  leave        | "BELL"          | "leave it in the yard for anyone to finish"
-  yard         | "[BEFORE]"      | "see the lathes, and the bells left for anyone"
-  adopt        | "BELL"          | "take on a bell that was left in the yard"
-  scrap        | "BELL"          | "break up a ruined bell, for good"
-  offer        | "BELL"          | "ask the tower to accept one of your bells"
-  tower        | "[BEFORE]"      | "see the bells that hang there, and hear them all"
-  ring         | "BELL BELL"     | "ring two of them together"
-  help         | ""              | "see this list"
-  quit         | ""              | "go home (your work is saved)"
+pub table Verb | arguments: Str       | summary: Str {
+  cast         | "NOTE"               | "pour a rough bell: do re mi fa sol la ti high-do"
+  bells        | ""                   | "list the bells that you keep"
+  show         | "BELL"               | "see a bell's wall, and the tones wanted of it"
+  mount        | "BELL"               | "put one of your bells on a lathe"
+  unmount      | ""                   | "put it back on your bench"
+  strike       | ""                   | "hear which fork each of its tones is nearest"
+  listen       | "TONE FORK ..."      | "count a tone's pulses against forks (100, 105 ... 1000)"
+  cut          | "BAND N ..."         | "shave N tenths of a millimeter off each band named"
+  note         | "BELL|yard TEXT"     | "pin up a note for everyone"
+  notes        | "BELL|yard [BEFORE]" | "read the notes"
+  hand         | "BELL PLAYER"        | "hand an unfinished bell to another player"
+  leave        | "BELL"               | "leave it in the yard for anyone to finish"
+  yard         | "[BEFORE]"           | "see the lathes, and the bells left for anyone"
+  adopt        | "BELL"               | "take on a bell that was left in the yard"
+  scrap        | "BELL"               | "break up a ruined bell, for good"
+  offer        | "BELL"               | "ask the tower to accept one of your bells"
+  tower        | "[BEFORE]"           | "see the bells that hang there, and hear them all"
+  ring         | "BELL BELL"          | "ring two of them together"
+  help         | ""                   | "see this list"
+  quit         | ""                   | "go home (your work is saved)"
 }
 
 pub fn Verb.usage(self) -> Text { "{@name} {@arguments}".trim_end() }
@@ -39,6 +42,7 @@ pub type Action =
   | adopt(BellId)
   | scrap(BellId)
   | offer(BellId)
+  | note(Topic, Text)
 
 pub type Query =
   | bells
@@ -48,6 +52,7 @@ pub type Query =
   | yard(before: BellId?)
   | tower(before: BellId?)
   | ring(BellId, BellId)
+  | notes(Topic, before: Int?)
   | help
 
 pub type Command = action(Action) | query(Query) | quit
@@ -86,6 +91,9 @@ fn parse_arguments(verb: Verb, text: Str) -> Command? {
     (:listen, [tone, _, ..]) =>
       :query(:listen(try Tone.from_name(tone), try parse_forks(words[1..])))
     (:cut, [_, ..]) => :action(:cut(try parse_cuts(words)))
+    (:note, [topic, _, ..]) => :action(:note(try parse_topic(topic), text[topic.size..].trim()))
+    (:notes, [topic]) => :query(:notes(try parse_topic(topic), none))
+    (:notes, [topic, number]) => :query(:notes(try parse_topic(topic), try parse_number(number)))
     (:hand, [id, name]) => :action(:hand(try parse_number(id), try parse_name(name)))
     (:leave, [id]) => :action(:leave(try parse_number(id)))
     (:yard, []) => :query(:yard(none))
@@ -119,6 +127,10 @@ fn parse_forks(words: [Str]) -> List<Fork>? {
   var forks = List<Fork>()
   for word in words { forks.push(try Fork.of(try parse_number(word))) }
   forks
+}
+
+fn parse_topic(word: Str) -> Topic? {
+  if word == "yard" { :yard } else { :bell(try parse_number(word)) }
 }
 
 fn parse_note(word: Str) -> Note? { Note.all.first_where(note => note.label == word) }

@@ -14,13 +14,17 @@ import ./tower
 pub fn run(state: State, player: Name, query: Query) -> Text fails Refusal {
   match query {
     :bells => list_kept(state, player)
-    :show(id) => show(id, state.bell(id))
+    :show(id) => show(state, id)
     :strike => strike(mounted_casting(state, player))
     :listen(tone, against) => listen(mounted_casting(state, player), tone, against)
     :yard(before) => list_yard(state, before)
     :tower(before) => list_tower(state, before)
     :ring(first, second) => tower.ring_together(state, first, second)
-    :help => Verb.all.map(verb => "{verb.usage().pad_end(22)}{verb.summary}").join("\n")
+    :notes(topic, before) => {
+      state.check_topic(topic)
+      state.notebook.page(topic, before)
+    }
+    :help => Verb.all.map(verb => "{verb.usage().pad_end(26)}{verb.summary}").join("\n")
   }
 }
 
@@ -71,7 +75,8 @@ fn list_tower(state: State, before: BellId?) -> Text {
   "{pages.render("In the tower:", hung, "tower")}\n{tower.ring_all(state)}"
 }
 
-fn show(id: BellId, bell: Bell) -> Text {
+fn show(state: State, id: BellId) -> Text {
+  bell = state.bell(id)
   var reply = "{summary(id, bell)}\n  band      wall (mm)  shavings off  shavings left"
   for band in Band.all {
     wall = bell.casting.thickness(band)
@@ -86,6 +91,11 @@ fn show(id: BellId, bell: Bell) -> Text {
   for tone in Tone.all {
     wanted = decimal(posted_pitch(bell.casting.note, tone))
     reply.add("\n  {tone.name.pad_end(9)}{wanted} Hz, give or take {decimal(tone.tolerance)}")
+  }
+
+  notes = state.notebook.count(:bell(id))
+  if notes > 0 {
+    reply.add("\nIt has {notes.with_noun("note", "notes")}. To read them: notes {id}")
   }
 
   reply

@@ -2,6 +2,7 @@
 import server/saved_state
 import server/store
 import ./bell { Bell, BellId }
+import ./notebook { Notebook, Topic }
 import ./player { Name, Player }
 import ./refusal { Refusal }
 import ./scale { Tenths, Tone, posted_pitch }
@@ -37,6 +38,7 @@ pub BellIndexes is store.Indexes<BellId, Bell> {
 pub type State {
   pub players: store.Table<Name, Player> = store.Table(),
   pub bells: store.Table<BellId, Bell, store.InMemory, BellIndexes> = store.Table(),
+  pub notebook: Notebook = Notebook(),
 }
 
 pub State is store.Tables
@@ -79,4 +81,8 @@ pub fn State.edit_bell(edit self, id: BellId, change: fn(edit Bell) fails Refusa
 // A player has one lathe at most.
 pub fn State.mounted_by(self, player: Name) -> (BellId, Bell)? {
   @bells_kept_by(player).first_where(((_, bell)) => bell.place is :lathe(_, _))
+}
+
+pub fn State.check_topic(self, topic: Topic) {
+  if topic is :bell(id) and not @bells.has(id) { fail Refusal.no_such_bell(id) }
 }
