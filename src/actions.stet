@@ -32,6 +32,11 @@ pub fn run(edit state: State, turn: Turn, action: Action) -> Text fails Refusal 
   }
 }
 
+// Tells the other players what this one did.
+fn announce(edit state: State, turn: Turn, deed: Str) {
+  state.news.announce(turn.player, "{turn.player} {deed}")
+}
+
 // Call this after giving the player a bell.
 fn check_quota(state: State, player: Name) {
   if state.bells.count_by(it => it.keeper, player) > max_bells_kept {
@@ -43,12 +48,14 @@ fn cast(edit state: State, turn: Turn, note: Note) -> Text {
   id = state.bells.size() + 1  // Bells are never removed.
   state.bells.insert(id, Bell(Casting.rough(note, turn.seed), turn.player))
   check_quota(state, turn.player)
+  announce(edit state, turn, "casts bell {id}, a rough {note.label}.")
   "You break the mold off bell {id}, a rough {note.label}, and set it on your bench."
 }
 
 fn pin_note(edit state: State, turn: Turn, topic: Topic, text: Str) -> Text {
   state.check_topic(topic)
   state.notebook.add(topic, Entry { author: turn.player, text })
+  announce(edit state, turn, "notes on {topic.title()}: {text}")
   "Your note on {topic.title()} is pinned up."
 }
 
@@ -60,13 +67,13 @@ fn mount(edit state: State, turn: Turn, id: BellId) -> Text {
     state.edit_bell(earlier, bell => bell.unmount())
   }
 
-  lathe = clear_a_lathe(edit state, turn.now)
+  lathe = clear_a_lathe(edit state, turn)
   state.edit_bell(id, bell => bell.mount(turn.player, Mount { lathe, last_used: turn.now }))
   "Bell {id} turns on lathe {lathe}."
 }
 
 // Returns an empty lathe. If there's none, it clears the one that has been idle the longest.
-fn clear_a_lathe(edit state: State, now: Moment) -> Int {
+fn clear_a_lathe(edit state: State, turn: Turn) -> Int {
   var in_use = List<(BellId, Mount)>()
   for lathe in 1..=lathe_count {
     (id, bell) = state.bells.find(it => it.lathe, lathe) else return lathe
@@ -75,8 +82,13 @@ fn clear_a_lathe(edit state: State, now: Moment) -> Int {
   }
 
   (id, idlest) = in_use.min_by(((_, mounted)) => mounted.last_used) else panic("there are lathes")
-  if now - idlest.last_used < lathe_idle_limit { fail Refusal.lathes_busy }
+  if turn.now - idlest.last_used < lathe_idle_limit { fail Refusal.lathes_busy }
   state.edit_bell(id, bell => bell.unmount())
+  announce(
+    edit state,
+    turn,
+    "needs idle lathe {idlest.lathe}, so bell {id} goes back to its bench.",
+  )
   idlest.lathe
 }
 
@@ -108,22 +120,26 @@ fn hand_over(edit state: State, turn: Turn, id: BellId, to: Name) -> Text {
   if not state.players.has(to) { fail Refusal.no_such_player(to) }
   state.edit_bell(id, bell => bell.hand_over(turn.player, to))
   check_quota(state, to)
+  announce(edit state, turn, "hands bell {id} to {to}.")
   "Bell {id} is on {to}'s bench now."
 }
 
 fn leave(edit state: State, turn: Turn, id: BellId) -> Text {
   state.edit_bell(id, bell => bell.leave(turn.player))
+  announce(edit state, turn, "leaves bell {id} in the yard, for anyone to finish.")
   "You leave bell {id} in the yard, for anyone to finish."
 }
 
 fn adopt(edit state: State, turn: Turn, id: BellId) -> Text {
   state.edit_bell(id, bell => bell.adopt(turn.player))
   check_quota(state, turn.player)
+  announce(edit state, turn, "adopts bell {id}.")
   "You wheel bell {id} to your bench."
 }
 
 fn scrap(edit state: State, turn: Turn, id: BellId) -> Text {
   state.edit_bell(id, bell => bell.scrap(turn.player))
+  announce(edit state, turn, "scraps bell {id}.")
   "One blow of the sledge, and bell {id} is scrap."
 }
 
@@ -131,5 +147,6 @@ fn scrap(edit state: State, turn: Turn, id: BellId) -> Text {
 
 fn offer(edit state: State, turn: Turn, id: BellId) -> Text {
   state.edit_bell(id, bell => bell.hang(turn.player))
+  announce(edit state, turn, "hangs bell {id} ({state.bell(id).casting.note.label}) in the tower!")
   "Every tone is within tolerance. Bell {id} is hoisted into the tower, and will ring every hour."
 }

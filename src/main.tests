@@ -164,3 +164,30 @@ test "when two players adopt a bell at once, only one gets it" {
     expect replies.count(reply => reply.contains("No: that bell hasn't been left")) == 1
   })
 }
+
+// ## News
+
+test "others hear of a handover at once, and its receiver is reminded on coming back" {
+  with_server(() => {
+    join("bo")
+    join_and_mount("ann")
+    expect receive("bo") == "* ann casts bell 1, a rough do."
+
+    expect send("ann", "note 1 mind the hum") == "Your note on bell 1 is pinned up."
+    expect send("ann", "hand 1 bo") == "Bell 1 is on bo's bench now."
+    expect send("ann", "scrap 1") == "No: that bell isn't in your keeping."
+    expect receive("bo") == "* ann notes on bell 1: mind the hum\n\n* ann hands bell 1 to bo."
+    expect knock("later", "login bo tin and copper").ends_with("\nBell 1 (do) is on bo's bench.")
+  })
+}
+
+test "news doesn't disturb a line that's half typed" {
+  with_server(() => {
+    join("ann")
+    join("bo")
+    _ = write_bytes("bo", "bel", 1s)
+    _ = send("ann", "cast re")
+    expect receive("bo") == "* ann casts bell 1, a rough re."
+    expect send("bo", "ls") == "You keep no bells."
+  })
+}

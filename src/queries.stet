@@ -40,7 +40,7 @@ fn summary(id: BellId, bell: Bell) -> Text {
   "Bell {id} ({bell.casting.note.label}) is {place}."
 }
 
-fn list_kept(state: State, player: Name) -> Text {
+pub fn list_kept(state: State, player: Name) -> Text {
   kept = state.bells_kept_by(player)
   if kept.is_empty() { return "You keep no bells." }
   kept.map(((id, bell)) => summary(id, bell)).join("\n")

@@ -2,6 +2,7 @@
 import server/saved_state
 import server/store
 import ./bell { Bell, BellId }
+import ./news { News }
 import ./notebook { Notebook, Topic }
 import ./player { Name, Player }
 import ./refusal { Refusal }
@@ -39,6 +40,7 @@ pub type State {
   pub players: store.Table<Name, Player> = store.Table(),
   pub bells: store.Table<BellId, Bell, store.InMemory, BellIndexes> = store.Table(),
   pub notebook: Notebook = Notebook(),
+  pub news: News = News(),
 }
 
 pub State is store.Tables

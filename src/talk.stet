@@ -1,4 +1,5 @@
-// Handles one connection. Each reply ends with an empty line.
+// Handles one connection. Each reply ends with an empty line. So does each item of news,
+// which begins with "* " and never comes in the middle of a reply.
 import error
 import net
 import tasks
@@ -28,18 +29,36 @@ pub const options: listener.Options = listener.Options {
 pub fn handle_connection(edit connection: listener.Connection) {
   player = gate.admit(edit connection) else return
   connection.idle_timeout = forever  // A player may only listen. TCP keepalive drops a dead one.
-  connection.send("Welcome, {player}. Type help for the commands.\n\n")
+  var told = database.state().news.latest
+  kept = queries.list_kept(database.state(), player)
+  connection.send("Welcome, {player}. Type help for the commands.\n{kept}\n\n")
   loop {
-    connection.mark_idle()
-    line = connection.read_line(max_line_size) catch :too_long {
-      connection.skip_line()
-      connection.send("No: a line can have {max_line_size} bytes at most.\n\n")
-      continue
-    }
-
+    connection.send(take_news(edit told, player))
+    line = read_line_or_news(edit connection, told) else continue
     if line.trim().is_empty() { continue }
     reply = respond(player, line) else return connection.send("Goodbye.\n\n")
     connection.send("{reply}\n\n")
+  }
+}
+
+fn take_news(edit told: Int, player: Name) -> Text {
+  state = database.state()
+  text = state.news.since(told, player)
+  told = state.news.latest
+  text
+}
+
+// Returns none if there's news first, or if the line is too long.
+fn read_line_or_news(edit connection: listener.Connection, told: Int) -> List<u8>? {
+  news = database.watch(state => state.news.latest > told) catch _ {
+    fail listener.EndReason.aborted
+  }
+
+  connection.mark_idle()
+  connection.read_line_or(max_line_size, news.key, () => news.is_due()) catch :too_long {
+    connection.skip_line()
+    connection.send("No: a line can have {max_line_size} bytes at most.\n\n")
+    none
   }
 }
 
