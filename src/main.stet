@@ -8,6 +8,7 @@ import tasks
 import server/account
 import server/listener
 import server/saved_state
+import ./hours
 import ./state { database }
 import ./talk
 
@@ -24,6 +25,7 @@ fn serve(address: net.Address) {
     port => Console.line("listening on {address.line_with_port(port)}"),
     connection => talk.handle_connection(edit connection),
     talk.send_goodbye,
+    background: hours.keep_time,
   )
   if not has_listened { tasks.quit(1) }
 }

@@ -1,11 +1,16 @@
 // These tests run the real main on a simulated network, disk and clock.
 import tasks
-import server/scenarios { power_loss, send_sigterm, set_disk_fault, start, wait, write_bytes }
+import server/scenarios {
+  move_clock, power_loss, send_sigterm, set_disk_fault, start, wait, write_bytes,
+}
 
 with scenarios
 
 fn with_server(scenario: fn()) {
-  scenarios.run(main, settings: ["--listen", "127.0.0.1:8090"], scenario)
+  scenarios.run(main, settings: ["--listen", "127.0.0.1:8090"], () => {
+    move_clock(10m)  // A scene begins on the hour, when the tower would play.
+    scenario()
+  })
 }
 
 // Sends a line on the named connection, which stays open, and returns whatever comes back.
@@ -189,5 +194,29 @@ test "news doesn't disturb a line that's half typed" {
     _ = send("ann", "cast re")
     expect receive("bo") == "* ann casts bell 1, a rough re."
     expect send("bo", "ls") == "You keep no bells."
+  })
+}
+
+// ## The hours
+
+test "everyone hears the tower once an hour, and a restart doesn't repeat it" {
+  with_server(() => {
+    join("ann")
+    join("bo")
+    next_hour = (Clock.now() + 1s).round_up(1h)
+    move_clock(next_hour - Clock.now() - 10s)
+    expect receive("ann") == ""
+    wait(10s)
+    heard = receive("ann")
+    expect heard.starts_with("* It's ") and heard.count("empty tower") == 1
+    expect receive("bo") == heard
+
+    power_loss()
+    start([])
+    log_in("back", "ann")
+    wait(58m)
+    expect receive("back") == ""
+    wait(3m)
+    expect receive("back").count("empty tower") == 1
   })
 }

@@ -6,13 +6,14 @@ import ./news { News }
 import ./notebook { Notebook, Topic }
 import ./player { Name, Player }
 import ./refusal { Refusal }
-import ./scale { Tenths, Tone, posted_pitch }
+import ./scale { Note, Tenths, Tone, posted_pitch }
 
 pub data BellIndexes {
   keeper: store.Index<Name>,
   lathe: store.Index<Int>,
   in_yard: store.Index<BellId>,
   in_tower: store.Index<BellId>,
+  hung_note: store.Index<Text>,
   voices: store.Index<(Tenths, Tenths)>,  // each tone in the tower, by posted and actual pitch
 }
 
@@ -27,6 +28,7 @@ pub BellIndexes is store.Indexes<BellId, Bell> {
       :yard => @in_yard.add(id)
       :tower => {
         @in_tower.add(id)
+        @hung_note.add(bell.casting.note.name)
         for tone in Tone.all {
           @voices.add((posted_pitch(bell.casting.note, tone), bell.casting.pitch(tone)))
         }
@@ -41,6 +43,7 @@ pub type State {
   pub bells: store.Table<BellId, Bell, store.InMemory, BellIndexes> = store.Table(),
   pub notebook: Notebook = Notebook(),
   pub news: News = News(),
+  pub last_hour_played: Moment? = none,
 }
 
 pub State is store.Tables
@@ -71,6 +74,8 @@ pub fn State.hung_bell(self, id: BellId) -> Bell {
   if bell.place is not :tower { fail Refusal.not_hung(id) }
   bell
 }
+
+pub fn State.count_hung(self, note: Note) -> Int { @bells.count_by(it => it.hung_note, note.name) }
 
 pub fn State.bells_kept_by(self, player: Name) -> List<(BellId, Bell)> {
   @bells.all_with_key(it => it.keeper, player).to_list()
