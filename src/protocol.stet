@@ -7,13 +7,14 @@ import ./player { Name, parse_name }
 import ./scale { Note, Tone }
 
 pub table Verb | arguments: Str       | summary: Str {
+  guide        | ""                   | "learn how to tune a bell"
   cast         | "NOTE"               | "pour a rough bell: do re mi fa sol la ti high-do"
   bells        | ""                   | "list the bells that you keep"
   show         | "BELL"               | "see a bell's wall, and the tones wanted of it"
   mount        | "BELL"               | "put one of your bells on a lathe"
   unmount      | ""                   | "put it back on your bench"
   strike       | ""                   | "hear which fork each of its tones is nearest"
-  listen       | "TONE FORK ..."      | "count a tone's pulses against forks (100, 105 ... 1000)"
+  listen       | "TONE FORK ..."      | "count pulses against forks: 100, 105 and on to 1000"
   cut          | "BAND N ..."         | "shave N tenths of a millimeter off each band named"
   note         | "BELL|yard TEXT"     | "pin up a note for everyone"
   notes        | "BELL|yard [BEFORE]" | "read the notes"
@@ -53,6 +54,7 @@ pub type Query =
   | tower(before: BellId?)
   | ring(BellId, BellId)
   | notes(Topic, before: Int?)
+  | guide
   | help
 
 pub type Command = action(Action) | query(Query) | quit
@@ -104,6 +106,7 @@ fn parse_arguments(verb: Verb, text: Str) -> Command? {
     (:tower, []) => :query(:tower(none))
     (:tower, [id]) => :query(:tower(try parse_number(id)))
     (:ring, [first, second]) => :query(:ring(try parse_number(first), try parse_number(second)))
+    (:guide, []) => :query(:guide)
     (:help, _) => :query(:help)
     (:quit, []) => :quit
     else => none

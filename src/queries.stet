@@ -2,9 +2,10 @@
 import ./bell { Bell, BellId }
 import ./casting { Band, Casting }
 import ./forks { Fork }
+import ./help
 import ./pages
 import ./player { Name }
-import ./protocol { Query, Verb }
+import ./protocol { Query }
 import ./refusal { Refusal }
 import ./scale { Tone, decimal, posted_pitch }
 import ./state { State }
@@ -24,7 +25,8 @@ pub fn run(state: State, player: Name, query: Query) -> Text fails Refusal {
       state.check_topic(topic)
       state.notebook.page(topic, before)
     }
-    :help => Verb.all.map(verb => "{verb.usage().pad_end(26)}{verb.summary}").join("\n")
+    :guide => help.guide()
+    :help => help.commands()
   }
 }
 

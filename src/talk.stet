@@ -31,7 +31,9 @@ pub fn handle_connection(edit connection: listener.Connection) {
   connection.idle_timeout = forever  // A player may only listen. TCP keepalive drops a dead one.
   var told = database.state().news.latest
   kept = queries.list_kept(database.state(), player)
-  connection.send("Welcome, {player}. Type help for the commands.\n{kept}\n\n")
+  connection.send(
+    "Welcome, {player}. Type guide to learn the craft, or help for the commands.\n{kept}\n\n"
+  )
   loop {
     connection.send(take_news(edit told, player))
     line = read_line_or_news(edit connection, told) else continue

@@ -1,0 +1,47 @@
+// What the yard tells a newcomer.
+import ./casting { Band }
+import ./protocol { Verb }
+import ./scale { Tone }
+
+pub fn commands() -> Text {
+  Verb.all.map(verb => "{verb.usage().pad_end(26)}{verb.summary}").join("\n")
+}
+
+pub fn guide() -> Text {
+  """
+    A bell sounds five tones at once, and a rough casting is sharp in all of them.
+    1. Cast a bell and mount it. Strike it to hear which fork each tone is nearest.
+    2. Listen to a tone against two forks. Ten pulses mean that it's 1 Hz from the
+       fork, but not on which side. If `listen hum 125 130` gives 37 and 13 pulses,
+       the hum is 128.7 Hz.
+    3. Cut. In ordinary metal, one shaving moves the tones by this many Hz:
+    {chart()}
+       A band may respond up to a fifth more or less than that, and each cut drags
+       the other tones down too. So take half of what you think, and listen again.
+    4. Metal never goes back. If you go flat, the lip can raise the tones a little.
+    5. Offer the bell once every tone is within the tolerance that `show` posts.
+       The tower plays every hour, and a bell that only scraped in will be heard.
+    """
+}
+
+fn chart() -> Text {
+  heading = " ".repeat(14) + Tone.all.map(tone => tone.name.pad_start(9)).join("")
+  rows = Band.all.map(band => {
+    "     {band.name.pad_end(9)}{band.drop.map(drop => shift(drop).pad_start(9)).join("")}"
+  })
+
+  "{heading}\n{rows.join("\n")}"
+}
+
+// `drop` is in hundredths of a hertz, and is negative if the tone rises.
+fn shift(drop: Int) -> Text {
+  if drop == 0 { return "." }
+  "{if drop > 0 { "-" } else { "+" }}{drop.abs() / 100}.{(drop.abs() % 100).zero_pad(2)}"
+}
+
+expect chart().contains("waist        -0.03        .    -0.08    -0.40    -0.05\n")
+expect chart().ends_with("lip          +0.05    +0.08    +0.10    +0.12    +0.15")
+
+test "the help fits a narrow terminal" {
+  expect each(commands(), guide()).lines().all(line => line.size <= 80)
+}
