@@ -1,0 +1,133 @@
+#!/usr/bin/env python3
+"""Plays the built server over real sockets, knowing only what it tells a player."""
+import os
+import re
+import socket
+import subprocess
+from concurrent.futures import ThreadPoolExecutor
+
+PORT = int(os.environ["PORT"])
+NOTES = "do re mi fa sol la ti high-do".split()
+BAND_FOR = {"hum": "crown", "prime": "shoulder", "tierce": "hip", "quint": "waist", "nominal": "bow"}
+TONES = list(BAND_FOR)
+
+
+def start_server():
+    command = [os.environ["PROGRAM"], "--listen", f"127.0.0.1:{PORT}"]
+    server = subprocess.Popen(command, stdout=subprocess.PIPE)
+    assert server.stdout.readline().startswith(b"listening")
+    return server
+
+
+class Player:
+    def __init__(self, name, verb="join"):
+        self.socket = socket.create_connection(("127.0.0.1", PORT), timeout=60)
+        self.lines = self.socket.makefile(encoding="utf-8")
+        self.read()
+        reply = self.ask(f"{verb} {name} tin and copper")
+        assert reply.startswith("Welcome"), reply
+
+    def read(self):
+        message = ""
+        while (line := self.lines.readline()) != "\n":
+            assert line, "the server hung up"
+            message += line
+        return message
+
+    def ask(self, line):
+        self.socket.sendall(line.encode() + b"\n")
+        while (message := self.read()).startswith("* "):
+            pass
+        return message
+
+    def measure(self):
+        """Returns how sharp each tone is, in hertz."""
+        sharpness = {}
+        struck = re.findall(r"(\w+) +nearest the (\d+) fork, and should be (\S+)", self.ask("strike"))
+        for tone, fork, wanted in struck:
+            fork = int(fork)
+            heard = self.ask(f"listen {tone} {fork} {fork + 5}")
+            near, *above = map(int, re.findall(r"(\d+) pulse", heard))
+            side = 1 if above == [50 - near] else -1
+            sharpness[tone] = fork + side * near / 10 - float(wanted)
+        return sharpness
+
+    def tune(self, note):
+        """Returns the number of cuts that it took to get a bell accepted."""
+        rows = re.findall(r"^ +([a-z]+)((?: +[-+.][.\d]*){5})$", self.ask("guide"), re.M)
+        chart = {
+            band: {tone: 0 if cell == "." else float(cell) for tone, cell in zip(TONES, row.split())}
+            for band, row in rows
+        }
+        bell = re.search(r"bell (\d+)", self.ask(f"cast {note}"))[1]
+        assert "turns on lathe" in self.ask(f"mount {bell}")
+        for cuts in range(40):
+            if self.ask(f"offer {bell}").startswith("Every tone"):
+                return cuts
+            reply = self.ask("cut " + plan(chart, self.measure()))
+            assert reply.startswith("Bronze"), reply
+        raise AssertionError(f"bell {bell} is still out of tune: {self.measure()}")
+
+
+def plan(chart, sharpness):
+    """Works out the cuts for ordinary metal and, as the guide advises, takes half."""
+    needed = dict.fromkeys(BAND_FOR.values(), 0.0)
+    for tone in TONES * 20:
+        left = sharpness[tone] + sum(chart[band][tone] * n for band, n in needed.items())
+        needed[BAND_FOR[tone]] -= left / chart[BAND_FOR[tone]][tone]
+    cuts = [f"{band} {max(1, int(n / 2))}" for band, n in needed.items() if n > 0.6]
+    return " ".join(cuts) or "lip 1"
+
+
+def check_a_ring_is_tuned_by_ear():
+    with ThreadPoolExecutor(len(NOTES)) as pool:
+        cuts = list(pool.map(lambda i: Player(f"tuner{i}").tune(NOTES[i]), range(len(NOTES))))
+    print("cuts for each bell:", cuts)
+
+
+def check_the_longest_lines(player):
+    player.ask("cast do")
+    player.ask("mount 9")
+    assert player.ask("listen hum" + " 120" * 125).count("fork 120") == 125
+    assert "too thin" in player.ask("cut" + " hip 999" * 63)
+    assert "512 bytes at most" in player.ask("x" * 10_000_000)
+    for _ in range(21):
+        assert "pinned up" in player.ask("note 9 " + "n" * 505)
+    assert player.ask("notes 9").count("n" * 505) == 20
+
+
+def check_a_crowd_hears_the_news(speaker):
+    crowd = [Player("ann", "login") for _ in range(200)]
+    speaker.ask("note yard hello, all")
+    for listener in crowd:
+        while (message := listener.read()).startswith("* It's"):  # The hour may strike.
+            pass
+        assert message == "* bo notes on the yard: hello, all\n", message
+
+
+def main():
+    server = start_server()
+    try:
+        check_a_ring_is_tuned_by_ear()
+        ann = Player("ann")
+        check_the_longest_lines(ann)
+        check_a_crowd_hears_the_news(Player("bo"))
+
+        assert ann.ask("cut crown 3").startswith("Bronze")
+        views = ["tower", "show 9", "strike", "notes yard"]
+        before = [ann.ask(view) for view in views]
+        assert before[0].count("is in the tower") == len(NOTES)
+        server.kill()
+        server.wait()
+        server = start_server()
+        ann = Player("ann", "login")
+        assert [ann.ask(view) for view in views] == before
+
+        server.terminate()
+        assert server.wait(30) == 0
+    finally:
+        server.kill()
+
+
+if __name__ == "__main__":
+    main()
