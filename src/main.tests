@@ -220,3 +220,35 @@ test "everyone hears the tower once an hour, and a restart doesn't repeat it" {
     expect receive("back").count("empty tower") == 1
   })
 }
+
+// ## Greedy and slow callers
+
+test "a player who floods the yard is made to rest, and others play on" {
+  with_server(() => {
+    join("ann")
+    join("bo")
+    replies = send("ann", "unmount\n".repeat(1000) + "cast do")
+    expect replies.count("No: you have no bell on a lathe.") == 1000
+    expect replies.ends_with("No: you've done a great deal this hour. Rest a while.")
+    expect send("ann", "bells") == "You keep no bells."
+    expect send("bo", "cast do").starts_with("You break the mold")
+  })
+}
+
+test "one address can't try to join without end" {
+  with_server(() => {
+    replies = knock("greedy", "join ann tin\n".repeat(200) + "join ann tin and copper")
+    expect replies.count("No: a password needs") == 200
+    expect replies.ends_with("No: too many have joined from your address. Try later.")
+  })
+}
+
+test "a player who stops reading holds nobody up" {
+  with_server(() => {
+    join("ann")
+    join("deaf")
+    for _ in 0..15 {
+      expect send("ann", "note yard {"n".repeat(500)}\n".repeat(10)).count("pinned up") == 10
+    }
+  })
+}

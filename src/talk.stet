@@ -23,6 +23,7 @@ pub const options: listener.Options = listener.Options {
   request_read_timeout: 5m,
   shutdown_timeout: 4s,
   files_per_connection: 0,
+  memory_per_connection: 320 << 10,  // A player who has fallen behind is sent all the news at once.
   limits: tasks.Limits { cpu: :per_slice(10s), memory: (2 << 20) + account.hash_memory_bytes },
 }
 
