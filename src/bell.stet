@@ -1,5 +1,7 @@
 // One bell's life in the yard. Other modules can't write its fields, and each method makes its own
 // checks.
+must not panic
+
 import server/store
 import ./casting { Band, Casting, Cut, asked_of }
 import ./player { Name }
@@ -27,6 +29,9 @@ pub type Bell {
 
   // Whatever is done to a bell, no metal comes back.
   claim every method { @casting.is_cut_from(old @casting) }
+  claim every method {
+    every band: Band { @casting.thickness(band) <= (old @casting).thickness(band) }
+  }
 
 pub Bell is store.Row
 

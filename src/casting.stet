@@ -3,6 +3,8 @@
 // Each band is poured with a hidden surplus of metal, and the bell is true when exactly that has
 // been shaved off. Every shaving short of it, or past it, moves several tones by a fixed step.
 // Saved bells hold only their metal, so changing a number in `Band` retunes every one of them.
+must not panic
+
 import arrays
 import random
 import server/store

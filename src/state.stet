@@ -60,10 +60,12 @@ pub State is saved_state.Stored {
       later is some(bell) and bell.casting.is_cut_from(was.casting)
     })
 
-    tx.guard_rule("removed metal never returns", metal_stays_off)
+    kept_metal_stays_off = tx.keeps_rule("removed metal never returns", metal_stays_off)
+    proved require kept_metal_stays_off
 
     tower_is_fixed = after.bells.all_old_rows(before.bells, bell => bell.place is not :tower)
-    tx.guard_rule("a bell in the tower never changes", tower_is_fixed)
+    kept_tower_is_fixed = tx.keeps_rule("a bell in the tower never changes", tower_is_fixed)
+    proved require kept_tower_is_fixed
   }
 }
 
