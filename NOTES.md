@@ -3,6 +3,7 @@
 ## Open questions
 - SPEC.md doesn't say whether the tower ever fills. Here it doesn't: it takes any number of bells of each note, so the game has no end and no accepted bell is taken down.
 - SPEC.md doesn't say who may work on a bell. Since a cut is for good, each unfinished bell has at most one keeper, and players sign in with a password.
+- SPEC.md says that the tower exposes "any disagreement". It reports every pitch at which any two bells differ, but names only the two that are furthest apart there, so that the report stays short. `ring` compares any other pair.
 
 ## Rules that must always hold
 1. Metal that has been shaved off never comes back, even if the server crashes.
@@ -12,3 +13,22 @@
 5. Nobody can cut, scrap or take my bell unless I hand it over.
 6. I'm never given a casting that can't be tuned, and the forks never mislead me.
 7. The tower plays once every hour, and any disagreement between its bells is heard.
+
+## Other rules
+- Pitches are exact to a tenth of a hertz, which is one pulse in ten seconds. A tone at the very edge of its tolerance is accepted.
+- The forks run from 100 to 1000 Hz in steps of 5, and more than 60 pulses are too fast to count.
+- A `cut` that names several bands makes all of its cuts or none.
+- A bell can be struck, listened to and cut only on your own lathe. It can be offered from there or from your bench, and a refused offer costs nothing.
+- There are 24 lathes, and a player has one at most, so mounting a second bell takes the first off.
+- If every lathe is taken, `mount` clears the one that has gone the longest without a mount or a cut, provided that's 30 minutes or more. Its bell goes back to its keeper's bench.
+- A player keeps five unfinished bells at most, and keeps them while away. A handover needs no consent, but is refused if the receiver has five.
+- A scrapped bell keeps its number and its notes, and can't be recovered.
+- The tower credits everyone who cut a bell.
+- Anyone may pin a note on any bell. Notes can't be edited or removed.
+- Lists show 20 entries at a time, newest first.
+- News goes to the other players who are connected at the time. One who falls over 500 items behind misses the oldest.
+- The tower plays on the hour by the server's clock, in UTC. An hour that can't be played within five minutes, as when the server is down, is skipped.
+- A name is 2 to 16 letters or digits, and its case is ignored. A password has at least 8 characters, isn't a common one, and can't be changed.
+- Before signing in, a wrong password, a line that isn't a command, a line over 256 bytes or two minutes of silence closes the connection. Afterward, slips are explained and silence is fine, but a line has to be finished within five minutes.
+- A line has 512 bytes at most, and no control characters.
+- In an hour, a player may try 1,000 commands that change the yard, and an address may try to join 200 times.
