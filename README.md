@@ -40,7 +40,7 @@ Each message ends with an empty line. A refusal begins with `No:`, and news with
 
 - No change that the server saves puts metal back on a bell, or alters a bell in the tower. Both are checked again on every save.
 - No wall is ever too thin. The keeper of a mounted bell can make exactly the cuts that the wall allows, and they take off just what was asked. Refused cuts take nothing off.
-- The same cuts leave the same bell, and so the same tones, in any order and however they're split between commands.
+- The same cuts leave the same wall, and so the same tones, in any order and however they're split between commands.
 - The tower accepts a bell from its keeper exactly when every tone is within tolerance.
 - A bell refuses to be mounted, cut, handed over, left, scrapped or offered by anyone but its keeper, and can be adopted only if it was left in the yard. That each command acts in the name of the player who sent it is only tested.
 - Every new casting can be cut exactly true.

@@ -5,7 +5,6 @@
 // Saved bells hold only their metal, so changing a number in `Band` retunes every one of them.
 must not panic
 
-import arrays
 import random
 import server/store
 import ./scale { Note, Tenths, Tone, posted_pitch }
@@ -42,7 +41,11 @@ pub Ring is store.Row
 pub Casting is store.Row
 
 pub fn Casting.new(note: Note, pours: [Pour; 6]) -> Casting {
-  Casting { note, rings: arrays.map(pours, pour => Ring { pour }) }
+  claim result.note == note and every band: Band { result.shaved(band) == 0 }
+
+  var rings = [Ring { pour: pours[0] }; 6]
+  for index, pour in pours { rings[index] = Ring { pour } }
+  Casting { note, rings }
 }
 
 // The lip gets no surplus, so a new casting is sharp in every tone.
@@ -50,11 +53,16 @@ pub fn Casting.rough(note: Note, seed: Int) -> Casting {
   claim result.note == note and every band: Band { result.shaved(band) == 0 }
 
   var rng = random.new(seed)
-  Casting(note, arrays.map(Band.all, band => Pour {
-    surplus: if band is :lip { 0 } else { 12 + rng.below(29) },
-    spare: 10 + rng.below(16),
-    temper: 80 + rng.below(41),
-  }))
+  var pours = [Pour { surplus: 0, spare: 10, temper: 100 }; 6]
+  for index, band in Band.all {
+    pours[index] = Pour {
+      surplus: if band is :lip { 0 } else { 12 + rng.below(29) },
+      spare: 10 + rng.below(16),
+      temper: 80 + rng.below(41),
+    }
+  }
+
+  Casting(note, pours)
 }
 
 // ## The wall

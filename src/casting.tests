@@ -1,12 +1,8 @@
-import arrays
-
 // A do in ordinary metal. Each band but the lip has a surplus of 20, and each has 10 to spare.
 fn plain() -> Casting {
-  Casting(:do, arrays.map(Band.all, band => Pour {
-    surplus: if band is :lip { 0 } else { 20 },
-    spare: 10,
-    temper: 100,
-  }))
+  var pours = [Pour { surplus: 20, spare: 10, temper: 100 }; 6]
+  pours[Int(Band.lip)].surplus = 0
+  Casting(:do, pours)
 }
 
 fn Casting.pitches(self) -> List<Tenths> { Tone.all.map(tone => @pitch(tone)) }
