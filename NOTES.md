@@ -15,7 +15,8 @@
 7. The tower plays once every hour, and any disagreement between its bells is heard.
 
 ## Other rules
-- Pitches are exact to a tenth of a hertz, which is one pulse in ten seconds. A tone at the very edge of its tolerance is accepted.
+- Pitches are exact to a tenth of a hertz, which is one pulse in ten seconds.
+- The tolerances are 0.3 Hz for the hum, 0.4 for the prime, 0.5 for the tierce, 0.8 for the quint and 0.5 for the nominal, sharp or flat. A tone at the very edge of its tolerance is accepted.
 - The forks run from 100 to 1000 Hz in steps of 5, and more than 60 pulses are too fast to count.
 - A `cut` that names several bands makes all of its cuts or none.
 - A bell can be struck, listened to and cut only on your own lathe. It can be offered from there or from your bench, and a refused offer costs nothing.

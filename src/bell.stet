@@ -125,6 +125,26 @@ pub fn Bell.scrap(edit self, by: Name) {
 
 // ## The tower
 
+// The tolerances in NOTES.md. They're written out again so that a slip in `Tone` breaks a proof.
+spec fn is_as_posted(casting: Casting) -> Bool {
+  -3 <= sharpness(casting, :hum) <= 3
+    and -4 <= sharpness(casting, :prime) <= 4
+    and -5 <= sharpness(casting, :tierce) <= 5
+    and -8 <= sharpness(casting, :quint) <= 8
+    and -5 <= sharpness(casting, :nominal) <= 5
+}
+
+spec fn sharpness(casting: Casting, tone: Tone) -> Int {
+  casting.pitch(tone) - posted_pitch(casting.note, tone)
+}
+
+// However a bell got into the tower, it's within those tolerances.
+pub proof fn hung_bells_are_as_posted(bell: Bell) {
+  require bell.place is :tower
+
+  claim is_as_posted(bell.casting)
+}
+
 pub fn Bell.hang(edit self, by: Name) {
   // The tower takes a bell from its keeper exactly when every tone is within its tolerance.
   claim succeeds
@@ -134,6 +154,7 @@ pub fn Bell.hang(edit self, by: Name) {
         <= tone.tolerance
     })
 
+  claim succeeds == ((old self).keeper() == by and is_as_posted(old @casting))
   claim self == if succeeds { Bell { ..old self, place: :tower } } else { old self }
 
   @check_keeper(by)

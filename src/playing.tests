@@ -1,6 +1,7 @@
 // Helpers for tests that play the game on a plain State, with no server.
 import ./actions { Turn }
 import ./bell { BellId }
+import ./casting { Casting, Cut }
 import ./player { Name, Player }
 import ./protocol
 import ./queries
@@ -33,12 +34,16 @@ pub fn Game.play_all(edit self, player: Name, lines: [Str]) {
   for line in lines { _ = @play(player, line) }
 }
 
+pub fn cuts_past_true(casting: Casting, slips: [Int; 6]) -> List<Cut> {
+  casting.ideal_cuts().map(cut => Cut { ..cut, shavings: cut.shavings + slips[Int(cut.band)] })
+}
+
 // Casts and mounts a bell, and cuts each band as many shavings past true as `slips` says.
 pub fn Game.make_bell(edit self, player: Name, note: Note, slips: [Int; 6]) -> BellId {
   id = @state.bells.size() + 1
   @play_all(player, ["cast {note.label}", "mount {id}"])
-  for cut in @state.bell(id).casting.ideal_cuts() {
-    _ = @play(player, "cut {cut.band.name} {cut.shavings + slips[Int(cut.band)]}")
+  for cut in cuts_past_true(@state.bell(id).casting, slips) {
+    _ = @play(player, "cut {cut.band.name} {cut.shavings}")
   }
 
   id
