@@ -21,6 +21,29 @@ test "the hour's tune has gaps for missing notes, and exposes a disagreement" {
     """
 }
 
+test "everyone is told all of the tower's disagreements, at every hour of the day" {
+  var game = Game()
+  for note in Note.all {
+    _ = game.play("ann", "offer {game.make_true_bell("ann", note)}")
+    id = game.make_true_bell("ann", note)
+    game.play_all("ann", ["cut lip 2", "offer {id}"])
+  }
+
+  report = tower.ring_all(game.state)
+  expect report.count(" is flat of ") == 29 and game.play("bo", "tower").ends_with(report)
+  for hour in 0..24 {
+    told = game.state.news.latest
+    play_if_due(edit game.state, Moment.epoch() + 1h * hour)
+    for player in ["ann", "bo"] {
+      heard = game.state.news.since(told, player)
+      expect heard.starts_with(
+        "* It's {hour.zero_pad(2)}:00 UTC, and the tower plays its 16 bells:"
+      )
+      expect heard.ends_with("\n{report}\n\n")
+    }
+  }
+}
+
 test "an hour is played once, and not when it's long past" {
   var state = State {}
   for (elapsed, plays) in [(0s, 1), (1s, 1), (-1s, 1), (2s, 1), (65m, 1), (2h + 299s, 2)] {

@@ -10,6 +10,13 @@ data Voice { bell: BellId, tone: Tone, posted: Tenths, pitch: Tenths }
 data Disagreement { flatter: Voice, sharper: Voice }
 
 fn voices(id: BellId, bell: Bell) -> List<Voice> {
+  claim every tone: Tone {
+    result.get(Int(tone)) is some(voice)
+      and (voice.bell, voice.tone) == (id, tone)
+      and voice.posted == posted_pitch(bell.casting.note, tone)
+      and voice.pitch == bell.casting.pitch(tone)
+  }
+
   Tone.all.map(tone => Voice {
     bell: id,
     tone,
@@ -19,6 +26,12 @@ fn voices(id: BellId, bell: Bell) -> List<Voice> {
 }
 
 fn disagreement(a: Voice, b: Voice) -> Disagreement? {
+  claim (result is not none) == (a.posted == b.posted and a.pitch != b.pitch)
+  claim if result is some(found) {
+    found.flatter.pitch < found.sharper.pitch
+      and ((found.flatter, found.sharper) == (a, b) or (found.flatter, found.sharper) == (b, a))
+  }
+
   if a.posted != b.posted or a.pitch == b.pitch { return none }
   if a.pitch < b.pitch {
     Disagreement { flatter: a, sharper: b }
@@ -34,6 +47,11 @@ fn Disagreement.describe(self) -> Text {
 }
 
 fn report(found: [Disagreement], if_none: Str) -> Text {
+  // Each disagreement gets a line, and none is left out.
+  claim if not found.is_empty() {
+    result.bytes.ends_with(found.flat_map(each_one => "\n  {each_one.describe()}".bytes))
+  }
+
   if found.is_empty() { return if_none }
   var text = "They disagree, and you count the pulses for ten seconds:"
   for each_one in found { text.add("\n  {each_one.describe()}") }
@@ -42,10 +60,21 @@ fn report(found: [Disagreement], if_none: Str) -> Text {
 
 // ## Two bells
 
+fn disagreements_between(ours: [Voice], theirs: [Voice]) -> List<Disagreement> {
+  // No pair that disagrees is missed.
+  claim every a in ours {
+    every b in theirs {
+      if disagreement(a, b) is some(found) { result.has(found) }
+    }
+  }
+
+  ours.flat_map(a => theirs.filter_map(b => disagreement(a, b)))
+}
+
 pub fn ring_together(state: State, first: BellId, second: BellId) -> Text {
   ours = voices(first, state.hung_bell(first))
   theirs = voices(second, state.hung_bell(second))
-  found = ours.flat_map(a => theirs.filter_map(b => disagreement(a, b)))
+  found = disagreements_between(ours, theirs)
   "You ring bells {first} and {second} together. {report(found, "Nothing pulses between them.")}"
 }
 

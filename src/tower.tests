@@ -1,3 +1,4 @@
+import ./casting { Band }
 import ./playing { Game }
 import ./refusal { Refusal }
 
@@ -57,4 +58,101 @@ test "the tower's report agrees with trying every pair of tones" (
   found = widest_disagreements(game.state)
   expect found.size == widest.size
   expect Map.of(found, it => (it.flatter.posted, it.sharper.pitch - it.flatter.pitch)) == widest
+}
+
+// ## What the players are told
+
+// Hangs a bell that's one shaving off true in one band, if the tower will have it.
+fn Game.try_to_hang(edit self, note: Note, band: Band, slip: Slip) {
+  var slips = [0; 6]
+  slips[Int(band)] = slip
+  @seed += 1
+  id = @make_bell("ann", note, slips)
+  _ = @play("ann", "offer {id}") catch Refusal.out_of_tolerance(_) { @play("ann", "leave {id}") }
+}
+
+data Clash { posted: Tenths, pulses: Int, line: Text }
+
+// Tries every tone of these bells against every other, and words each clash.
+fn Game.clashes_among(self, ids: [BellId]) -> List<Clash> {
+  var clashes = List<Clash>()
+  sounds = ids.flat_map(id => Tone.all.map(tone => (id, tone)))
+  for (low_id, low_tone) in sounds {
+    for (high_id, high_tone) in sounds {
+      (low, high) = (@state.bell(low_id).casting, @state.bell(high_id).casting)
+      posted = posted_pitch(low.note, low_tone)
+      pulses = high.pitch(high_tone) - low.pitch(low_tone)
+      if posted != posted_pitch(high.note, high_tone) or pulses <= 0 { continue }
+      line = "  {posted / 10}.{posted % 10} Hz, {pulses.with_noun("pulse", "pulses")}: "
+        + "bell {low_id}'s {low_tone.name} is flat of bell {high_id}'s {high_tone.name}"
+      clashes.push(Clash { posted, pulses, line })
+    }
+  }
+
+  clashes
+}
+
+fn reported_lines(reply: Str) -> List<Text> {
+  (_, listed) = reply.cut_text("They disagree, and you count the pulses for ten seconds:\n")
+  (listed else "").lines().map(line => copy line)
+}
+
+fn Game.hung_ids(self) -> List<BellId> {
+  @state.bells.all().to_list().filter(((_, bell)) => bell.place is :tower).map(((id, _)) => id)
+}
+
+// `tower` has to name one of the widest pairs at each pitch that has any, from the lowest pitch up.
+fn Game.expect_whole_report(edit self) {
+  clashes = @clashes_among(@hung_ids())
+  pitches = Set.of(clashes.map(clash => clash.posted)).keys().sorted()
+  lines = reported_lines(@play("bo", "tower"))
+  expect lines.size == pitches.size
+  for at, posted in pitches {
+    here = clashes.filter(clash => clash.posted == posted)
+    widest = here.map(clash => clash.pulses).max()
+    expect here.any(clash => clash.line == lines[at] and clash.pulses == widest)
+  }
+}
+
+type Attempts = List<(Note, Band, Slip)> where it.size <= 12
+
+test "tower and ring tell of the same clashes as trying every pair" (attempts: Attempts) {
+  var game = Game()
+  for (note, band, slip) in attempts { game.try_to_hang(note, band, slip) }
+  game.expect_whole_report()
+
+  hung = game.hung_ids()
+  for at, first in hung {
+    for second in hung[..at] {
+      lines = reported_lines(game.play("bo", "ring {first} {second}"))
+      expect lines.sorted() == game.clashes_among([first, second]).map(it => it.line).sorted()
+    }
+  }
+}
+
+test "a tower that disagrees at every pitch is told so, even of bells that aren't on the page" {
+  var game = Game()
+  for band in [Band.crown, :shoulder, :waist, :hip, :bow] {
+    for note in Note.all { game.try_to_hang(note, band, 1) }
+  }
+
+  expect game.hung_ids().size == 40
+  game.expect_whole_report()
+  expect reported_lines(game.play("bo", "tower")).size == 29
+  expect reported_lines(game.play("bo", "tower 3")) == reported_lines(game.play("bo", "tower"))
+}
+
+test "two bells can disagree in all five tones at once" {
+  var game = Game()
+  _ = game.play("ann", "offer {game.make_true_bell("ann", :do)}")
+  _ = game.make_true_bell("ann", :do)
+  game.play_all("ann", ["cut lip 2", "offer 2"])
+  expect game.play("bo", each("tower", "ring 1 2", "ring 2 1")).ends_with("""
+    They disagree, and you count the pulses for ten seconds:
+      120.0 Hz, 1 pulse: bell 1's hum is flat of bell 2's hum
+      240.0 Hz, 1 pulse: bell 1's prime is flat of bell 2's prime
+      288.0 Hz, 2 pulses: bell 1's tierce is flat of bell 2's tierce
+      360.0 Hz, 2 pulses: bell 1's quint is flat of bell 2's quint
+      480.0 Hz, 2 pulses: bell 1's nominal is flat of bell 2's nominal
+    """)
 }
