@@ -11,7 +11,6 @@ import ./state { State }
 
 const max_bells_kept = 5
 const lathe_count = 24
-const lathe_idle_limit = 30m
 
 // Who is acting and when. `seed` decides how a casting comes out.
 pub data Turn { player: Name, now: Moment, seed: Int }
@@ -64,7 +63,7 @@ fn pin_note(edit state: State, turn: Turn, topic: Topic, text: Str) -> Text {
 fn mount(edit state: State, turn: Turn, id: BellId) -> Text {
   state.bell(id).check_keeper(turn.player)
   if state.mounted_by(turn.player) is some((earlier, _)) {
-    state.edit_bell(earlier, bell => bell.unmount())
+    state.edit_bell(earlier, bell => bell.unmount(turn.player))
   }
 
   lathe = clear_a_lathe(edit state, turn)
@@ -82,8 +81,7 @@ fn clear_a_lathe(edit state: State, turn: Turn) -> Int {
   }
 
   (id, idlest) = in_use.min_by(((_, mounted)) => mounted.last_used) else panic("there are lathes")
-  if turn.now - idlest.last_used < lathe_idle_limit { fail Refusal.lathes_busy }
-  state.edit_bell(id, bell => bell.unmount())
+  state.edit_bell(id, bell => bell.vacate_idle_lathe(turn.now))
   announce(
     edit state,
     turn,
@@ -94,7 +92,7 @@ fn clear_a_lathe(edit state: State, turn: Turn) -> Int {
 
 fn unmount(edit state: State, turn: Turn) -> Text {
   (id, _) = state.mounted_by(turn.player) else fail Refusal.nothing_mounted
-  state.edit_bell(id, bell => bell.unmount())
+  state.edit_bell(id, bell => bell.unmount(turn.player))
   "Bell {id} is back on your bench."
 }
 

@@ -66,6 +66,14 @@ test "when every lathe is taken, the one idle the longest is cleared after half 
   expect game.play("p2", "bells") == "Bell 2 (do) is on p2's bench."
 }
 
+test "a clock that's been set back clears nobody's lathe" {
+  var game = Game { ..Game(), now: Moment.epoch() + 100_000h }
+  for number in 1..=24 { game.play_all("p{number}", ["cast do", "mount {number}"]) }
+  game.now = Moment.epoch()
+  _ = game.play("ann", "cast do")
+  expect game.play("ann", "mount 25") fails Refusal.lathes_busy
+}
+
 // ## Changing hands
 
 test "a bell that's handed over keeps its cuts, and its old keeper can't touch it" {

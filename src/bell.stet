@@ -10,6 +10,8 @@ import ./scale { Tone, posted_pitch }
 
 pub type BellId = Int
 
+const lathe_idle_limit = 30m
+
 pub data Mount { lathe: Int, last_used: Moment }
 
 pub type Place = bench(keeper: Name) | lathe(keeper: Name, mount: Mount) | yard | scrap_heap | tower
@@ -58,11 +60,23 @@ pub fn Bell.mount(edit self, by: Name, mount: Mount) {
   @place = :lathe(by, mount)
 }
 
-// Anyone who needs an idle lathe may cause this, so the bell stays with its keeper.
-pub fn Bell.unmount(edit self) {
-  claim @keeper() == (old self).keeper() and @casting == old @casting
+pub fn Bell.unmount(edit self, by: Name) {
+  claim succeeds == ((old self).keeper() == by)
+  claim self == if succeeds { Bell { ..old self, place: :bench(by) } } else { old self }
 
-  if @place is :lathe(keeper, _) { @place = :bench(keeper) }
+  @check_keeper(by)
+  @place = :bench(by)
+}
+
+// Anyone who needs a lathe may cause this, so the bell stays with its keeper.
+pub fn Bell.vacate_idle_lathe(edit self, now: Moment) {
+  claim succeeds == (old @place is :lathe(_, mount) and now - mount.last_used >= 30m)
+  claim @keeper() == (old self).keeper() and @casting == old @casting
+  claim if fails { self == old self }
+
+  :lathe(keeper, mount) = @place else fail Refusal.nothing_mounted
+  if now - mount.last_used < lathe_idle_limit { fail Refusal.lathes_busy }
+  @place = :bench(keeper)
 }
 
 pub fn Bell.shave(edit self, by: Name, cuts: [Cut], now: Moment) {

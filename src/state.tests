@@ -16,7 +16,7 @@ fn is_allowed(make_edit: fn(edit State) fails Refusal) -> Bool {
 }
 
 test "a bell can be moved, but not restored, recast or forgotten" {
-  expect is_allowed(state => state.edit_bell(1, bell => bell.unmount()))
+  expect is_allowed(state => state.edit_bell(1, bell => bell.unmount("ann")))
   expect not is_allowed(state => state.bells.put(1, Bell(Casting.rough(:do, each(1, 2)), "ann")))
   expect not is_allowed(state => state.bells.remove(1))
 }
