@@ -5,3 +5,7 @@ limits src/main.stet
   may listen on $--listen
   may read $BACKUP_SENT
   may edit $--data, data
+
+  // A change is made in a player's name only once the gate has let that player in.
+  only src/gate may use auth.any_sign_in_as, rules.verified_user
+  nobody may use saved_state.Tx.act_for

@@ -1,6 +1,7 @@
 // The gate of the yard, where a connection joins or logs in.
 import error
 import server/account
+import server/auth
 import server/credentials
 import server/listener
 import server/rate
@@ -17,17 +18,26 @@ const greeting = """
     login NAME PASSWORD   if you've been here before
   """
 
+// A player who has joined or given the right password. Only this module can make one, so no command
+// can choose whose name it acts in. The store passes `author` to `State.rules` as `tx.user_id`.
+pub type SignedIn { pub readonly name: Name, pub readonly author: rules.Actor<Text> }
+
+fn sign_in(name: Name) -> SignedIn {
+  vouched = auth.any_sign_in_as(name) else panic("letters and digits make a valid user name")
+  SignedIn { name, author: rules.verified_user(vouched.with_stamp("")) }
+}
+
 type Outcome = admitted(Name) | try_again(Text) | turned_away(Text)
 
 // Returns who has come in, or none if the connection should close.
-pub fn admit(edit connection: listener.Connection) -> Name? {
+pub fn admit(edit connection: listener.Connection) -> SignedIn? {
   connection.send("{greeting}\n\n")
   loop {
     connection.mark_idle()
     line = connection.read_line(max_line_size).utf8() else return none
     if line.is_blank() { continue }
     match answer(connection, line) {
-      :admitted(name) => return name
+      :admitted(name) => return sign_in(name)
       :try_again(reply) => connection.send("{reply}\n\n")
       :turned_away(reply) => {
         connection.send("{reply}\n\n")

@@ -50,6 +50,17 @@ test "a player can come back after a power failure, but only with the password" 
   })
 }
 
+test "any name that can join can act, however long it stays connected" {
+  name = each("00", "admin", "anonymous", "visitor", "sixteenletters16")
+  with_server(() => {
+    join(name)
+    wait(3h)
+    move_clock(24h * 400)
+    _ = send(name, "cast do")
+    expect send(name, "bells").ends_with("Bell 1 (do) is on {name}'s bench.")
+  })
+}
+
 test "a bad name or a weak password can be tried again" {
   with_server(() => {
     expect knock("ann", "join a! tin and copper").starts_with("No: give a name")

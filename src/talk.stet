@@ -6,9 +6,8 @@ import tasks
 import server/account
 import server/listener
 import server/rate
-import server/rules
 import ./actions { Turn }
-import ./gate
+import ./gate { SignedIn }
 import ./player { Name }
 import ./protocol { Action }
 import ./queries
@@ -31,12 +30,12 @@ pub fn handle_connection(edit connection: listener.Connection) {
   player = gate.admit(edit connection) else return
   connection.idle_timeout = forever  // A player may only listen. TCP keepalive drops a dead one.
   var told = database.state().news.latest
-  kept = queries.list_kept(database.state(), player)
+  kept = queries.list_kept(database.state(), player.name)
   connection.send(
-    "Welcome, {player}. Type guide to learn the craft, or help for the commands.\n{kept}\n\n"
+    "Welcome, {player.name}. Type guide to learn the craft, or help for the commands.\n{kept}\n\n"
   )
   loop {
-    connection.send(take_news(edit told, player))
+    connection.send(take_news(edit told, player.name))
     line = read_line_or_news(edit connection, told) else continue
     if line.trim().is_empty() { continue }
     reply = respond(player, line) else return connection.send("Goodbye.\n\n")
@@ -66,24 +65,27 @@ fn read_line_or_news(edit connection: listener.Connection, told: Int) -> List<u8
 }
 
 // Returns none if the player is leaving.
-fn respond(player: Name, line: [u8]) -> Text? {
+fn respond(player: SignedIn, line: [u8]) -> Text? {
   command = protocol.parse(line) catch e { return "No: {e.explain()}" }
   match command {
-    :query(query) => queries.run(database.state(), player, query) catch e { "No: {e.explain()}" }
+    :query(query) => queries.run(database.state(), player.name, query) catch e {
+      "No: {e.explain()}"
+    }
     :action(action) => act(player, action)
     :quit => none
   }
 }
 
 // Replies only once the action is on disk.
-fn act(player: Name, action: Action) -> Text {
-  if not rate.spend(actions_per_player, player, 1) {
+fn act(player: SignedIn, action: Action) -> Text {
+  if not rate.spend(actions_per_player, player.name, 1) {
     return "No: you've done a great deal this hour. Rest a while."
   }
 
   seed = Random.below(Int.max_value())
-  database.change(rules.no_caller(), (state, tx) => {
-    actions.run(edit state, Turn { player, now: tx.now, seed }, action)
+  database.change(player.author, (state, tx) => {
+    name = Name.of(tx.user_id) else panic("only a player's name is signed in")
+    actions.run(edit state, Turn { player: name, now: tx.now, seed }, action)
   }) catch e {
     match e {
       Refusal(refusal) => "No: {refusal.explain()}"
