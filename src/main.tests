@@ -181,6 +181,37 @@ test "when two players adopt a bell at once, only one gets it" {
   })
 }
 
+test "a cut that races a handover lands before it, or not at all" {
+  with_server(() => {
+    join("bo")
+    join_and_mount("ann")
+    log_in("twin", "ann")
+    (cut, handed) = simulate(only: [], () => {
+      tasks.all(() => send("ann", "cut hip 2"), () => send("twin", "hand 1 bo"))
+    })
+
+    expect handed == "Bell 1 is on bo's bench now."
+    expect cut.starts_with("Bronze") or cut.starts_with("No: you have no bell on a lathe.")
+    expect shown("ann", "hip", 2) == if cut.starts_with("Bronze") { 2 } else { 0 }
+    expect send("ann", "show 1").starts_with("Bell 1 (do) is on bo's bench.")
+  })
+}
+
+test "the store lets a player clear another's idle lathe, and the bell stays with its keeper" {
+  with_server(() => {
+    for number in 1..=24 {
+      join("p{number}")
+      expect send("p{number}", "cast do\nmount {number}").ends_with("on lathe {number}.")
+    }
+
+    join("ann")
+    expect send("ann", "cast re\nmount 25").contains("No: every lathe is in use.")
+    move_clock(30m)
+    expect send("ann", "mount 25") == "Bell 25 turns on lathe 1."
+    expect send("ann", "show 1").starts_with("Bell 1 (do) is on p1's bench.")
+  })
+}
+
 // ## News
 
 test "others hear of a handover at once, and its receiver is reminded on coming back" {

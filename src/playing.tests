@@ -1,4 +1,5 @@
 // Helpers for tests that play the game on a plain State, with no server.
+import server/saved_state
 import ./actions { Turn }
 import ./bell { BellId }
 import ./casting { Casting, Cut }
@@ -16,13 +17,21 @@ pub fn Game.new(players: [Name] = ["ann", "bo"]) -> Game {
   Game { state }
 }
 
-// Returns the reply to a line. As in the store, a refused action's edits are thrown away.
+pub fn broken_rule(before: State, after: State, player: Str, now: Moment) -> Text? {
+  var tx = saved_state.fake_tx(player, now)
+  saved_state.run_rules(before, after, edit tx)
+  tx.broken_rule.map(failure => "{failure.text()}")
+}
+
+// Returns the reply to a line. As in the store, a refused action's edits are thrown away, and any
+// other's have to keep `State.rules`.
 pub fn Game.play(edit self, player: Name, line: Str) -> Text {
   match protocol.parse(line) {
     :query(query) => queries.run(@state, player, query)
     :action(action) => {
       var draft = copy @state
       reply = actions.run(edit draft, Turn { player, now: @now, seed: @seed }, action)
+      expect broken_rule(@state, draft, player, @now) is none
       @state = draft
       reply
     }

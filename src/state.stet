@@ -53,7 +53,8 @@ pub const database = saved_state.Database<State>.new()
 pub State is saved_state.Stored {
   fn rules(before: State, after: State, edit tx: saved_state.Tx) {
     names_are_kept = after.players.all_old_rows(before.players, _ => false)
-    tx.guard_rule("nobody takes over a player's name", names_are_kept)
+    kept_names_are_kept = tx.keeps_rule("nobody takes over a player's name", names_are_kept)
+    proved require kept_names_are_kept
 
     metal_stays_off = after.bells.all_changes(before.bells, (_, earlier, later) => {
       was = earlier else return true
@@ -66,6 +67,27 @@ pub State is saved_state.Stored {
     tower_is_fixed = after.bells.all_old_rows(before.bells, bell => bell.place is not :tower)
     kept_tower_is_fixed = tx.keeps_rule("a bell in the tower never changes", tower_is_fixed)
     proved require kept_tower_is_fixed
+
+    keepers_decide = after.bells.all_changes(before.bells, (_, earlier, later) => {
+      was = earlier else return true
+      later is some(bell) and may_change(tx.user_id, tx.now, was, bell)
+    })
+
+    kept_keepers_decide = tx.keeps_rule("only its keeper can cut or move a bell", keepers_decide)
+    proved require kept_keepers_decide
+  }
+}
+
+// Whether this player may turn the bell `was` into `bell`. It calls none of Bell's own checks, so
+// that a slip in one of those isn't repeated here.
+fn may_change(player: Str, now: Moment, was: Bell, bell: Bell) -> Bool {
+  is_only_moved = bell.casting == was.casting and bell.tuners == was.tuners
+  match was.place {
+    :bench(keeper) => keeper == player
+    :lathe(keeper, mount) => keeper == player
+      or (now - mount.last_used >= 30m and is_only_moved and bell.place == :bench(keeper))
+    :yard => is_only_moved and bell.place is :bench(adopter) and adopter == player
+    :scrap_heap | :tower => false
   }
 }
 

@@ -1,30 +1,98 @@
 // These tests break each rule in `State.rules` on purpose, which the commands never do.
-import ./casting { Casting }
+import ./bell { Mount }
+import ./casting { Casting, Cut }
 import ./playing { Game }
 
-// Returns whether the rules allow this edit, after ann has cut bell 1 and hung bell 2.
-fn is_allowed(make_edit: fn(edit State) fails Refusal) -> Bool {
+const metal_rule = "removed metal never returns"
+const tower_rule = "a bell in the tower never changes"
+const keeper_rule = "only its keeper can cut or move a bell"
+
+const one_shaving: List<Cut> = [Cut { band: :hip, shavings: 1 }]
+
+// Returns the first rule that this edit breaks. Ann has cut bell 1, which has been `idle` on her
+// lathe since. She has hung bell 2, kept 3 on her bench, left 4 in the yard and scrapped 5.
+fn broken_by(player: Str, make_edit: fn(edit State) fails Refusal, idle: Duration = 0s) -> Text? {
   var game = Game()
   game.play_all("ann", ["cast do", "mount 1", "cut hip 2"])
   _ = game.make_true_bell("ann", :re)
   game.play_all("ann", ["offer 2", "mount 1"])
+  game.play_all("ann", ["cast mi", "cast fa", "leave 4", "cast sol", "scrap 5"])
 
-  var after = copy game.state, tx = saved_state.fake_tx("", game.now)
+  var after = copy game.state
   make_edit(edit after)
-  saved_state.run_rules(game.state, after, edit tx)
-  tx.broken_rule is none
+  playing.broken_rule(game.state, after, player, game.now + idle)
 }
 
 test "a bell can be moved, but not restored, recast or forgotten" {
-  expect is_allowed(state => state.edit_bell(1, bell => bell.unmount("ann")))
-  expect not is_allowed(state => state.bells.put(1, Bell(Casting.rough(:do, each(1, 2)), "ann")))
-  expect not is_allowed(state => state.bells.remove(1))
+  expect broken_by("ann", state => state.edit_bell(1, bell => bell.unmount("ann"))) is none
+  expect broken_by("ann", state => state.bells.put(1, Bell(Casting.rough(:do, each(1, 2)), "ann")))
+    == metal_rule
+  expect broken_by("ann", state => state.bells.remove(1)) == metal_rule
 }
 
 test "a bell can't be taken down from the tower" {
-  expect not is_allowed(state => state.bells.put(2, Bell(state.bell(2).casting, "ann")))
+  expect broken_by("ann", state => state.bells.put(2, Bell(state.bell(2).casting, "ann")))
+    == tower_rule
 }
 
 test "a player's password can't be replaced" {
-  expect not is_allowed(state => state.players.put("ann", Player { password_hash: "mine" }))
+  expect broken_by("ann", state => state.players.put("ann", Player { password_hash: "mine" }))
+    == "nobody takes over a player's name"
+}
+
+// ## Keepers
+
+type Deed = cut | remount | hand_to_bo | leave | scrap
+
+// Does it in Ann's name, as a command that passed a bell's keeper in place of its caller would.
+fn do_as_ann(edit bell: Bell, deed: Deed) {
+  match deed {
+    :cut => {
+      if bell.place is :bench(_) {
+        bell.mount("ann", Mount { lathe: 2, last_used: Moment.epoch() })
+      }
+
+      bell.shave("ann", one_shaving, Moment.epoch())
+    }
+    :remount => bell.mount("ann", Mount { lathe: 2, last_used: Moment.epoch() })
+    :hand_to_bo => bell.hand_over("ann", "bo")
+    :leave => bell.leave("ann")
+    :scrap => bell.scrap("ann")
+  }
+}
+
+test "nobody else can act in a keeper's name, however long the bell has been idle" {
+  (id, deed, idle) = (each(1, 3), each(Deed.all), each(0s, 10_000h))
+  player = each("ann", "bo", "")
+  broken = broken_by(player, state => state.edit_bell(id, bell => do_as_ann(edit bell, deed)), idle)
+  expect broken == if player == "ann" { none } else { some(keeper_rule) }
+}
+
+test "another player can take a bell off its lathe only after half an hour, and can't cut it" {
+  for idle in [-1h, 0s, 30m - 1ms, 30m] {
+    broken = broken_by("bo", state => state.edit_bell(1, bell => bell.unmount("ann")), idle)
+    expect broken == if idle == 30m { none } else { some(keeper_rule) }
+  }
+
+  cut_and_cleared = broken_by("bo", idle: 1h, state => state.edit_bell(1, bell => {
+    do_as_ann(edit bell, :cut)
+    bell.unmount("ann")
+  }))
+
+  expect cut_and_cleared == keeper_rule
+}
+
+test "a bell in the yard can only be adopted, and one on the scrap heap can't" {
+  expect broken_by("bo", state => state.edit_bell(4, bell => bell.adopt("bo"))) is none
+  expect broken_by("bo", state => state.edit_bell(4, bell => bell.adopt("ann"))) == keeper_rule
+  expect broken_by("ann", state => state.bells.put(5, Bell(state.bell(5).casting, "ann")))
+    == keeper_rule
+
+  cut_in_passing = broken_by("ann", state => state.edit_bell(4, bell => {
+    bell.adopt("ann")
+    do_as_ann(edit bell, :cut)
+    bell.unmount("ann")
+  }))
+
+  expect cut_in_passing == keeper_rule
 }
