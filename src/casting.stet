@@ -109,6 +109,14 @@ pub fn Casting.shave(edit self, cuts: [Cut]) fails TooThin {
 
 // Whether this is the same casting as `earlier`, with no metal put back.
 pub fn Casting.is_cut_from(self, earlier: Casting) -> Bool {
+  // The rules about saved bells rest on this function, so it has a claim of its own.
+  claim if result {
+    @note == earlier.note and every band: Band {
+      @thickness(band) <= earlier.thickness(band)
+        and @thickness(band) + @shaved(band) == earlier.thickness(band) + earlier.shaved(band)
+    }
+  }
+
   @note == earlier.note and Band.all.all(band => {
     @rings[Int(band)].pour == earlier.rings[Int(band)].pour
       and @thickness(band) <= earlier.thickness(band)
@@ -190,4 +198,12 @@ pub proof fn can_be_made_true(note: Note, seed: Int) {
 
   claim rough.after(rough.ideal_cuts()) is some(tuned)
     and every tone: Tone { tuned.pitch(tone) == posted_pitch(note, tone) }
+}
+
+// That's so of any casting that hasn't been cut, however it was poured.
+pub proof fn uncut_can_be_made_true(casting: Casting) {
+  require every band: Band { casting.shaved(band) == 0 }
+
+  claim casting.after(casting.ideal_cuts()) is some(tuned)
+    and every tone: Tone { tuned.pitch(tone) == posted_pitch(casting.note, tone) }
 }

@@ -1,3 +1,5 @@
+import ./help
+
 // A do in ordinary metal. Each band but the lip has a surplus of 20, and each has 10 to spare.
 fn plain() -> Casting {
   var pours = [Pour { surplus: 20, spare: 10, temper: 100 }; 6]
@@ -69,4 +71,25 @@ test "a tone may be at the edge of its tolerance, sharp or flat, and no further"
   expect flat.pitch(:hum) == 1197 and flat.tones_out_of_tolerance() == []
   flat.shave([Cut { band: :crown, shavings: 1 }])
   expect flat.pitch(:hum) == 1196 and flat.tones_out_of_tolerance() == [:hum]
+}
+
+// Saved bells hold only their metal, so changing these numbers would retune the tower's bells.
+test "the guide's chart is what ten shavings really do, and each band has its limit" {
+  (band, row, shifts, thinnest) = each(
+    (Band.crown, "-0.15 -0.06 . -0.02 .", [-15, -6, 0, -2, 0], 120),
+    (Band.shoulder, "-0.04 -0.25 -0.03 . -0.02", [-4, -25, -3, 0, -2], 100),
+    (Band.waist, "-0.03 . -0.08 -0.40 -0.05", [-3, 0, -8, -40, -5], 110),
+    (Band.hip, "-0.02 -0.04 -0.30 -0.08 -0.08", [-2, -4, -30, -8, -8], 160),
+    (Band.bow, "-0.02 -0.03 -0.10 -0.06 -0.35", [-2, -3, -10, -6, -35], 280),
+    (Band.lip, "+0.05 +0.08 +0.10 +0.12 +0.15", [5, 8, 10, 12, 15], 60),
+  )
+
+  chart = help.guide().lines().map(line => line.words().list().join(" "))
+  expect chart.has("hum prime tierce quint nominal") and chart.has("{band.name} {row}")
+
+  var casting = plain()
+  casting.shave(casting.ideal_cuts() + [Cut { band, shavings: 10 }])
+  expect Tone.all.all(tone => casting.pitch(tone) - posted_pitch(:do, tone) == shifts[Int(tone)])
+  expect casting.thickness(band) == thinnest
+  expect casting.shave([Cut { band, shavings: 1 }]) fails TooThin { band }
 }

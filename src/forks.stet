@@ -1,6 +1,7 @@
 // Measuring by ear. A tone and a fork that sound together pulse once a second for each hertz
 // between them, which tells how far apart they are, but not which is higher.
-import ./scale { Tenths }
+import ./casting { Casting }
+import ./scale { Tenths, Tone }
 
 pub const fork_step = 5
 pub const lowest_fork = 100
@@ -31,6 +32,17 @@ pub proof fn two_forks_settle_it(a: Tenths, b: Tenths, first: Fork, second: Fork
   require count_pulses(a, second) == count_pulses(b, second)
 
   claim a == b
+}
+
+// Every tone that a bell can sound has two such forks: the ones on either side of it.
+pub proof fn two_forks_are_in_reach(casting: Casting, tone: Tone) {
+  spec pitch = casting.pitch(tone)
+  spec below = pitch / 50 * 5
+
+  claim Fork.of(below) is some(lower)
+    and Fork.of(below + 5) is some(upper)
+    and count_pulses(pitch, lower) is not none
+    and count_pulses(pitch, upper) is not none
 }
 
 pub fn nearest_fork(pitch: Tenths) -> Fork {

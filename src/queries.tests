@@ -1,4 +1,5 @@
 import ./playing { Game }
+import ./scale { Note }
 
 test "measuring needs a bell on your own lathe" {
   var game = Game()
@@ -21,6 +22,42 @@ test "the replies give a tone's nearest fork and its pulses" (seed: Int, tone: T
   expect heard.contains("fork {below}: {pitch % 50} pulse")
   expect heard.contains("fork {below + 5}: {50 - pitch % 50} pulse")
   expect heard.ends_with("fork {below + 15}: too fast to count")
+}
+
+type Slip = Int where -10 <= it <= 10
+
+test "each tone of a worked bell is heard as it is, against every fork" (
+  seed: Int,
+  note: Note,
+  slips: [Slip; 5],
+) {
+  var game = Game { ..Game(), seed }
+
+  // These two are there to be heard by mistake.
+  game.play_all("bo", ["cast {note.label}", "mount 1"])
+  _ = game.play("ann", "cast {note.label}")
+
+  var past_true = [0; 6]
+  for at, slip in slips { past_true[at] = slip }
+  id = game.make_bell("ann", note, past_true)
+  casting = game.state.bell(id).casting
+
+  struck = game.play("ann", "strike").lines().map(line => copy line)
+  expect struck.size == 6
+  for tone in Tone.all {
+    pitch = casting.pitch(tone)
+    wanted = posted_pitch(note, tone) / 10
+    expect struck[1 + Int(tone)]
+      == "  {tone.name.pad_end(9)}nearest the {(pitch + 25) / 50 * 5} fork, and should be {wanted}.0"
+
+    for fork in 100..=1000 by 5 {
+      gap = (pitch - 10 * fork).abs()
+      heard = if gap > 60 { "too fast to count" } else { "{gap} pulse" }
+      expect game.play("ann", "listen {tone.name} {fork}").starts_with(
+        "You sound the {tone.name}, and count for ten seconds.\n  fork {fork}: {heard}"
+      )
+    }
+  }
 }
 
 test "the yard lists the lathes, and pages through the bells that were left" {

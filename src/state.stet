@@ -2,6 +2,7 @@
 import server/saved_state
 import server/store
 import ./bell { Bell, BellId }
+import ./casting { Band }
 import ./news { News }
 import ./notebook { Notebook, Topic }
 import ./player { Name, Player }
@@ -75,6 +76,15 @@ pub State is saved_state.Stored {
 
     kept_keepers_decide = tx.keeps_rule("only its keeper can cut or move a bell", keepers_decide)
     proved require kept_keepers_decide
+
+    // Any uncut casting can be made true, as `uncut_can_be_made_true` proves.
+    starts_uncut = after.bells.all_changes(before.bells, (_, earlier, later) => {
+      bell = later else return true
+      earlier is not none or Band.all.all(band => bell.casting.shaved(band) == 0)
+    })
+
+    kept_starts_uncut = tx.keeps_rule("a new bell is uncut", starts_uncut)
+    proved require kept_starts_uncut
   }
 }
 

@@ -35,6 +35,13 @@ test "a bell can't be taken down from the tower" {
     == tower_rule
 }
 
+test "a new bell can't arrive with metal already gone" {
+  var casting = Casting.rough(:la, 1)
+  expect broken_by("bo", state => state.bells.put(6, Bell(casting, "bo"))) is none
+  casting.shave([Cut { band: each(Band.all), shavings: 1 }])
+  expect broken_by("bo", state => state.bells.put(6, Bell(casting, "bo"))) == "a new bell is uncut"
+}
+
 test "a player's password can't be replaced" {
   expect broken_by("ann", state => state.players.put("ann", Player { password_hash: "mine" }))
     == "nobody takes over a player's name"
