@@ -1,0 +1,164 @@
+// Plays generated commands on the game and on a plain list of bells, which follows NOTES.md. The
+// list keeps only each band's total of shavings, so the game can't depend on their order either.
+import ./casting { Band, Casting, Cut }
+import ./playing { Game }
+import ./scale { Tone, posted_pitch }
+
+type Who = ann | bo
+type Id = Int where 1 <= it <= 4
+type Depth = Int where 1 <= it <= 30
+
+type Step =
+  | cast
+  | mount(Id)
+  | unmount
+  | cut(Band, Depth, Band, Depth)
+  | tune
+  | hand(Id, Who)
+  | leave(Id)
+  | adopt(Id)
+  | scrap(Id)
+  | offer(Id)
+
+type Steps = List<(Who, Step)> where it.size <= 40
+
+type Spot = bench(Who) | lathe(Who) | yard | scrap_heap | tower
+
+data PlainBell { rough: Casting, spot: Spot, shaved: [Int; 6] = [0; 6], tuners: List<Text> = [] }
+
+fn PlainBell.is_kept_by(self, who: Who) -> Bool { @spot == :bench(who) or @spot == :lathe(who) }
+
+fn PlainBell.casting(self) -> Casting {
+  var casting = copy @rough
+  for at, band in Band.all {
+    if @shaved[at] > 0 { casting.shave([Cut { band, shavings: @shaved[at] }]) }
+  }
+
+  casting
+}
+
+fn PlainBell.is_in_tune(self) -> Bool {
+  casting = @casting()
+  Tone.all.all(tone => {
+    (casting.pitch(tone) - posted_pitch(:mi, tone)).abs() <= [3, 4, 5, 8, 5][Int(tone)]
+  })
+}
+
+data Model { bells: List<PlainBell> = [] }
+
+fn Model.has_room(self, who: Who) -> Bool { @bells.count(bell => bell.is_kept_by(who)) < 5 }
+
+fn Model.mounted(self, who: Who) -> Int? { @bells.find_where(bell => bell.spot == :lathe(who)) }
+
+// Each of these returns false if the command should be refused.
+fn Model.move(edit self, who: Who, id: Id, spot: Spot) -> Bool {
+  if id > @bells.size or not @bells[id - 1].is_kept_by(who) { return false }
+  if spot is :tower and not @bells[id - 1].is_in_tune() { return false }
+  if spot is :lathe(_) and @mounted(who) is some(at) { @bells[at].spot = :bench(who) }
+  @bells[id - 1].spot = spot
+  true
+}
+
+fn Model.cut(edit self, who: Who, cuts: [Cut]) -> Bool {
+  at = @mounted(who) else return false
+  var bell = copy @bells[at]
+  for cut in cuts {
+    bell.shaved[Int(cut.band)] += cut.shavings
+    if bell.rough.thickness(cut.band) - bell.shaved[Int(cut.band)] < cut.band.thinnest {
+      return false
+    }
+  }
+
+  if not bell.tuners.has(who.name) { bell.tuners.push(who.name) }
+  @bells[at] = bell
+  true
+}
+
+// The cuts that would bring the player's mounted bell down to true.
+fn Model.cuts_to_tune(self, who: Who) -> List<Cut> {
+  bell = @bells[@mounted(who) else return []]
+  bell.rough.ideal_cuts().filter_map(cut => {
+    left = cut.shavings - bell.shaved[Int(cut.band)]
+    if left > 0 { Cut { ..cut, shavings: left } } else { none }
+  })
+}
+
+fn cut_line(cuts: [Cut]) -> Text {
+  "cut {cuts.map(cut => "{cut.band.name} {cut.shavings}").join(" ")}"
+}
+
+// Returns the line that a player would type, and whether it should be accepted.
+fn Model.take_step(edit self, who: Who, step: Step, seed: Int) -> (Text, Bool) {
+  match step {
+    :cast => {
+      has_room = @has_room(who)
+      if has_room {
+        @bells.push(PlainBell { rough: Casting.rough(:mi, seed), spot: :bench(who) })
+      }
+
+      ("cast mi", has_room)
+    }
+    :mount(id) => ("mount {id}", @move(who, id, :lathe(who)))
+    :unmount => {
+      at = @mounted(who) else return ("unmount", false)
+      @bells[at].spot = :bench(who)
+      ("unmount", true)
+    }
+    :cut(band, shavings, other, more) => {
+      cuts = [Cut { band, shavings }, Cut { band: other, shavings: more }]
+      (cut_line(cuts), @cut(who, cuts))
+    }
+    :tune => {
+      cuts = @cuts_to_tune(who)
+      (cut_line(cuts), not cuts.is_empty() and @cut(who, cuts))
+    }
+    :hand(id, to) =>
+      ("hand {id} {to.name}", to != who and @has_room(to) and @move(who, id, :bench(to)))
+    :leave(id) => ("leave {id}", @move(who, id, :yard))
+    :adopt(id) => {
+      is_free = @bells.get(id - 1)?.spot == Spot.yard and @has_room(who)
+      if is_free { @bells[id - 1].spot = :bench(who) }
+      ("adopt {id}", is_free)
+    }
+    :scrap(id) => ("scrap {id}", @move(who, id, :scrap_heap))
+    :offer(id) => ("offer {id}", @move(who, id, :tower))
+  }
+}
+
+fn PlainBell.whereabouts(self) -> Text {
+  match @spot {
+    :bench(who) => "on {who.name}'s bench."
+    :lathe(who) => "with {who.name} on lathe "
+    :yard => "in the yard"
+    :scrap_heap => "on the scrap heap."
+    :tower => "in the tower, tuned by {@tuners.join(", ")}.\n"
+  }
+}
+
+test "the game agrees with a plain list of bells" (steps: Steps) {
+  // Chance alone would seldom get as far as a mounted bell, or one that's fit to offer.
+  opening: List<(Who, Step)> = [
+    (:ann, :cast),
+    (:bo, :cast),
+    (:ann, :cast),
+    (:ann, :mount(1)),
+    (:bo, :mount(2)),
+    (:bo, :tune),
+  ]
+
+  var game = Game(), model = Model {}
+  for (who, step) in opening + steps {
+    game.seed += 1
+    game.now += 1h
+    (line, should_pass) = model.take_step(who, step, game.seed)
+    has_passed = (game.play(who.name, line) != "") catch _ { false }
+    expect has_passed == should_pass
+
+    expect game.state.bells.size() == model.bells.size
+    for at, bell in model.bells {
+      expect game.state.bell(at + 1).casting == bell.casting()
+      expect game.play("ann", "show {at + 1}")
+        .starts_with("Bell {at + 1} (mi) is {bell.whereabouts()}")
+    }
+  }
+}
