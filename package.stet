@@ -9,3 +9,4 @@ limits src/main.stet
   // A change is made in a player's name only once the gate has let that player in.
   only src/gate may use auth.any_sign_in_as, rules.verified_user
   nobody may use saved_state.Tx.act_for, saved_state.Tx.skip_proof
+  only src/gate may use src/player.Player.hash_to_check

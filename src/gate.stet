@@ -78,7 +78,7 @@ fn join(connection: listener.Connection, name: Name, password: Str) -> Outcome {
   // Someone else may have taken the name while the password was being hashed.
   is_new = database.change(rules.no_caller(), (state, _) => {
     if state.players.has(name) { return false }
-    state.players.insert(name, Player { password_hash })
+    state.players.insert(name, Player(password_hash))
     true
   }) catch e {
     return trouble(e)
@@ -109,5 +109,5 @@ fn log_in(connection: listener.Connection, name: Name, password: Str) -> Outcome
 fn find_player(word: Str) -> (Text, Text, Int)? {
   name = try parse_name(word)
   found = try database.state().players.get(name)
-  (name, found.password_hash, 0)
+  (name, found.hash_to_check(), 0)
 }

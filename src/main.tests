@@ -50,6 +50,21 @@ test "a player can come back after a power failure, but only with the password" 
   })
 }
 
+test "one player's password doesn't open another's name, even just after it was used" {
+  with_server(() => {
+    join("ann")
+    expect knock("bo", "join bo lead and zinc").starts_with("Welcome, bo.")
+    log_in("ann-again", "ann")
+    expect knock("bo-again", "login BO lead and zinc").starts_with("Welcome, bo.")
+
+    guess = each("lead and zinc", "tin and coppe", "tin and copper!", "Tin And Copper")
+    _ = receive("thief")
+    reply = write_bytes("thief", "login ann {guess}\ncast do\n", 10s)
+    expect reply.bytes() == "No: wrong name or password.\n\n" and reply.is_closed()
+    expect send("ann", "bells") == "You keep no bells."
+  })
+}
+
 test "any name that can join can act, however long it stays connected" {
   name = each("00", "admin", "anonymous", "visitor", "sixteenletters16")
   with_server(() => {
@@ -87,6 +102,10 @@ test "when two players ask for one name at once, only one gets it" {
 
     expect replies.count(reply => reply.starts_with("Welcome")) == 1
     expect replies.has("No: that name is taken.")
+    for i, reply in replies {
+      expect knock("again-{i}", "login ann secret number {i}").starts_with("Welcome")
+        == reply.starts_with("Welcome")
+    }
   })
 }
 

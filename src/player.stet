@@ -1,9 +1,16 @@
 // What is kept about a player.
+import server/store
 
 // Everyone sees names, so one can't pass for another or for part of a sentence.
 pub type Name = Text where is_name(it)
 
-pub data Player { password_hash: Text }
+// The hash is private, so that a reply can't print it. package.stet lets only the gate ask for it.
+pub type Player { password_hash: Text }
+pub Player is store.Row
+
+pub fn Player.new(password_hash: Text) -> Player { Player { password_hash } }
+
+pub fn Player.hash_to_check(self) -> Text { @password_hash }
 
 fn is_name(text: Str) -> Bool {
   2 <= text.size <= 16 and text.bytes.all(byte => byte is 'a'..='z' | '0'..='9')

@@ -13,7 +13,7 @@ pub data Game { state: State, now: Moment = Moment.epoch(), seed: Int = 1 }
 
 pub fn Game.new(players: [Name] = ["ann", "bo"]) -> Game {
   var state = State {}
-  for name in players { state.players.insert(name, Player { password_hash: "" }) }
+  for name in players { state.players.insert(name, Player("")) }
   Game { state }
 }
 

@@ -4,7 +4,7 @@ import ./casting { Band, Casting }
 import ./forks { Fork }
 import ./help
 import ./pages
-import ./player { Name }
+import ./player { Name, Player }
 import ./protocol { Query }
 import ./refusal { Refusal }
 import ./scale { Tone, decimal, posted_pitch }
@@ -140,4 +140,28 @@ fn listen(casting: Casting, tone: Tone, against: [Fork]) -> Text {
   }
 
   reply
+}
+
+// ## Secrets
+
+type Answer = replied(Text) | refused(Refusal)
+
+fn answer(state: State, player: Name, query: Query) -> Answer {
+  :replied(run(state, player, query) catch refusal { return :refused(refusal) })
+}
+
+// No query's reply or refusal depends on anyone's password. The game never calls this.
+pub fn keeps_passwords_hidden(
+  edit state: State,
+  player: Name,
+  query: Query,
+  owner: Name,
+  other_hash: Text,
+) -> Bool fails nothing {
+  claim result
+
+  if not state.players.has(owner) { return true }
+  before = answer(state, player, query)
+  state.players.put(owner, Player(other_hash))
+  before == answer(state, player, query)
 }

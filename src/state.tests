@@ -43,7 +43,7 @@ test "a new bell can't arrive with metal already gone" {
 }
 
 test "a player's password can't be replaced" {
-  expect broken_by("ann", state => state.players.put("ann", Player { password_hash: "mine" }))
+  expect broken_by("ann", state => state.players.put("ann", Player("mine")))
     == "nobody takes over a player's name"
 }
 
