@@ -28,7 +28,7 @@
 - Anyone may pin a note on any bell. Notes can't be edited or removed.
 - Lists show 20 entries at a time, newest first.
 - News goes to the other players who are connected at the time. One who falls over 500 items behind misses the oldest.
-- The tower plays on the hour by the server's clock, in UTC. An hour that can't be played within five minutes, as when the server is down, is skipped.
+- The tower plays on the hour by the server's clock, in UTC. An hour that can't be played within five minutes, as when the server is down, is skipped. If the clock is set back to an earlier hour, the hours are played again as it passes them.
 - A name is 2 to 16 letters or digits, and its case is ignored. A password has at least 8 characters, isn't a common one, and can't be changed.
 - Before signing in, a wrong password, a line that isn't a command, a line over 256 bytes or two minutes of silence closes the connection. Afterward, slips are explained and silence is fine, but a line has to be finished within five minutes.
 - A line has 512 bytes at most, and no control characters.

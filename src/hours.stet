@@ -23,12 +23,29 @@ pub fn keep_time() {
 }
 
 fn due_hour(state: State, now: Moment) -> Moment? {
+  // An hour is due throughout its first five minutes, until it has been played. The date matters
+  // only because `round_down` stops at the earliest Moment, some 18,000 years ago.
+  claim if now >= Moment.epoch() {
+    (result is not none)
+      == (now.ms() % 3_600_000 < 300_000 and state.last_hour_played != now.round_down(1h))
+  }
+
   hour = now.round_down(1h)
   if now - hour < latest_start and state.last_hour_played != hour { hour } else { none }
 }
 
 // The hour is saved along with its news, so a restart doesn't play it twice.
 fn play_if_due(edit state: State, now: Moment) {
+  // A due hour is announced once, and then isn't due again at any time within it.
+  claim state.news.latest
+    == (old state).news.latest + if due_hour(old state, now) is none { 0 } else { 1 }
+
+  claim if now >= Moment.epoch() and due_hour(old state, now) is some(hour) {
+    every later: Moment {
+      if hour <= later and later - hour < 1h { due_hour(state, later) is none }
+    }
+  }
+
   hour = due_hour(state, now) else return
   state.last_hour_played = hour
   state.news.announce(none, performance(state, hour.seconds().floor_div(3600).floor_mod(24)))

@@ -187,7 +187,42 @@ test "whatever fails, cuts are made whole or not at all, and the reply is honest
   })
 }
 
+test "nobody is shown a cut that a power failure could still take back" {
+  with_server(() => {
+    join("bo")
+    join_and_mount("ann")
+    _ = receive("bo")
+    set_disk_fault(:slow(4s))
+    expect write_bytes("ann", "cut hip 2\n", 100ms).bytes().is_empty()
+    expect shown("bo", "hip", 2) == 0
+    wait(10s)
+    expect receive("ann").starts_with("Bronze") and shown("bo", "hip", 2) == 2
+
+    power_loss()
+    set_disk_fault(:ok)
+    start([])
+    log_in("back", "bo")
+    expect shown("back", "hip", 2) == 2
+  })
+}
+
 // ## Changing hands
+
+test "whatever fails in a handover, the bell has one keeper and keeps its cuts" {
+  with_server(() => {
+    join("bo")
+    join_and_mount("ann")
+    _ = send("ann", "cut hip 2")
+    reply = simulate(() => send("ann", "hand 1 bo"))
+
+    power_loss()
+    start([])
+    ann_has_it = knock("ann-back", "login ann tin and copper").contains("Bell 1")
+    bo_has_it = knock("bo-back", "login bo tin and copper").contains("Bell 1")
+    expect ann_has_it != bo_has_it and shown("bo-back", "hip", 2) == 2
+    expect not reply.starts_with(if bo_has_it { "No:" } else { "Bell 1 is on bo's bench" })
+  })
+}
 
 test "when two players adopt a bell at once, only one gets it" {
   with_server(() => {
@@ -279,6 +314,23 @@ test "everyone hears the tower once an hour, and a restart doesn't repeat it" {
     expect receive("back") == ""
     wait(3m)
     expect receive("back").count("empty tower") == 1
+  })
+}
+
+test "an hour that can't be saved is played as soon as it can be, unless that's too late" {
+  (outage, plays) = each((4m, 1), (6m, 0))
+  with_server(() => {
+    join("ann")
+    set_disk_fault(:full)
+    move_clock((Clock.now() + 1s).round_up(1h) - Clock.now())
+    wait(outage)
+    expect receive("ann") == ""
+    set_disk_fault(:ok)
+    wait(9m)
+    expect receive("ann").count("* It's ") == plays
+
+    wait(55m)
+    expect receive("ann").count("* It's ") == 1
   })
 }
 
