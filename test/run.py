@@ -13,7 +13,7 @@ TONES = list(BAND_FOR)
 
 
 def start_server():
-    command = [os.environ["PROGRAM"], "--listen", f"127.0.0.1:{PORT}"]
+    command = [os.environ["PROGRAM"], "--listen", f"127.0.0.1:{PORT}", "--data", "yard"]
     server = subprocess.Popen(command, stdout=subprocess.PIPE)
     assert server.stdout.readline().startswith(b"listening")
     return server
@@ -53,7 +53,7 @@ class Player:
         return sharpness
 
     def tune(self, note):
-        """Returns the number of cuts that it took to get a bell accepted."""
+        """Gets a bell accepted. Returns each tone's posted pitch and sharpness, in tenths."""
         rows = re.findall(r"^ +([a-z]+)((?: +[-+.][.\d]*){5})$", self.ask("guide"), re.M)
         chart = {
             band: {tone: 0 if cell == "." else float(cell) for tone, cell in zip(TONES, row.split())}
@@ -61,12 +61,22 @@ class Player:
         }
         bell = re.search(r"bell (\d+)", self.ask(f"cast {note}"))[1]
         assert "turns on lathe" in self.ask(f"mount {bell}")
-        for cuts in range(40):
-            if self.ask(f"offer {bell}").startswith("Every tone"):
-                return cuts
-            reply = self.ask("cut " + plan(chart, self.measure()))
+        posted = re.findall(r"(\w+) +(\S+) Hz, give or take (\S+)", self.ask(f"show {bell}"))
+        for _ in range(40):
+            heard = self.measure()
+            astray = [tone for tone, _, limit in posted if abs(tenths(heard[tone])) > tenths(limit)]
+            verdict = self.ask(f"offer {bell}")
+            if not astray:
+                assert verdict.startswith("Every tone"), (verdict, heard)
+                return [(tenths(pitch), tenths(heard[tone])) for tone, pitch, _ in posted]
+            assert verdict.endswith(f"out of tolerance: {', '.join(astray)}.\n"), (verdict, heard)
+            reply = self.ask("cut " + plan(chart, heard))
             assert reply.startswith("Bronze"), reply
         raise AssertionError(f"bell {bell} is still out of tune: {self.measure()}")
+
+
+def tenths(hertz):
+    return round(float(hertz) * 10)
 
 
 def plan(chart, sharpness):
@@ -81,8 +91,17 @@ def plan(chart, sharpness):
 
 def check_a_ring_is_tuned_by_ear():
     with ThreadPoolExecutor(len(NOTES)) as pool:
-        cuts = list(pool.map(lambda i: Player(f"tuner{i}").tune(NOTES[i]), range(len(NOTES))))
-    print("cuts for each bell:", cuts)
+        bells = list(pool.map(lambda i: Player(f"tuner{i}").tune(NOTES[i]), range(len(NOTES))))
+
+    # The tower has to report just the gaps that the tuners' forks found.
+    heard = {}
+    for bell in bells:
+        for pitch, sharpness in bell:
+            heard.setdefault(pitch, []).append(sharpness)
+    gaps = sorted((pitch, max(at) - min(at)) for pitch, at in heard.items() if max(at) > min(at))
+    report = Player("tuner0", "login").ask("tower")
+    told = re.findall(r"(\S+) Hz, (\d+) pulse", report)
+    assert [(tenths(pitch), int(pulses)) for pitch, pulses in told] == gaps, (report, gaps)
 
 
 def check_the_longest_lines(player):
@@ -119,6 +138,7 @@ def main():
         assert before[0].count("is in the tower") == len(NOTES)
         server.kill()
         server.wait()
+        assert os.listdir("yard") and not os.path.exists("data")
         server = start_server()
         ann = Player("ann", "login")
         assert [ann.ask(view) for view in views] == before
