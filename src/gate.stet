@@ -6,8 +6,9 @@ import server/credentials
 import server/listener
 import server/rate
 import server/rules
+import server/saved_state
 import ./player { Name, Player, parse_name }
-import ./state { database }
+import ./state { State, database }
 
 const max_line_size = 256
 const joins_per_address = rate.Rate { name: "joins", n: 200, per: 1h }
@@ -31,6 +32,12 @@ type Outcome = admitted(Name) | try_again(Text) | turned_away(Text)
 
 // Returns who has come in, or none if the connection should close.
 pub fn admit(edit connection: listener.Connection) -> SignedIn? {
+  // There's no way in but `join` and `log_in`.
+  claim before sign_in(name) {
+    (last join returned :admitted(who) and who == name)
+      or (last log_in returned :admitted(who) and who == name)
+  }
+
   connection.send("{greeting}\n\n")
   loop {
     connection.mark_idle()
@@ -64,6 +71,11 @@ fn answer(connection: listener.Connection, line: Str) -> Outcome {
 }
 
 fn join(connection: listener.Connection, name: Name, password: Str) -> Outcome {
+  // Joining lets a player in only if the store took the name as a new one.
+  claim if result is :admitted(who) {
+    who == name and any saved_state.Database<State>.change<Bool>(_, _) returned is_new { is_new }
+  }
+
   taken = "No: that name is taken."
   if database.state().players.has(name) { return :try_again(taken) }
   if not rate.spend(joins_per_address, "{connection.source()}", 1) {
@@ -97,6 +109,9 @@ fn trouble(failure: error.Error) -> Outcome {
 }
 
 fn log_in(connection: listener.Connection, name: Name, password: Str) -> Outcome {
+  // A password that couldn't be checked lets nobody in.
+  claim if result is :admitted(who) { who == name and account.authenticate_conn returned :known(_) }
+
   given = credentials.wrap_password(name, password)
   match account.authenticate_conn(connection.socket, given, asked => find_player(asked)) {
     :known(_) => :admitted(name)

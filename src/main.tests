@@ -65,6 +65,26 @@ test "one player's password doesn't open another's name, even just after it was 
   })
 }
 
+test "a thief who keeps guessing is slowed down, and never let in" {
+  with_server(() => {
+    join("ann")
+    replies = tasks.map_index(12, i => knock("thief-{i}", "login ann guess number {i}"))
+    slowed =
+      replies.count(reply => reply == "No: the gate can't check your password now. Try later.")
+    expect slowed > 0
+    expect slowed + replies.count(reply => reply == "No: wrong name or password.") == 12
+  })
+}
+
+test "a player whose joining can't be saved isn't let in" {
+  with_server(() => {
+    set_disk_fault(:full)
+    expect knock("ann", "join ann tin and copper")
+      == "No: the yard can't take you on now. Try later."
+    expect send("ann", "bells") == "No: begin with join or login."
+  })
+}
+
 test "any name that can join can act, however long it stays connected" {
   name = each("00", "admin", "anonymous", "visitor", "sixteenletters16")
   with_server(() => {
