@@ -1,6 +1,7 @@
 // The tower's clock, which plays the bells at the top of every hour.
 import tasks
 import server/rules
+import server/saved_state
 import ./scale { Note }
 import ./state { State, database }
 import ./tower
@@ -11,6 +12,9 @@ const rows_per_tune = 4
 
 // Runs until it's canceled. It looks every second, so that it follows a clock that's been reset.
 pub fn keep_time() {
+  // Players who fill the store's memory don't silence the tower.
+  claim before play_if_due(_, _) { saved_state.Tx.allow_when_full called }
+
   while tasks.sleep(1s) is :woke {
     if due_hour(database.state(), Clock.now()) is none { continue }
     database.change(rules.no_caller(), (state, tx) => {

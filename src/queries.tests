@@ -60,6 +60,29 @@ test "each tone of a worked bell is heard as it is, against every fork" (
   }
 }
 
+test "the drawing swells once a second for every ten pulses" {
+  var game = Game()
+  _ = game.make_true_bell("ann", :do)
+  expect game.play("ann", "listen hum 120 125") == """
+    You sound the hum, and count for ten seconds.
+      fork 120: 0 pulses   OOOOOOOOOOOOOOOOOOOOOOOOOOOOOOOOOOOOOOOO
+      fork 125: 50 pulses  {"Oo.._..o".repeat(5)}
+    """
+}
+
+test "each band has just the shavings left that show says" (seed: Int, band: Band) {
+  var game = Game { ..Game(), seed }
+  game.play_all("ann", ["cast do", "mount 1", "cut {band.name} 3"])
+  reply = game.play("bo", "show 1")
+  row = reply.lines().first_where(line => line.starts_with("  {band.name} ")) else panic("no row")
+  [wall, shaved, left] = row.words().filter_map(word => word.replace(".", "").to_int())[..]
+    else panic("a row has three numbers")
+
+  expect shaved == 3 and wall == game.state.bell(1).casting.thickness(band)
+  expect game.play("ann", "cut {band.name} {left + 1}") fails Refusal.too_thin(band)
+  expect game.play("ann", "cut {band.name} {left}").ends_with("with 0 shavings left.")
+}
+
 test "the yard lists the lathes, and pages through the bells that were left" {
   var game = Game()
   expect game.play("bo", "yard") == "The lathes are still.\nNo bells are waiting for a keeper."

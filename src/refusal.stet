@@ -31,3 +31,6 @@ pub fn Refusal.explain(self) -> Text {
       "the tower finds these out of tolerance: {tones.map(tone => tone.name).join(", ")}."
   }
 }
+
+expect Refusal.out_of_tolerance([:hum, :tierce, :nominal]).explain()
+  == "the tower finds these out of tolerance: hum, tierce, nominal."
