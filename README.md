@@ -38,21 +38,41 @@ Each message ends with an empty line. A refusal begins with `No:`, and news with
 
 ## What's proved
 
-- No change that the server saves puts metal back on a bell, or alters a bell in the tower. Both are checked again on every save.
+**Of every change that the server saves,** including any command that's added later. These assume that the store library works, and are checked again on every save.
+
+- No metal goes back on a bell, no bell is removed, and a bell in the tower never changes.
+- Only a bell's keeper can cut it, move it, hand it over, scrap it or hang it. The one exception is that anyone can send it back to its keeper's bench, uncut, once it has been idle on a lathe for 30 minutes. A bell in the yard can only go to the bench of whoever adopts it, and one on the scrap heap stays there.
+- A new bell is uncut.
+- No player is removed, and no password is replaced.
+
+**Of a bell.**
+
 - No wall is ever too thin. The keeper of a mounted bell can make exactly the cuts that the wall allows, and they take off just what was asked. Refused cuts take nothing off.
 - The same cuts leave the same wall, and so the same tones, in any order and however they're split between commands.
-- The tower accepts a bell from its keeper exactly when every tone is within tolerance.
-- A bell refuses to be mounted, cut, handed over, left, scrapped or offered by anyone but its keeper, and can be adopted only if it was left in the yard. That each command acts in the name of the player who sent it is only tested.
-- Every new casting can be cut exactly true.
-- A count of pulses is the exact distance from the fork, and counts against two forks settle a pitch.
+- The tower accepts a bell from its keeper exactly when every tone is within the tolerances in NOTES.md, and no bell hangs there that isn't. That `show` posts those numbers is only tested.
+- Any uncut casting can be cut exactly true.
+- A count of pulses is the exact distance from the fork. Every tone has two forks close enough to count against, and those two counts settle its pitch. That `strike` and `listen` print the right counts for the right bell is only tested.
+
+That a command reaches the bell it names, with the cuts that were typed, is only tested.
+
+**Of the tower.**
+
+- Comparing two bells finds every pair of tones that should share a pitch and don't, and a report has a line for each disagreement that it's given. Finding the widest ones in the whole tower, and passing the report on to the players, are only tested.
+- An hour is due throughout its first five minutes. Playing it adds one item of news, and then it isn't due again unless the clock is set back and another hour plays. That the clock keeps looking, and what the item says, are only tested.
+
+**Of the gate.**
+
+- A player gets in only if the store took their name as a new one, or the account library accepted their password. That the library is given the right player's hash, and that a connection's changes are made in the name that it signed in with, are only tested.
+- No query's reply or refusal depends on a password's hash. For other code there's no proof, but the compiler lets only the gate read a hash or sign a player in. Whether a name is taken is public.
 
 ## What's only tested
 
-- Reading commands and wording replies, including the posted tolerances and the chart of what each band does.
-- Signing in, sharing the lathes, the quotas, notes and news.
-- That confirmed cuts survive a crash or a power failure, and that players who race get one winner. These are simulated.
-- That the tower plays once an hour, and finds the widest disagreement at each pitch. That's compared with trying every pair of tones.
-- That a player who knows only what the server says can get a bell of each note accepted. test/run.py does so against the built program.
+- Reading commands and wording replies. The posted pitches and tolerances and the guide's chart are compared with fixed numbers, and each tone of each note is offered at both edges of its tolerance and just past them.
+- That commands are accepted when they should be. Generated games are compared with a plain list of bells.
+- Sharing the lathes, the quotas, notes and news.
+- That confirmed cuts and handovers survive a crash or a power failure, that nobody sees a cut before it's saved, and that players who race get one winner. These are simulated.
+- That the tower plays every hour, through a restart or a full disk, and names the widest disagreement at each pitch. The words of `tower` and `ring` are compared with trying every pair of tones, and the hourly report with `tower`'s.
+- That a player who knows only what the server says can get a bell of each note accepted, and that the tower's verdicts and report agree with that player's forks. test/run.py does so against the built program.
 
 ## The code
 
