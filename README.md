@@ -58,7 +58,7 @@ That a command reaches the bell it names, with the cuts that were typed, is only
 **Of the tower.**
 
 - Comparing two bells finds every pair of tones that should share a pitch and don't, and a report has a line for each disagreement that it's given. Finding the widest ones in the whole tower, and passing the report on to the players, are only tested.
-- An hour is due throughout its first five minutes. Playing it adds one item of news, and then it isn't due again unless the clock is set back and another hour plays. That the clock keeps looking, and what the item says, are only tested.
+- An hour is due throughout its first five minutes, until it's played. Playing it adds one item of news, and leaves it no longer due. That the clock keeps looking, that nothing else makes the hour due again, and what the item says are only tested.
 
 **Of the gate.**
 

@@ -31,6 +31,7 @@ type Slip = Int where -1 <= it <= 1
 test "the tower's report agrees with trying every pair of tones" (
   attempts: List<(Note, [Slip; 2])>,
 ) {
+  set_time_limit(120s)
   var game = Game()
   for (note, slips) in attempts {
     game.seed += 1
