@@ -105,6 +105,15 @@ test "a bad name or a weak password can be tried again" {
   })
 }
 
+test "a password that was corrected with backspaces is refused, and can be typed again" {
+  with_server(() => {
+    expect knock("ann", "join ann tin and coppre\u{8}\u{8}er")
+      == "No: a password can't have control characters, such as a backspace or a tab."
+    expect send("ann", "join ann tin and copper").starts_with("Welcome, ann.")
+    log_in("back", "ann")
+  })
+}
+
 test "a stranger's first line closes the connection, and the lines after it aren't run" {
   with_server(() => {
     _ = receive("stranger")
