@@ -114,6 +114,24 @@ test "a password that was corrected with backspaces is refused, and can be typed
   })
 }
 
+test "join takes no password with a control character in it" {
+  with_server(() => {
+    _ = receive("ann")
+    for code in 0..=0x9f {
+      if code is 0x0a | 0x20..=0x7e { continue }
+      expect send("ann", "join ann tin and{Char(u8(code))}copper").starts_with("No: a password")
+    }
+  })
+}
+
+test "a password can have any visible characters" {
+  password = each(`!"#$%&'()*+,-./:;<=>?@[\]^_{|}~`, "étain  et cuivre", "e\u{301}tain 鐘 🔔")
+  with_server(() => {
+    expect knock("ann", "join ann {password}").starts_with("Welcome, ann.")
+    expect knock("back", "login ann {password}").starts_with("Welcome, ann.")
+  })
+}
+
 test "a stranger's first line closes the connection, and the lines after it aren't run" {
   with_server(() => {
     _ = receive("stranger")
