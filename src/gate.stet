@@ -8,6 +8,7 @@ import server/rate
 import server/rules
 import server/saved_state
 import ./player { Name, Player, parse_name }
+import ./protocol
 import ./state { State, database }
 
 const max_line_size = 256
@@ -80,6 +81,12 @@ fn join(connection: listener.Connection, name: Name, password: Str) -> Outcome {
   if database.state().players.has(name) { return :try_again(taken) }
   if not rate.spend(joins_per_address, "{connection.source()}", 1) {
     return :turned_away("No: too many have joined from your address. Try later.")
+  }
+
+  // Some clients send their editing keys, and then the password isn't the one that the player saw.
+  // `log_in` doesn't test this, since a saved password may have such characters.
+  if not protocol.is_printable(password) {
+    return :try_again("No: a password can't have control characters, such as a backspace or a tab.")
   }
 
   password_hash = account.check_and_hash(password, account.PasswordRules {}) catch e {

@@ -69,11 +69,13 @@ pub fn ParseError.explain(self) -> Text {
   }
 }
 
+pub fn is_printable(text: Str) -> Bool {
+  not text.chars.any(character => character.is_unsafe_to_print())
+}
+
 pub fn parse(line: [u8]) -> Command fails ParseError {
   text = line.trim().utf8() else fail ParseError.unprintable
-  for character in text.chars {
-    if character.is_unsafe_to_print() { fail ParseError.unprintable }
-  }
+  if not is_printable(text) { fail ParseError.unprintable }
 
   (first, rest) = text.cut(' ')
   verb = Verb.from_name(first.lower_ascii()) else fail ParseError.unknown
