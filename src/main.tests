@@ -132,6 +132,14 @@ test "a password can have any visible characters" {
   })
 }
 
+test "a player who joins with a line of 256 bytes can log in" {
+  password = "q".repeat(247)
+  with_server(() => {
+    expect knock("ann", "join ann {password}").starts_with("Welcome, ann.")
+    expect knock("back", "login ann {password}").starts_with("Welcome, ann.")
+  })
+}
+
 test "a stranger's first line closes the connection, and the lines after it aren't run" {
   with_server(() => {
     _ = receive("stranger")
