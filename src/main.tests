@@ -140,6 +140,27 @@ test "a player who joins with a line of 256 bytes can log in" {
   })
 }
 
+test "the longest password that join takes can log in, whatever the name and the alphabet" {
+  name = each("al", "sixteenletters16")
+
+  // The account library composes accents, which makes the last two shorter than they were sent.
+  letter = each("q", "🔔", "e\u{301}", "\u{1100}\u{1161}\u{11a8}")
+  with_server(() => {
+    for size in reverse 200..=520 {
+      password = letter.repeat(size / letter.size) + "z".repeat(size % letter.size)
+      reply = knock("new", "join {name} {password}")
+      if reply.starts_with("Welcome") {
+        expect knock("back", "login {name} {password}\r").starts_with("Welcome, {name}.")
+        return
+      }
+
+      scenarios.close("new")
+    }
+
+    panic("join took no long password")
+  })
+}
+
 test "a stranger's first line closes the connection, and the lines after it aren't run" {
   with_server(() => {
     _ = receive("stranger")
