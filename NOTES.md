@@ -29,7 +29,7 @@
 - Lists show 20 entries at a time, newest first.
 - News goes to the other players who are connected at the time. One who falls over 500 items behind misses the oldest.
 - The tower plays on the hour by the server's clock, in UTC. An hour that can't be played within five minutes, as when the server is down, is skipped. If the clock is set back to an earlier hour, the hours are played again as it passes them.
-- A name is 2 to 16 letters or digits, and its case is ignored. A password has at least 8 characters and no control characters, isn't a common one, and can't be changed.
-- Before signing in, a wrong password, a line that isn't a command, a line over 256 bytes or two minutes of silence closes the connection. Afterward, slips are explained and silence is fine, but a line has to be finished within five minutes.
+- A name is 2 to 16 letters or digits, and its case is ignored. A password has at least 8 characters, at most 256 bytes and no control characters. It can't be a common one, and can't be changed.
+- Before signing in, a wrong password, a line that isn't a command, a line that's too long or two minutes of silence closes the connection. Afterward, slips are explained and silence is fine, but a line has to be finished within five minutes.
 - A line has 512 bytes at most, and no control characters. Only `login` allows them, since a saved password may have some.
 - In an hour, a player may try 1,000 commands that change the yard, and an address may try to join 200 times.

@@ -11,7 +11,8 @@ import ./player { Name, Player, parse_name }
 import ./protocol
 import ./state { State, database }
 
-const max_line_size = 256
+const max_line_size = 512
+const max_password_size = 256  // Any name and password have to fit on a `login` line.
 const joins_per_address = rate.Rate { name: "joins", n: 200, per: 1h }
 
 const greeting = """
@@ -75,6 +76,11 @@ fn join(connection: listener.Connection, name: Name, password: Str) -> Outcome {
   // Joining lets a player in only if the store took the name as a new one.
   claim if result is :admitted(who) {
     who == name and any saved_state.Database<State>.change<Bool>(_, _) returned is_new { is_new }
+  }
+
+  // `PasswordRules` has a limit too, but what has to fit is the password as it's sent.
+  if password.size > max_password_size {
+    return :try_again("No: a password can have {max_password_size} bytes at most.")
   }
 
   taken = "No: that name is taken."

@@ -140,6 +140,14 @@ test "a player who joins with a line of 256 bytes can log in" {
   })
 }
 
+test "a password can have 256 bytes, and no more" {
+  with_server(() => {
+    expect knock("ann", "join ann {"q".repeat(257)}")
+      == "No: a password can have 256 bytes at most."
+    expect send("ann", "join ann {"q".repeat(256)}").starts_with("Welcome, ann.")
+  })
+}
+
 test "the longest password that join takes can log in, whatever the name and the alphabet" {
   name = each("al", "sixteenletters16")
 
