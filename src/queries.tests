@@ -97,3 +97,15 @@ test "the yard lists the lathes, and pages through the bells that were left" {
       Bell 1 (ti) is in the yard, for anyone to adopt.
     """
 }
+
+test "a page from before the oldest bell doesn't say that there are none" {
+  var game = Game()
+  _ = game.play("ann", "offer {game.make_true_bell("ann", :do)}")
+  game.play_all("ann", ["cast re", "leave 2", "note 2 free to a good home"])
+  expect game.play("bo", "tower 1")
+    == "In the tower:\n  None that old. For the newest: tower\nNo two of them disagree."
+  expect game.play("bo", "yard 2")
+    == "The lathes are still.\nWaiting for a keeper:\n  None that old. For the newest: yard"
+  expect game.play("bo", "notes 2 1")
+    == "Notes on bell 2, newest first:\n  None that old. For the newest: notes 2"
+}
