@@ -109,3 +109,36 @@ test "a page from before the oldest bell doesn't say that there are none" {
   expect game.play("bo", "notes 2 1")
     == "Notes on bell 2, newest first:\n  None that old. For the newest: notes 2"
 }
+
+test "every page has the newest entries before its number, and only an empty list says so" {
+  size = each(0, 1, 20, 21, 41)
+  var game = Game()
+  for _ in 0..size {
+    id = game.make_true_bell("ann", :do)
+    game.play_all("ann", ["offer {id}", "cast re", "leave {id + 1}", "note yard hello"])
+  }
+
+  lists = [
+    ("tower", List.filled_by(size, i => 2 * i + 1), "The tower's beams are waiting."),
+    ("yard", List.filled_by(size, i => 2 * i + 2), "No bells are waiting"),
+    ("notes yard", List.filled_by(size, i => i + 1), "There are no notes"),
+  ]
+
+  for (command, numbers, if_empty) in lists {
+    for before in 0..=2 * size + 1 {
+      reply = game.play("bo", "{command} {before}")
+      older = numbers.filter(number => number < before)
+      expect listed_numbers(reply) == older.last_items(20).reversed()
+      expect reply.contains("For older ones") == (older.size > 20)
+      expect reply.contains(if_empty) == (size == 0)
+    }
+  }
+}
+
+// The first number on each indented line.
+fn listed_numbers(reply: Str) -> List<Int> {
+  entries = reply.lines().filter(line => line.starts_with("  "))
+  entries.filter_map(
+    line => line.words().filter_map(word => word.trim_suffix(".").to_int()).first()
+  )
+}
