@@ -36,13 +36,14 @@ pub fn Notebook.add(edit self, topic: Topic, entry: Entry) {
 }
 
 pub fn Notebook.page(self, topic: Topic, before: Int?) -> Text {
+  if @count(topic) == 0 { return "There are no notes to show on {topic.title()}." }
+
   rows = @entries.all()
     .under(topic.word())
     .before((topic.word(), before else Int.max_value()))
     .reversed()
     .limit(pages.rows_to_fetch)
     .to_list()
-  if rows.is_empty() { return "There are no notes to show on {topic.title()}." }
   lines = rows.map((((_, number), entry)) => (number, "{number}. {entry.author}: {entry.text}"))
   pages.render("Notes on {topic.title()}, newest first:", lines, "notes {topic.word()}")
 }

@@ -56,24 +56,30 @@ fn list_yard(state: State, before: BellId?) -> Text {
     "At the lathes:{mounted.join("")}"
   }
 
+  if state.bells.all_by(it => it.in_yard).first() is none {
+    return "{lathes}\nNo bells are waiting for a keeper."
+  }
+
   left = state.bells
     .all_by(it => it.in_yard)
     .before(before)
     .reversed()
     .limit(pages.rows_to_fetch)
     .map(row => (row.key(), summary(row.key(), row.value())))
-  if left.is_empty() { return "{lathes}\nNo bells are waiting for a keeper." }
   "{lathes}\n{pages.render("Waiting for a keeper:", left, "yard")}"
 }
 
 fn list_tower(state: State, before: BellId?) -> Text {
+  if state.bells.all_by(it => it.in_tower).first() is none {
+    return "No bells to list. The tower's beams are waiting."
+  }
+
   hung = state.bells
     .all_by(it => it.in_tower)
     .before(before)
     .reversed()
     .limit(pages.rows_to_fetch)
     .map(row => (row.key(), summary(row.key(), row.value())))
-  if hung.is_empty() { return "No bells to list. The tower's beams are waiting." }
   "{pages.render("In the tower:", hung, "tower")}\n{tower.ring_all(state)}"
 }
 
