@@ -78,6 +78,9 @@ fn join(connection: listener.Connection, name: Name, password: Str) -> Outcome {
     who == name and any saved_state.Database<State>.change<Bool>(_, _) returned is_new { is_new }
   }
 
+  // That answer came from `add_player`, so the name was nobody's before.
+  claim if result is :admitted(who) { add_player(name: who) returned true }
+
   // `PasswordRules` has a limit too, but what has to fit is the password as it's sent.
   if password.size > max_password_size {
     return :try_again("No: a password can have {max_password_size} bytes at most.")
@@ -102,14 +105,21 @@ fn join(connection: listener.Connection, name: Name, password: Str) -> Outcome {
 
   // Someone else may have taken the name while the password was being hashed.
   is_new = database.change(rules.no_caller(), (state, _) => {
-    if state.players.has(name) { return false }
-    state.players.insert(name, Player(password_hash))
-    true
+    add_player(edit state, name, password_hash)
   }) catch e {
     return trouble(e)
   }
 
   if is_new { :admitted(name) } else { :try_again(taken) }
+}
+
+// Returns false if the name is taken.
+fn add_player(edit state: State, name: Name, password_hash: Text) -> Bool {
+  claim result != (old state).players.has(name)
+
+  if state.players.has(name) { return false }
+  state.players.insert(name, Player(password_hash))
+  true
 }
 
 fn trouble(failure: error.Error) -> Outcome {
