@@ -68,6 +68,13 @@ fn disagreements_between(ours: [Voice], theirs: [Voice]) -> List<Disagreement> {
     }
   }
 
+  // Nor is one made up.
+  claim every found in result {
+    any a in ours {
+      any b in theirs { disagreement(a, b) == found }
+    }
+  }
+
   ours.flat_map(a => theirs.filter_map(b => disagreement(a, b)))
 }
 
