@@ -230,6 +230,23 @@ test "a quiet player stays until the yard closes, and a quiet stranger doesn't" 
   })
 }
 
+test "a player has five minutes to finish a line, whether or not there's news" {
+  minutes = each(4, 6)
+  (has_news, keystroke) = (each(false, true), each("", " "))
+  with_server(() => {
+    join("ann")
+    join("bo")
+    var is_closed = write_bytes("ann", "bells", 1s).is_closed()
+    for _ in 0..minutes {
+      wait(1m)
+      if has_news { _ = send("bo", "note yard hello") }
+      is_closed = is_closed or write_bytes("ann", keystroke, 1s).is_closed()
+    }
+
+    expect is_closed == (minutes > 5)
+  })
+}
+
 // ## Cuts
 
 // Reads a column of a band's row in `show 1`: 2 for the shavings off, or 3 for those left.
