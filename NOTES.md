@@ -4,6 +4,11 @@
 - SPEC.md doesn't say whether the tower ever fills. Here it doesn't: it takes any number of bells of each note, so the game has no end and no accepted bell is taken down.
 - SPEC.md doesn't say who may work on a bell. Since a cut is for good, each unfinished bell has at most one keeper, and players sign in with a password.
 - SPEC.md says that the tower exposes "any disagreement". It reports every pitch at which any two bells differ, but names only the two that are furthest apart there, so that the report stays short. `ring` compares any other pair.
+- Should the yard be able to stop a vandal? SPEC.md doesn't say. Anyone may join, and nothing bans a player or removes a note, so one person can do each of these within the quotas:
+  - Fill the memory for good, after which cuts and joins start to be refused. With a limit of 128 MB, one address did that in 14 seconds, with 156 names and 155,000 notes. Invitations would stop it. Keeping notes on disk, or dropping old ones, would only slow it, since bells and names are kept too.
+  - Hold every lathe, with 24 names that each mount a bell every half hour. The alternative is a lathe for every player.
+  - Keep a player from casting, by handing them unwanted bells. The alternative is to have the receiver agree.
+- Should the yard follow a clock that's set back? It does, so the tower repeats hours that it has played, and a lathe that was used while the clock was fast takes that much longer to count as idle. If an hour were never repeated, a clock that was once far ahead would silence the tower.
 
 ## Rules that must always hold
 1. Metal that has been shaved off never comes back, even if the server crashes.
