@@ -7,7 +7,7 @@ A communal bell foundry, played over TCP with any line-by-line client. Cast a ro
     stet build
     tmp/main --listen 127.0.0.1:7000 --data data
 
-Everything is saved in the folder that `--data` names. The connection isn't encrypted, so players should make up a password for it.
+Everything is saved in the folder that `--data` names, and also has to fit in memory. Anyone who can connect may join, so read NOTES.md's open questions before you open it to strangers. The connection isn't encrypted, so players should make up a password for it.
 
 ## Playing
 
@@ -53,23 +53,27 @@ Each message ends with an empty line. A refusal begins with `No:`, and news with
 - Any uncut casting can be cut exactly true.
 - A count of pulses is the exact distance from the fork. Every tone has two forks close enough to count against, and those two counts settle its pitch. That `strike` and `listen` print the right counts for the right bell is only tested.
 
-That a command reaches the bell it names, with the cuts that were typed, is only tested.
+How far a shaving moves each tone is only tested. So is that a command reaches the bell it names, with the cuts that were typed.
 
 **Of the tower.**
 
-- Comparing two bells finds every pair of tones that should share a pitch and don't, and a report has a line for each disagreement that it's given. Finding the widest ones in the whole tower, and passing the report on to the players, are only tested.
-- An hour is due throughout its first five minutes, until it's played. Playing it adds one item of news, and leaves it no longer due. That the clock keeps looking, that nothing else makes the hour due again, and what the item says are only tested.
+- Comparing two bells finds exactly the pairs of tones that should share a pitch and don't.
+- A report has a line for each disagreement that was found.
+- An hour is due throughout its first five minutes, until it's played. Playing it adds one item of news, and leaves it no longer due.
+
+The rest is only tested: finding the widest disagreements in the whole tower, what the lines say, and that the players hear each hour once. Setting the clock back can repeat an hour.
 
 **Of the gate.**
 
-- A player gets in only if the store took their name as a new one, or the account library accepted their password. That the library is given the right player's hash, and that a connection's changes are made in the name that it signed in with, are only tested.
+- A player gets in only if they joined under a name that was nobody's, or the account library accepted their password. That the library is given the right player's hash, and that a connection's changes are made in the name that it signed in with, are only tested.
 - No query's reply or refusal depends on a password's hash. For other code there's no proof, but the compiler lets only the gate read a hash or sign a player in. Whether a name is taken is public.
 
 ## What's only tested
 
 - Reading commands and wording replies. The posted pitches and tolerances and the guide's chart are compared with fixed numbers, and each tone of each note is offered at both edges of its tolerance and just past them.
+- That a player can log in with the password that they joined with, up to the longest.
 - That commands are accepted when they should be. Generated games are compared with a plain list of bells.
-- Sharing the lathes, the quotas, notes and news.
+- Sharing the lathes, the quotas, notes, news and the pages of a list.
 - That confirmed cuts and handovers survive a crash or a power failure, that nobody sees a cut before it's saved, and that players who race get one winner. These are simulated.
 - That the tower plays every hour, through a restart or a full disk, and names the widest disagreement at each pitch. The words of `tower` and `ring` are compared with trying every pair of tones, and the hourly report with `tower`'s.
 - That a player who knows only what the server says can get a bell of each note accepted, and that the tower's verdicts and report agree with that player's forks. test/run.py does so against the built program.
