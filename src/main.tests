@@ -193,6 +193,34 @@ test "when two players ask for one name at once, only one gets it" {
   })
 }
 
+// ## Time at the gate
+
+const too_long_at_gate = "You've been at the gate too long. Goodbye.\n\n"
+
+fn wait_until(time: MonotonicTime) { wait(time - Clock.monotonic()) }
+
+test "a stranger who keeps talking is sent away at five minutes, and one who logs in isn't" {
+  with_server(() => {
+    join("ann")
+    arrived = Clock.monotonic()
+    for turn in 0..=9 {
+      wait_until(arrived + 30s * turn)
+      for stranger in ["late", "lingerer"] {
+        expect not write_bytes(stranger, if turn % 2 == 0 { "\n" } else { "help\n" }, 1s)
+          .is_closed()
+      }
+    }
+
+    expect send("late", "login ann tin and copper").starts_with("Welcome, ann.")
+    wait_until(arrived + 5m)
+    reply = write_bytes("lingerer", "", 1s)
+    expect reply.bytes() == too_long_at_gate and reply.is_closed()
+
+    wait_until(arrived + 10m)
+    expect send("late", "bells") == "You keep no bells."
+  })
+}
+
 // ## Commands
 
 test "a player's slips are explained, and don't close the connection" {
