@@ -221,6 +221,69 @@ test "a stranger who keeps talking is sent away at five minutes, and one who log
   })
 }
 
+table Stall      | text: Str {
+  blank          | "\n"
+  help           | "help\n"
+  bare_join      | "join\n"
+  weak_join      | "join ann tin\n"
+  part_of_a_line | " "
+}
+
+type QuietSeconds = Int where 5 <= it <= 115
+type Stalls = List<(Stall, QuietSeconds)> where 1 <= it.size <= 8
+
+test "whatever a stranger sends, and whenever, the stay ends at five minutes" (stalls: Stalls) {
+  with_server(() => {
+    last_second = Clock.monotonic() + 5m - 1s
+    _ = receive("stranger")
+    var turn = 0
+    while Clock.monotonic() < last_second {
+      (stall, quiet) = stalls[turn % stalls.size]
+      wait(min(1s * quiet, last_second - Clock.monotonic()))
+      expect not write_bytes("stranger", stall.text, 200ms).is_closed()
+      turn += 1
+    }
+
+    reply = write_bytes("stranger", "", 2s)
+    expect reply.bytes() == too_long_at_gate and reply.is_closed()
+  })
+}
+
+fn stay_to_last_second(strangers: [Str]) {
+  arrived = Clock.monotonic()
+  for minute in 0..5 {
+    wait_until(arrived + 1m * minute)
+    for stranger in strangers { _ = send(stranger, "help") }
+  }
+
+  wait_until(arrived + 5m - 1s)
+}
+
+test "a sign-in that's being checked at five minutes is answered, and no later one is" {
+  with_server(() => {
+    stay_to_last_second(["client-0", "client-1"])
+    set_disk_fault(:slow(4s))
+    replies = tasks.map_index(2, i => {
+      send("client-{i}", "join ann tin and copper\njoin bo tin and copper")
+    })
+
+    expect replies.any(reply => reply.starts_with("Welcome, ann."))
+    expect replies.has("No: that name is taken.\n\n{too_long_at_gate.trim_end()}")
+  })
+}
+
+test "a stranger can't stay longer by leaving the replies unread" {
+  with_server(() => {
+    stay_to_last_second(["deaf"])
+    _ = write_bytes("deaf", "help\n".repeat(5000), 0s)
+    wait(5s)
+
+    // The gate has given up by now, so making room doesn't bring the goodbye.
+    reply = write_bytes("deaf", "", 1s)
+    expect reply.is_closed() and not reply.bytes().contains("Goodbye")
+  })
+}
+
 // ## Commands
 
 test "a player's slips are explained, and don't close the connection" {
