@@ -38,6 +38,7 @@
 - The yard follows a clock that's set back. The hours are played again as it passes them, and a lathe that was used while the clock was fast takes that much longer to count as idle.
 - A name is 2 to 16 letters or digits, and its case is ignored. A password has at least 8 characters, at most 256 bytes and no control characters. It can't be a common one, and can't be changed.
 - Before signing in, a wrong password, a line that isn't a command, a line that's too long or two minutes of silence closes the connection. Afterward, slips are explained and silence is fine, but a line has to be finished within five minutes.
+- Five minutes after connecting, anyone who hasn't signed in is sent away, whatever they've sent. A sign-in that's already being checked is still answered.
 - A line has 512 bytes at most, and no control characters. Only `login` allows them, since a saved password may have some.
 - In an hour, a player may try 1,000 commands that change the yard, and an address may try to join 200 times.
 - With `--invitations FILE`, the yard is by invitation and the form is `join NAME CODE PASSWORD`, as the greeting and the reply to a malformed `join` say. Without it, anyone may join. Players log in the same way in both.

@@ -1,5 +1,6 @@
 // The gate of the yard, where a connection joins or logs in.
 import error
+import tasks
 import server/account
 import server/auth
 import server/credentials
@@ -13,6 +14,8 @@ import ./state { State, database }
 
 const max_line_size = 512
 const max_password_size = 256  // Any name and password have to fit on a `login` line.
+const max_stay = 5m
+const late_reply_timeout = 2s
 const joins_per_address = rate.Rate { name: "joins", n: 200, per: 1h }
 
 const greeting = """
@@ -40,20 +43,45 @@ pub fn admit(edit connection: listener.Connection) -> SignedIn? {
       or (last log_in returned :admitted(who) and who == name)
   }
 
-  connection.send("{greeting}\n\n")
+  deadline = Clock.monotonic() + max_stay
+  tell(edit connection, deadline, greeting)
   loop {
-    connection.mark_idle()
-    line = connection.read_line(max_line_size).utf8() else return none
-    if line.is_blank() { continue }
-    match answer(connection, line) {
+    outcome = if read_line_before(edit connection, deadline) is some(bytes) {
+      line = bytes.utf8() else return none
+      if line.is_blank() { continue }
+      answer(connection, line)  // The deadline doesn't interrupt a sign-in.
+    } else {
+      Outcome.turned_away("You've been at the gate too long. Goodbye.")
+    }
+
+    match outcome {
       :admitted(name) => return sign_in(name)
-      :try_again(reply) => connection.send("{reply}\n\n")
+      :try_again(reply) => tell(edit connection, deadline, reply)
       :turned_away(reply) => {
-        connection.send("{reply}\n\n")
+        tell(edit connection, deadline, reply)
         return none
       }
     }
   }
+}
+
+// Returns none once the deadline has passed, even if more lines have arrived.
+fn read_line_before(edit connection: listener.Connection, deadline: MonotonicTime) -> List<u8>? {
+  time_left = deadline - Clock.monotonic()
+  if time_left <= 0s { return none }
+  connection.mark_idle()
+  tasks.limit_waits(time_left, () => connection.read_line(max_line_size)) catch reason {
+    if Clock.monotonic() < deadline { fail reason }
+    return none
+  }
+}
+
+// The wait is limited, or a stranger could stay past the deadline by reading slowly.
+fn tell(edit connection: listener.Connection, deadline: MonotonicTime, message: Str) {
+  tasks.limit_waits(max(deadline - Clock.monotonic(), late_reply_timeout), () => {
+    connection.send("{message}\n\n")
+    connection.flush()
+  })
 }
 
 fn answer(connection: listener.Connection, line: Str) -> Outcome {

@@ -205,7 +205,7 @@ test "a stranger who keeps talking is sent away at five minutes, and one who log
     arrived = Clock.monotonic()
     for turn in 0..=9 {
       wait_until(arrived + 30s * turn)
-      for stranger in ["late", "lingerer"] {
+      for stranger in ["lingerer", "late"] {
         expect not write_bytes(stranger, if turn % 2 == 0 { "\n" } else { "help\n" }, 1s)
           .is_closed()
       }
