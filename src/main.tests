@@ -105,6 +105,13 @@ test "a bad name or a weak password can be tried again" {
   })
 }
 
+test "a password can't be the player's name, but it can have the name in it" {
+  with_server(() => {
+    expect knock("new", "join wilhelmina9 WILHELMINA9") == "No: a password can't be your name."
+    expect send("new", "join wilhelmina9 wilhelmina9 rings").starts_with("Welcome, wilhelmina9.")
+  })
+}
+
 test "a password that was corrected with backspaces is refused, and can be typed again" {
   with_server(() => {
     expect knock("ann", "join ann tin and coppre\u{8}\u{8}er")
