@@ -112,6 +112,32 @@ test "a password can't be the player's name, but it can have the name in it" {
   })
 }
 
+const name_characters = "abcdefghijklmnopqrstuvwxyz0123456789"
+
+type CharacterIndex = Int where 0 <= it < 36
+data NameCharacter { at: CharacterIndex, is_upper_in_name: Bool, is_upper_in_password: Bool }
+type NameCharacters = List<NameCharacter> where 2 <= it.size <= 16
+
+test "no name is taken as its own password, whatever its length or case" (drawn: NameCharacters) {
+  var name = "", password = ""
+  for character in drawn {
+    lower = name_characters[character.at..character.at + 1]
+    name.add(if character.is_upper_in_name { lower.upper_ascii() } else { lower })
+    password.add(if character.is_upper_in_password { lower.upper_ascii() } else { lower })
+  }
+
+  with_server(() => {
+    expect knock("new", "join {name} {password}") == "No: a password can't be your name."
+  })
+}
+
+// The account library would save the Kelvin sign as a K.
+test "a name can't pass as another password by way of Unicode" {
+  with_server(() => {
+    expect knock("new", "join katherine9 \u{212a}atherine9") == "No: a password can't be your name."
+  })
+}
+
 test "a password that was corrected with backspaces is refused, and can be typed again" {
   with_server(() => {
     expect knock("ann", "join ann tin and coppre\u{8}\u{8}er")
