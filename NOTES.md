@@ -37,6 +37,7 @@
 - The tower plays on the hour by the server's clock, in UTC. An hour that can't be played within five minutes, as when the server is down, is skipped.
 - The yard follows a clock that's set back. The hours are played again as it passes them, and a lathe that was used while the clock was fast takes that much longer to count as idle.
 - A name is 2 to 16 letters or digits, and its case is ignored. A password has at least 8 characters, at most 256 bytes and no control characters. It can't be a common one, and can't be changed.
+- A new password can't be the name, ignoring case, and is refused for that however short it is. One that's already saved still works.
 - Before signing in, a wrong password, a line that isn't a command, a line that's too long or two minutes of silence closes the connection. Afterward, slips are explained and silence is fine, but a line has to be finished within five minutes.
 - Five minutes after connecting, anyone who hasn't signed in is sent away, whatever they've sent. A sign-in that's already being checked is still answered.
 - A line has 512 bytes at most, and no control characters. Only `login` allows them, since a saved password may have some.

@@ -1,6 +1,7 @@
 // The gate of the yard, where a connection joins or logs in.
 import error
 import tasks
+import unicode
 import server/account
 import server/auth
 import server/credentials
@@ -124,6 +125,10 @@ fn join(connection: listener.Connection, name: Name, password: Str) -> Outcome {
   // `log_in` doesn't test this, since a saved password may have such characters.
   if not protocol.is_printable(password) {
     return :try_again("No: a password can't have control characters, such as a backspace or a tab.")
+  }
+
+  if unicode.fold_simple(password) == name {
+    return :try_again("No: a password can't be your name.")
   }
 
   password_hash = account.check_and_hash(password, account.PasswordRules {}) catch e {
