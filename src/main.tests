@@ -65,6 +65,20 @@ test "one player's password doesn't open another's name, even just after it was 
   })
 }
 
+const wrong_password = "No: wrong name or password."
+const too_many_guesses = "No: too many wrong passwords, or the gate is busy. Try later."
+
+test "a sixth wrong password is told that there have been too many" {
+  with_server(() => {
+    join("ann")
+    for i in 1..=5 {
+      expect knock("thief-{i}", "login ann guess number {i}") == wrong_password
+    }
+
+    expect knock("thief-6", "login ann guess number 6") == too_many_guesses
+  })
+}
+
 test "a thief who keeps guessing is slowed down, and never let in" {
   with_server(() => {
     join("ann")
