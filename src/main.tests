@@ -79,6 +79,23 @@ test "a sixth wrong password is told that there have been too many" {
   })
 }
 
+test "either limit on guesses is explained, even to the right password, and then wears off" {
+  // The slow guesser earns two more tries in the minute that the first 30 take.
+  (pause, allowed, rest) = each((0s, 5, 1.5s), (2s, 32, 30s))
+  with_server(() => {
+    join("ann")
+    for i in 0..=allowed {
+      wait(pause)
+      expect knock("thief-{i}", "login ann guess number {i}")
+        == if i < allowed { wrong_password } else { too_many_guesses }
+    }
+
+    expect knock("early", "login ann tin and copper") == too_many_guesses
+    wait(rest)
+    log_in("back", "ann")
+  })
+}
+
 test "a thief who keeps guessing is slowed down, and never let in" {
   with_server(() => {
     join("ann")
