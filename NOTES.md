@@ -42,6 +42,8 @@
 - Five minutes after connecting, anyone who hasn't signed in is sent away, whatever they've sent. A sign-in that's already being checked is still answered.
 - A line has 512 bytes at most, and no control characters. Only `login` allows them, since a saved password may have some.
 - In an hour, a player may try 1,000 commands that change the yard, and an address may try to join 200 times.
+- An address gets five wrong passwords at a name, and then one try every 1.5 seconds. After 30, it gets one every 30 seconds. A name gets 600 from all addresses together, and then one every 6 seconds. In between, even the right password is told that there have been too many, or that the gate is busy.
+- A public address gets ten wrong passwords at all names together, and then its logins wait for a turn, at one a second.
 - With `--invitations FILE`, the yard is by invitation and the form is `join NAME CODE PASSWORD`, as the greeting and the reply to a malformed `join` say. Without it, anyone may join. Players log in the same way in both.
 - That file is read once, at the start. Each line is a code of 8 to 64 ASCII letters or digits, and case matters. Blank lines and surrounding white space are ignored, and a repeated code counts once. An empty file lets nobody join.
 - An unreadable file or a bad line stops the server before it listens, with a failing exit status and the reason. A bad line is given by its number, and not its text.

@@ -171,7 +171,8 @@ fn log_in(connection: listener.Connection, name: Name, password: Str) -> Outcome
   given = credentials.wrap_password(name, password)
   match account.authenticate_conn(connection.socket, given, asked => find_player(asked)) {
     :known(_) => :admitted(name)
-    :down | :failed(_) => :turned_away("No: the gate can't check your password now. Try later.")
+    :down | :failed(_) =>
+      :turned_away("No: too many wrong passwords, or the gate is busy. Try later.")
     :unknown | :bad | :expired | :bad_with_reason(_) => :turned_away("No: wrong name or password.")
   }
 }

@@ -100,8 +100,7 @@ test "a thief who keeps guessing is slowed down, and never let in" {
   with_server(() => {
     join("ann")
     replies = tasks.map_index(12, i => knock("thief-{i}", "login ann guess number {i}"))
-    slowed =
-      replies.count(reply => reply == "No: the gate can't check your password now. Try later.")
+    slowed = replies.count(reply => reply == too_many_guesses)
     expect slowed > 0
     expect slowed + replies.count(reply => reply == "No: wrong name or password.") == 12
   })
