@@ -3,7 +3,7 @@
 import ./bell { Bell, BellId, Mount }
 import ./casting { Band, Casting, Cut }
 import ./notebook { Entry, Topic }
-import ./player { Name }
+import ./player { Bench, Name }
 import ./protocol { Action }
 import ./refusal { Refusal }
 import ./scale { Note, decimal }
@@ -23,6 +23,7 @@ pub fn run(edit state: State, turn: Turn, action: Action) -> Text fails Refusal 
     :unmount => unmount(edit state, turn)
     :cut(cuts) => cut(edit state, turn, cuts)
     :hand(id, to) => hand_over(edit state, turn, id, to)
+    :bench(bench) => set_bench(edit state, turn, bench)
     :leave(id) => leave(edit state, turn, id)
     :adopt(id) => adopt(edit state, turn, id)
     :scrap(id) => scrap(edit state, turn, id)
@@ -117,9 +118,16 @@ fn cut(edit state: State, turn: Turn, cuts: [Cut]) -> Text {
 fn hand_over(edit state: State, turn: Turn, id: BellId, to: Name) -> Text {
   if not state.players.has(to) { fail Refusal.no_such_player(to) }
   state.edit_bell(id, bell => bell.hand_over(turn.player, to))
+  if state.is_bench_shut(to) { fail Refusal.bench_shut(to) }
   check_quota(state, to)
   announce(edit state, turn, "hands bell {id} to {to}.")
   "Bell {id} is on {to}'s bench now."
+}
+
+fn set_bench(edit state: State, turn: Turn, bench: Bench) -> Text {
+  has_joined = state.players.update(turn.player, player => player.bench = bench)
+  if not has_joined { panic("only a player who has joined is signed in") }
+  "Your bench is {bench.name} to handovers."
 }
 
 fn leave(edit state: State, turn: Turn, id: BellId) -> Text {

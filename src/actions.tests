@@ -111,6 +111,33 @@ test "full hands can't be given a bell, and scrapping one frees them" {
   expect game.play("bo", "adopt 1") fails Refusal.not_left
 }
 
+test "a bench can be shut or opened again and again, and only `bells` tells of it" {
+  var game = Game()
+  for _ in 0..2 {
+    expect game.play("ann", "bench shut") == "Your bench is shut to handovers."
+  }
+
+  expect game.play("ann", "bells") == "You keep no bells.\nYour bench is shut to handovers."
+  expect game.play("bo", "bells") == "You keep no bells."
+  for _ in 0..2 {
+    expect game.play("ann", "bench open") == "Your bench is open to handovers."
+  }
+
+  expect game.play("ann", "bells") == "You keep no bells."
+  expect game.state.news.latest == 0
+}
+
+test "a shut bench is the last reason to refuse a handover, except for a full one" {
+  var game = Game()
+  game.play_all("ann", ["cast do"; 5])
+  game.play_all("ann", ["bench shut"])
+  game.play_all("bo", ["cast re"])
+  expect game.play("bo", "hand 7 ann") fails Refusal.no_such_bell(7)
+  expect game.play("bo", "hand 1 ann") fails Refusal.not_yours
+  expect game.play("ann", "hand 1 ann") fails Refusal.already_yours
+  expect game.play("bo", "hand 6 ann") fails Refusal.bench_shut("ann")
+}
+
 // ## The tower
 
 test "the tower refuses a rough bell, and names the tones at fault" {

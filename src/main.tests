@@ -506,6 +506,48 @@ test "a cut that races a handover lands before it, or not at all" {
   })
 }
 
+test "a shut bench takes no handover, even after a crash, and its owner plays on" {
+  with_server(() => {
+    join_and_mount("bo")
+    join("ann")
+    expect send("ann", "bench shut") == "Your bench is shut to handovers."
+    scenarios.kill()
+    start([])
+    expect knock("ann-back", "login ann tin and copper")
+      .ends_with("\nYour bench is shut to handovers.")
+    log_in("bo-back", "bo")
+    join("cy")
+    expect send("bo-back", "hand 1 ann") == "No: ann's bench is shut to handovers."
+    expect send("bo-back", "bells") == "Bell 1 (do) is with bo on lathe 1."
+    expect send("cy", "hand 1 ann") == "No: that bell isn't in your keeping."
+
+    _ = send("bo-back", "leave 1")
+    expect send("ann-back", "adopt 1").ends_with("You wheel bell 1 to your bench.")
+    expect send("ann-back", "bells")
+      == "Bell 1 (do) is on ann's bench.\nYour bench is shut to handovers."
+    expect send("ann-back", "hand 1 bo") == "Bell 1 is on bo's bench now."
+    expect send("ann-back", "bench open") == "Your bench is open to handovers."
+    expect send("bo-back", "hand 1 ann").ends_with("Bell 1 is on ann's bench now.")
+  })
+}
+
+test "a handover that races the shutting of a bench lands before it, or not at all" {
+  with_server(() => {
+    join_and_mount("bo")
+    join("ann")
+    (seen, handed) = simulate(only: [], () => {
+      tasks.all(() => send("ann", "bench shut\nbells"), () => send("bo", "hand 1 ann"))
+    })
+
+    expect handed
+      == if seen.contains("You keep no bells.") {
+        "No: ann's bench is shut to handovers."
+      } else {
+        "Bell 1 is on ann's bench now."
+      }
+  })
+}
+
 test "the store lets a player clear another's idle lathe, and the bell stays with its keeper" {
   with_server(() => {
     for number in 1..=24 {
@@ -598,6 +640,7 @@ test "a player who floods the yard is made to rest, and others play on" {
     replies = send("ann", "unmount\n".repeat(1000) + "cast do")
     expect replies.count("No: you have no bell on a lathe.") == 1000
     expect replies.ends_with("No: you've done a great deal this hour. Rest a while.")
+    expect send("ann", "bench shut") == "No: you've done a great deal this hour. Rest a while."
     expect send("ann", "bells") == "You keep no bells."
     expect send("bo", "cast do").starts_with("You break the mold")
   })

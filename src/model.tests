@@ -15,6 +15,8 @@ type Step =
   | cut(Band, Depth, Band, Depth)
   | tune
   | hand(Id, Who)
+  | shut_bench
+  | open_bench
   | leave(Id)
   | adopt(Id)
   | scrap(Id)
@@ -44,7 +46,7 @@ fn PlainBell.is_in_tune(self) -> Bool {
   })
 }
 
-data Model { bells: List<PlainBell> = [] }
+data Model { bells: List<PlainBell> = [], shut: List<Who> = [] }
 
 fn Model.has_room(self, who: Who) -> Bool { @bells.count(bell => bell.is_kept_by(who)) < 5 }
 
@@ -112,8 +114,18 @@ fn Model.take_step(edit self, who: Who, step: Step, seed: Int) -> (Text, Bool) {
       cuts = @cuts_to_tune(who)
       (cut_line(cuts), not cuts.is_empty() and @cut(who, cuts))
     }
-    :hand(id, to) =>
-      ("hand {id} {to.name}", to != who and @has_room(to) and @move(who, id, :bench(to)))
+    :hand(id, to) => {
+      can_receive = to != who and @has_room(to) and not @shut.has(to)
+      ("hand {id} {to.name}", can_receive and @move(who, id, :bench(to)))
+    }
+    :shut_bench => {
+      @shut.push(who)
+      ("bench shut", true)
+    }
+    :open_bench => {
+      @shut.retain(owner => owner != who)
+      ("bench open", true)
+    }
     :leave(id) => ("leave {id}", @move(who, id, :yard))
     :adopt(id) => {
       is_free = @bells.get(id - 1)?.spot == Spot.yard and @has_room(who)

@@ -4,13 +4,21 @@ import server/store
 // Everyone sees names, so one can't pass for another or for part of a sentence.
 pub type Name = Text where is_name(it)
 
+// Whether other players can hand this one a bell.
+pub type Bench = open | shut
+
 // The hash is private, so that a reply can't print it. package.stet lets only the gate ask for it.
-pub type Player { password_hash: Text }
+pub type Player { password_hash: Text, pub bench: Bench = :open }
 pub Player is store.Row
 
 pub fn Player.new(password_hash: Text) -> Player { Player { password_hash } }
 
 pub fn Player.hash_to_check(self) -> Text { @password_hash }
+
+// Whether the two differ in nothing but the bench.
+pub fn Player.has_account_of(self, other: Player) -> Bool {
+  self == Player { ..other, bench: @bench }
+}
 
 fn is_name(text: Str) -> Bool {
   2 <= text.size <= 16 and text.bytes.all(byte => byte is 'a'..='z' | '0'..='9')

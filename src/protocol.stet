@@ -3,7 +3,7 @@ import ./bell { BellId }
 import ./casting { Band, Cut, Shavings }
 import ./forks { Fork }
 import ./notebook { Topic }
-import ./player { Name, parse_name }
+import ./player { Bench, Name, parse_name }
 import ./scale { Note, Tone }
 
 pub table Verb | arguments: Str       | summary: Str {
@@ -19,6 +19,7 @@ pub table Verb | arguments: Str       | summary: Str {
   note         | "BELL|yard TEXT"     | "pin up a note for everyone"
   notes        | "BELL|yard [BEFORE]" | "read the notes"
   hand         | "BELL PLAYER"        | "hand an unfinished bell to another player"
+  bench        | "shut|open"          | "refuse handovers, or take them again"
   leave        | "BELL"               | "leave it in the yard for anyone to finish"
   yard         | "[BEFORE]"           | "see the lathes, and the bells left for anyone"
   adopt        | "BELL"               | "take on a bell that was left in the yard"
@@ -39,6 +40,7 @@ pub type Action =
   | unmount
   | cut(List<Cut>)
   | hand(BellId, Name)
+  | bench(Bench)
   | leave(BellId)
   | adopt(BellId)
   | scrap(BellId)
@@ -99,6 +101,7 @@ fn parse_arguments(verb: Verb, text: Str) -> Command? {
     (:notes, [topic]) => :query(:notes(try parse_topic(topic), none))
     (:notes, [topic, number]) => :query(:notes(try parse_topic(topic), try parse_number(number)))
     (:hand, [id, name]) => :action(:hand(try parse_number(id), try parse_name(name)))
+    (:bench, [choice]) => :action(:bench(try Bench.from_name(choice)))
     (:leave, [id]) => :action(:leave(try parse_number(id)))
     (:yard, []) => :query(:yard(none))
     (:yard, [id]) => :query(:yard(try parse_number(id)))

@@ -17,6 +17,9 @@ expect parse(
   each("listen hum", "listen hum 121", "listen hum 95", "listen 120 120")
 ) fails :misused(:listen)
 
+expect parse("Bench SHUT") == :action(:bench(:shut))
+expect parse(each("bench", "bench closed", "bench shut ann")) fails :misused(:bench)
+
 expect parse([0xff]) fails :unprintable
 
 test "any line is a command or gets an explanation" (verb: Verb, rest: List<u8>) {

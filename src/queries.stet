@@ -44,8 +44,10 @@ fn summary(id: BellId, bell: Bell) -> Text {
 
 pub fn list_kept(state: State, player: Name) -> Text {
   kept = state.bells_kept_by(player)
-  if kept.is_empty() { return "You keep no bells." }
-  kept.map(((id, bell)) => summary(id, bell)).join("\n")
+  var lines = kept.map(((id, bell)) => summary(id, bell))
+  if kept.is_empty() { lines.push("You keep no bells.") }
+  if state.is_bench_shut(player) { lines.push("Your bench is shut to handovers.") }
+  lines.join("\n")
 }
 
 fn list_yard(state: State, before: BellId?) -> Text {
@@ -166,8 +168,10 @@ pub fn keeps_passwords_hidden(
 ) -> Bool fails nothing {
   claim result
 
-  if not state.players.has(owner) { return true }
+  original = state.players.get(owner) else return true
+  var altered = Player(other_hash)
+  altered.bench = original.bench
   before = answer(state, player, query)
-  state.players.put(owner, Player(other_hash))
+  state.players.put(owner, altered)
   before == answer(state, player, query)
 }

@@ -6,6 +6,7 @@ pub type Refusal =
   | no_such_bell(Int)
   | no_such_player(Text)
   | hands_full(keeper: Text)
+  | bench_shut(owner: Text)
   | not_yours
   | already_yours
   | not_hung(Int)
@@ -20,6 +21,7 @@ pub fn Refusal.explain(self) -> Text {
     :no_such_bell(id) => "there's no bell {id}."
     :no_such_player(name) => "nobody here is called {name}."
     :hands_full(keeper) => "{keeper} already keeps as many unfinished bells as anyone may."
+    :bench_shut(owner) => "{owner}'s bench is shut to handovers."
     :not_yours => "that bell isn't in your keeping."
     :already_yours => "that bell is in your keeping already."
     :not_hung(id) => "bell {id} isn't in the tower."

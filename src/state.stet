@@ -5,7 +5,7 @@ import ./bell { Bell, BellId }
 import ./casting { Band }
 import ./news { News }
 import ./notebook { Notebook, Topic }
-import ./player { Name, Player }
+import ./player { Bench, Name, Player }
 import ./refusal { Refusal }
 import ./scale { Note, Tenths, Tone, posted_pitch }
 
@@ -53,7 +53,11 @@ pub const database = saved_state.Database<State>.new()
 
 pub State is saved_state.Stored {
   fn rules(before: State, after: State, edit tx: saved_state.Tx) {
-    names_are_kept = after.players.all_old_rows(before.players, _ => false)
+    names_are_kept = after.players.all_changes(before.players, (_, earlier, later) => {
+      was = earlier else return true
+      later is some(player) and player.has_account_of(was)
+    })
+
     kept_names_are_kept = tx.keeps_rule("nobody takes over a player's name", names_are_kept)
     proved require kept_names_are_kept
 
@@ -85,6 +89,22 @@ pub State is saved_state.Stored {
 
     kept_starts_uncut = tx.keeps_rule("a new bell is uncut", starts_uncut)
     proved require kept_starts_uncut
+
+    owners_decide = after.players.all_changes(before.players, (name, earlier, later) => {
+      name == tx.user_id or later?.bench == (earlier?.bench else :open)
+    })
+
+    kept_owners_decide = tx.keeps_rule("only its owner can shut or open a bench", owners_decide)
+    proved require kept_owners_decide
+
+    shut_means_shut = after.bells.all_changes(before.bells, (_, earlier, later) => {
+      keeper = later?.keeper() else return true
+      is_handed_over = keeper != tx.user_id and earlier?.keeper() != keeper
+      not is_handed_over or before.players.get(keeper)?.bench != Bench.shut
+    })
+
+    kept_shut_means_shut = tx.keeps_rule("no bell is handed to a shut bench", shut_means_shut)
+    proved require kept_shut_means_shut
   }
 }
 
@@ -114,6 +134,8 @@ pub fn State.count_hung(self, note: Note) -> Int { @bells.count_by(it => it.hung
 pub fn State.bells_kept_by(self, player: Name) -> List<(BellId, Bell)> {
   @bells.all_with_key(it => it.keeper, player).to_list()
 }
+
+pub fn State.is_bench_shut(self, player: Name) -> Bool { @players.get(player)?.bench == Bench.shut }
 
 pub fn State.edit_bell(edit self, id: BellId, change: fn(edit Bell) fails Refusal) {
   if not @bells.update(id, bell => change(edit bell)) { fail Refusal.no_such_bell(id) }

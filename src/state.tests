@@ -45,6 +45,8 @@ test "a new bell can't arrive with metal already gone" {
 test "a player's password can't be replaced" {
   expect broken_by("ann", state => state.players.put("ann", Player("mine")))
     == "nobody takes over a player's name"
+  expect broken_by("ann", state => state.players.remove("ann"))
+    == "nobody takes over a player's name"
 }
 
 // ## Keepers
@@ -102,4 +104,30 @@ test "a bell in the yard can only be adopted, and one on the scrap heap can't" {
   }))
 
   expect cut_in_passing == keeper_rule
+}
+
+// ## Benches
+
+test "nobody else can shut or open a player's bench" {
+  (was, wanted) = each((Bench.open, Bench.shut), (Bench.shut, Bench.open))
+  player = each("ann", "bo", "")
+  var game = Game()
+  _ = game.play("ann", "bench {was.name}")
+
+  var after = copy game.state
+  _ = after.players.update("ann", ann => ann.bench = wanted)
+  expect playing.broken_rule(game.state, after, player, game.now)
+    == if player == "ann" { none } else { some("only its owner can shut or open a bench") }
+}
+
+test "nobody else can put a bell on a shut bench, whether it's an old one or a new one" {
+  (id, bench) = (each(1, 2), each(Bench.all))
+  var game = Game()
+  _ = game.play("ann", "bench {bench.name}")
+  _ = game.play("bo", "cast do")
+
+  var after = copy game.state
+  after.bells.put(id, Bell(after.bell(1).casting, "ann"))
+  expect playing.broken_rule(game.state, after, "bo", game.now)
+    == if bench is :open { none } else { some("no bell is handed to a shut bench") }
 }
