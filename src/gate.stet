@@ -9,6 +9,7 @@ import server/listener
 import server/rate
 import server/rules
 import server/saved_state
+import ./invitations { CodeHash, Invitations, hash_code }
 import ./player { Name, Player, parse_name }
 import ./protocol
 import ./state { State, database }
@@ -19,10 +20,21 @@ const max_stay = 5m
 const late_reply_timeout = 2s
 const joins_per_address = rate.Rate { name: "joins", n: 200, per: 1h }
 
-const greeting = """
+fn greeting(invited: Invitations?) -> Str {
+  if invited is none { open_greeting } else { invitation_greeting }
+}
+
+const open_greeting = """
   The Bell Tuners' Yard
     join NAME PASSWORD    if you're new (it's sent in the clear, so make one up)
     login NAME PASSWORD   if you've been here before
+  """
+
+const invitation_greeting = """
+  The Bell Tuners' Yard
+    join NAME CODE PASSWORD   if you're new, with the code from your invitation
+                              (the password is sent in the clear, so make one up)
+    login NAME PASSWORD       if you've been here before
   """
 
 // A player who has joined or given the right password. Only this module can make one, so no command
@@ -36,21 +48,27 @@ fn sign_in(name: Name) -> SignedIn {
 
 type Outcome = admitted(Name) | try_again(Text) | turned_away(Text)
 
-// Returns who has come in, or none if the connection should close.
-pub fn admit(edit connection: listener.Connection) -> SignedIn? {
+// Returns who has come in, or none if the connection should close. `invited` is none in a yard
+// that anyone may join.
+pub fn admit(edit connection: listener.Connection, invited: Invitations?) -> SignedIn? {
   // There's no way in but `join` and `log_in`.
   claim before sign_in(name) {
     (last join returned :admitted(who) and who == name)
       or (last log_in returned :admitted(who) and who == name)
   }
 
+  // In a yard by invitation, no player is made without a listed code.
+  claim before add_player(_, _, _, code) {
+    if invited is some(codes) { code is some(given) and codes.lists(given) }
+  }
+
   deadline = Clock.monotonic() + max_stay
-  tell(edit connection, deadline, greeting)
+  tell(edit connection, deadline, greeting(invited))
   loop {
     outcome = if read_line_before(edit connection, deadline) is some(bytes) {
       line = bytes.utf8() else return none
       if line.is_blank() { continue }
-      answer(connection, line)  // The deadline doesn't interrupt a sign-in.
+      answer(connection, invited, line)  // The deadline doesn't interrupt a sign-in.
     } else {
       Outcome.turned_away("You've been at the gate too long. Goodbye.")
     }
@@ -85,15 +103,20 @@ fn tell(edit connection: listener.Connection, deadline: MonotonicTime, message: 
   })
 }
 
-fn answer(connection: listener.Connection, line: Str) -> Outcome {
+fn answer(connection: listener.Connection, invited: Invitations?, line: Str) -> Outcome {
   (verb, rest) = line.trim().cut(' ')
-  (word, password) = (rest else "").trim().cut(' ')
-  match (verb.lower_ascii()[..], parse_name(word), password) {
-    ("join", some(name), some(given)) => join(connection, name, given.trim())
+  (word, after_name) = (rest else "").trim().cut(' ')
+  match (verb.lower_ascii()[..], parse_name(word), after_name) {
+    ("join", some(name), some(given)) if invited is none =>
+      join(connection, invited, name, none, given.trim())
+    ("join", some(name), some(given)) if given.trim().cut(' ') is (code, some(password)) =>
+      join(connection, invited, name, hash_code(code), password.trim())
+    ("join", _, _) if invited is not none =>
+      :try_again("No: write `join NAME CODE PASSWORD`, with a name of 2 to 16 letters or digits.")
     ("login", some(name), some(given)) => log_in(connection, name, given.trim())
     ("join" | "login", _, _) =>
       :try_again("No: give a name of 2 to 16 letters or digits, and then a password.")
-    ("help", _, _) => :try_again(greeting)
+    ("help", _, _) => :try_again(greeting(invited))
     ("quit", _, _) => :turned_away("Goodbye.")
 
     // The client may be speaking another protocol, so its later lines mustn't run as commands.
@@ -101,25 +124,41 @@ fn answer(connection: listener.Connection, line: Str) -> Outcome {
   }
 }
 
-fn join(connection: listener.Connection, name: Name, password: Str) -> Outcome {
+const name_taken = Outcome.try_again("No: that name is taken.")
+const not_invited = Outcome.turned_away("No: that invitation isn't valid.")
+const out_of_tries = Outcome.turned_away("No: too many have joined from your address. Try later.")
+
+fn join(
+  connection: listener.Connection,
+  invited: Invitations?,
+  name: Name,
+  code: CodeHash?,
+  password: Str,
+) -> Outcome {
   // Joining lets a player in only if the store took the name as a new one.
   claim if result is :admitted(who) {
-    who == name and any saved_state.Database<State>.change<Bool>(_, _) returned is_new { is_new }
+    who == name and any saved_state.Database<State>.change<Addition>(_, _) returned addition {
+      addition is :added
+    }
   }
 
   // That answer came from `add_player`, so the name was nobody's before.
-  claim if result is :admitted(who) { add_player(name: who) returned true }
+  claim if result is :admitted(who) { add_player(name: who) returned :added }
+
+  if invited is some(codes) {
+    // The try is counted first, so that past the limit no reply depends on the code.
+    if not spend_a_try(connection) { return out_of_tries }
+    given = code else return not_invited
+    if not codes.lists(given) or database.state().is_code_used(given) { return not_invited }
+  }
 
   // `PasswordRules` has a limit too, but what has to fit is the password as it's sent.
   if password.size > max_password_size {
     return :try_again("No: a password can have {max_password_size} bytes at most.")
   }
 
-  taken = "No: that name is taken."
-  if database.state().players.has(name) { return :try_again(taken) }
-  if not rate.spend(joins_per_address, "{connection.source()}", 1) {
-    return :turned_away("No: too many have joined from your address. Try later.")
-  }
+  if database.state().players.has(name) { return name_taken }
+  if invited is none and not spend_a_try(connection) { return out_of_tries }
 
   // Some clients send their editing keys, and then the password isn't the one that the player saw.
   // `log_in` doesn't test this, since a saved password may have such characters.
@@ -136,23 +175,42 @@ fn join(connection: listener.Connection, name: Name, password: Str) -> Outcome {
     return :try_again("No: a password needs 8 characters or more, and can't be a common one.")
   }
 
-  // Someone else may have taken the name while the password was being hashed.
-  is_new = database.change(rules.no_caller(), (state, _) => {
-    add_player(edit state, name, password_hash)
+  // Someone else may have taken the name or the code while the password was being hashed.
+  addition = database.change(rules.no_caller(), (state, _) => {
+    add_player(edit state, name, password_hash, code)
   }) catch e {
     return trouble(e)
   }
 
-  if is_new { :admitted(name) } else { :try_again(taken) }
+  match addition {
+    :added => :admitted(name)
+    :code_used => not_invited
+    :name_taken => name_taken
+  }
 }
 
-// Returns false if the name is taken.
-fn add_player(edit state: State, name: Name, password_hash: Text) -> Bool {
-  claim result != (old state).players.has(name)
+fn spend_a_try(connection: listener.Connection) -> Bool {
+  rate.spend(joins_per_address, "{connection.source()}", 1)
+}
 
-  if state.players.has(name) { return false }
-  state.players.insert(name, Player(password_hash))
-  true
+type Addition = added | code_used | name_taken
+
+fn add_player(edit state: State, name: Name, password_hash: Text, code: CodeHash?) -> Addition {
+  claim (result is :added)
+    == not ((old state).players.has(name)
+      or (code is some(given) and (old state).is_code_used(given)))
+
+  // The code is used if it makes a player, and otherwise nothing changes.
+  claim if result is :added {
+    state.players.row(name) is some(player) and player.code == code
+  } else {
+    identical(state, old state)
+  }
+
+  if code is some(given) and state.is_code_used(given) { return :code_used }
+  if state.players.has(name) { return :name_taken }
+  state.players.insert(name, Player(password_hash, code))
+  :added
 }
 
 fn trouble(failure: error.Error) -> Outcome {

@@ -1,4 +1,4 @@
-// yard --listen HOST:PORT [--data DIR]
+// yard --listen HOST:PORT [--data DIR] [--invitations FILE]
 //
 // The Bell Tuners' Yard, a game that's played a line at a time over TCP.
 import cli
@@ -9,21 +9,23 @@ import server/account
 import server/listener
 import server/saved_state
 import ./hours
+import ./invitations { Invitations }
 import ./state { database }
 import ./talk
 
 data Options is cli.Cli {
-  listen: net.Address,  // where players connect
-  data: cli.File?,      // the folder that holds the yard (data by default)
+  listen: net.Address,     // where players connect
+  data: cli.File?,         // the folder that holds the yard (data by default)
+  invitations: cli.File?,  // the codes to join with, one on each line (or else anyone may join)
 }
 
-fn serve(address: net.Address) {
+fn serve(address: net.Address, invited: Invitations?) {
   has_listened = listener.serve(
     address.host,
     address.port,
     talk.options,
     port => Console.line("listening on {address.line_with_port(port)}"),
-    connection => talk.handle_connection(edit connection),
+    connection => talk.handle_connection(edit connection, invited),
     talk.send_goodbye,
     background: hours.keep_time,
   )
@@ -34,9 +36,10 @@ fn main() {
   system.private_file_modes()  // The data holds password hashes.
   options = cli.read<Options>("yard")
   folder: Path = options.data?.path() else "data"
+  invited = options.invitations.map(file => Invitations.read(file.path()))
   account.reserve_hash_memory()
   with saved_state.Store = database.open_in(folder),
       account.LoginCache = account.MemoryLoginCache() {
-    database.upkeep().run(() => serve(options.listen))
+    database.upkeep().run(() => serve(options.listen, invited))
   }
 }

@@ -256,6 +256,83 @@ test "when two players ask for one name at once, only one gets it" {
   })
 }
 
+// ## Invitations
+
+const three_codes = "Bronze2027a\n\nBronze2027b\nBronze2027a\nBronze2027c\n"
+const not_invited = "No: that invitation isn't valid."
+
+fn with_invitations(scenario: fn()) {
+  settings = ["--listen", "127.0.0.1:8090", "--invitations", "codes"]
+  scenarios.run(main, settings: settings, files: [("codes", three_codes)], () => {
+    move_clock(10m)
+    scenario()
+  })
+}
+
+fn expect_not_invited(line: Str) {
+  _ = receive("uninvited")
+  reply = write_bytes("uninvited", "{line}\n", 10s)
+  expect reply.bytes() == "{not_invited}\n\n" and reply.is_closed()
+  scenarios.close("uninvited")
+}
+
+fn join_with(name: Str, code: Str) {
+  expect knock(name, "join {name} {code} tin and copper").starts_with("Welcome, {name}.")
+}
+
+test "an unknown or used code is turned away, whatever the name and the password" {
+  with_invitations(() => {
+    join_with("ann", "Bronze2027a")
+    expect_not_invited("join bo tin and copper")
+    for code in ["Bronze2027a", "bronze2027b", "Bronze2027z"] {
+      for password in ["tin and copper", "short", "bo", "tin\tand copper", "q".repeat(257)] {
+        for name in ["ann", "bo"] { expect_not_invited("join {name} {code} {password}") }
+      }
+    }
+
+    log_in("back", "ann")
+  })
+}
+
+test "a join that's refused for its name or password leaves the code unused" {
+  with_invitations(() => {
+    join_with("ann", "Bronze2027a")
+    expect knock("bo", "join ann Bronze2027b tin and copper") == "No: that name is taken."
+    expect send("bo", "join bo Bronze2027b short")
+      == "No: a password needs 8 characters or more, and can't be a common one."
+    expect send("bo", "join bo Bronze2027b BO") == "No: a password can't be your name."
+    expect send("bo", "join bo Bronze2027b tin and copper").starts_with("Welcome, bo.")
+  })
+}
+
+test "the greeting and the reply to a malformed join ask for a code" {
+  with_invitations(() => {
+    greeting = receive("ann")
+    expect greeting.contains("join NAME CODE PASSWORD") and send("ann", "help") == greeting
+    for line in [
+      "join",
+      "join ann",
+      "join ann Bronze2027a ",
+      "join a! Bronze2027a tin and copper",
+    ] {
+      expect send("ann", line)
+        == "No: write `join NAME CODE PASSWORD`, with a name of 2 to 16 letters or digits."
+    }
+
+    expect send("ann", " JOIN  Ann  Bronze2027a  tin and copper\r").starts_with("Welcome, ann.")
+    log_in("back", "ann")
+  })
+}
+
+test "a file that can't be read, or has a bad line, stops the server before it listens" {
+  (file, reason) = each(("codes", "line 2 of the invitations"), ("missing", "no such file"))
+  scenarios.run(main, autostart: false, files: [("codes", "Bronze2027a\nbad code!\n")], () => {
+    ended = scenarios.run_command("--listen 127.0.0.1:8090 --invitations {file}")
+    expect ended.exit_code == 1 and ended.stdout == "" and ended.stderr.contains(reason)
+    expect not ended.stderr.contains("bad code") and not ended.stderr.contains("Bronze")
+  })
+}
+
 // ## Time at the gate
 
 const too_long_at_gate = "You've been at the gate too long. Goodbye.\n\n"

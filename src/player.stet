@@ -1,5 +1,6 @@
 // What is kept about a player.
 import server/store
+import ./invitations { CodeHash }
 
 // Everyone sees names, so one can't pass for another or for part of a sentence.
 pub type Name = Text where is_name(it)
@@ -8,10 +9,17 @@ pub type Name = Text where is_name(it)
 pub type Bench = open | shut
 
 // The hash is private, so that a reply can't print it. package.stet lets only the gate ask for it.
-pub type Player { password_hash: Text, pub bench: Bench = :open }
+pub type Player {
+  password_hash: Text,
+  pub readonly code: CodeHash? = none,  // what they joined with, if the yard was by invitation
+  pub bench: Bench = :open,
+}
+
 pub Player is store.Row
 
-pub fn Player.new(password_hash: Text) -> Player { Player { password_hash } }
+pub fn Player.new(password_hash: Text, code: CodeHash? = none) -> Player {
+  Player { password_hash, code }
+}
 
 pub fn Player.hash_to_check(self) -> Text { @password_hash }
 

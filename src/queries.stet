@@ -169,7 +169,7 @@ pub fn keeps_passwords_hidden(
   claim result
 
   original = state.players.get(owner) else return true
-  var altered = Player(other_hash)
+  var altered = Player(other_hash, original.code)
   altered.bench = original.bench
   before = answer(state, player, query)
   state.players.put(owner, altered)

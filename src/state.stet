@@ -3,11 +3,20 @@ import server/saved_state
 import server/store
 import ./bell { Bell, BellId }
 import ./casting { Band }
+import ./invitations { CodeHash }
 import ./news { News }
 import ./notebook { Notebook, Topic }
 import ./player { Bench, Name, Player }
 import ./refusal { Refusal }
 import ./scale { Note, Tenths, Tone, posted_pitch }
+
+pub data PlayerIndexes { code: store.Index<CodeHash> }
+
+pub PlayerIndexes is store.Indexes<Name, Player> {
+  fn add_keys(edit self, _name: Name, player: Player) {
+    if player.code is some(code) { @code.add_unique(code) }
+  }
+}
 
 pub data BellIndexes {
   keeper: store.Index<Name>,
@@ -40,7 +49,7 @@ pub BellIndexes is store.Indexes<BellId, Bell> {
 }
 
 pub type State {
-  pub players: store.Table<Name, Player> = store.Table(),
+  pub players: store.Table<Name, Player, store.InMemory, PlayerIndexes> = store.Table(),
   pub bells: store.Table<BellId, Bell, store.InMemory, BellIndexes> = store.Table(),
   pub notebook: Notebook = Notebook(),
   pub news: News = News(),
@@ -60,6 +69,15 @@ pub State is saved_state.Stored {
 
     kept_names_are_kept = tx.keeps_rule("nobody takes over a player's name", names_are_kept)
     proved require kept_names_are_kept
+
+    // By the rule above, a player who has joined keeps their code for good.
+    codes_work_once = after.players.all_changes(before.players, (_, earlier, later) => {
+      code = later?.code else return true
+      earlier is not none or after.players.count_by(it => it.code, code) == 1
+    })
+
+    kept_codes_work_once = tx.keeps_rule("no code makes two players", codes_work_once)
+    proved require kept_codes_work_once
 
     metal_stays_off = after.bells.all_changes(before.bells, (_, earlier, later) => {
       was = earlier else return true
@@ -119,6 +137,10 @@ fn may_change(player: Str, now: Moment, was: Bell, bell: Bell) -> Bool {
     :yard => is_only_moved and bell.place is :bench(adopter) and adopter == player
     :scrap_heap | :tower => false
   }
+}
+
+pub fn State.is_code_used(self, code: CodeHash) -> Bool {
+  @players.count_by(it => it.code, code) > 0
 }
 
 pub fn State.bell(self, id: BellId) -> Bell { @bells.get(id) else fail Refusal.no_such_bell(id) }

@@ -8,6 +8,7 @@ import server/listener
 import server/rate
 import ./actions { Turn }
 import ./gate { SignedIn }
+import ./invitations { Invitations }
 import ./player { Name }
 import ./protocol { Action }
 import ./queries
@@ -26,8 +27,8 @@ pub const options: listener.Options = listener.Options {
   limits: tasks.Limits { cpu: :per_slice(10s), memory: (2 << 20) + account.hash_memory_bytes },
 }
 
-pub fn handle_connection(edit connection: listener.Connection) {
-  player = gate.admit(edit connection) else return
+pub fn handle_connection(edit connection: listener.Connection, invited: Invitations?) {
+  player = gate.admit(edit connection, invited) else return
   connection.idle_timeout = forever  // A player may only listen. TCP keepalive drops a dead one.
   var told = database.state().news.latest
   kept = queries.list_kept(database.state(), player.name)
