@@ -333,6 +333,111 @@ test "a file that can't be read, or has a bad line, stops the server before it l
   })
 }
 
+test "when two people use one code at once, only one of them becomes a player" {
+  names = ["cy", each("di", "cy")]
+  with_invitations(() => {
+    replies = simulate(only: [], () => {
+      tasks.map_index(2, i => knock("client-{i}", "join {names[i]} Bronze2027c secret number {i}"))
+    })
+
+    expect replies.count(reply => reply.starts_with("Welcome")) == 1 and replies.has(not_invited)
+    for i, reply in replies {
+      expect knock("again-{i}", "login {names[i]} secret number {i}").starts_with("Welcome")
+        == reply.starts_with("Welcome")
+    }
+  })
+}
+
+test "the loser of a race for a name can still use their code" {
+  codes = ["Bronze2027a", "Bronze2027b"]
+  with_invitations(() => {
+    replies = simulate(only: [], () => {
+      tasks.map_index(2, i => knock("client-{i}", "join ann {codes[i]} tin and copper"))
+    })
+
+    loser = replies.find("No: that name is taken.") else panic("nobody lost")
+    join_with("bo", codes[loser])
+    expect_not_invited("join cy {codes[1 - loser]} tin and copper")
+  })
+}
+
+test "a code stays used through a crash, and if it's taken out of the file and put back" {
+  with_invitations(() => {
+    join_with("ann", "Bronze2027a")
+    scenarios.kill()
+    scenarios.write_file("codes", "")
+    start([])
+    log_in("back", "ann")
+
+    // The file is read only at the start.
+    scenarios.write_file("codes", three_codes)
+    expect_not_invited("join bo Bronze2027b tin and copper")
+    start([])
+    expect_not_invited("join ed Bronze2027a tin and copper")
+    join_with("bo", "Bronze2027b")
+
+    start(["--listen", "127.0.0.1:8090"])
+    join("ed")
+    log_in("again", "ann")
+  })
+}
+
+test "whatever fails, a code is used exactly if it made a player" {
+  with_invitations(() => {
+    _ = receive("ann")
+    reply = simulate(() => send("ann", "join ann Bronze2027a tin and copper"))
+
+    power_loss()
+    start([])
+    has_joined = knock("back", "login ann tin and copper").starts_with("Welcome")
+    expect not reply.starts_with(if has_joined { "No:" } else { "Welcome" })
+    if has_joined {
+      expect_not_invited("join bo Bronze2027a tin and copper")
+    } else {
+      join_with("bo", "Bronze2027a")
+    }
+  })
+}
+
+test "bad codes use up an address's tries, and then no reply tells a good code from a bad one" {
+  with_invitations(() => {
+    for guess in 1..=199 {
+      expect_not_invited("join ann Copper{guess}xx tin and copper")
+    }
+
+    join_with("ann", "Bronze2027a")
+    for code in ["Bronze2027a", "Bronze2027b", "Bronze2027z"] {
+      for rest in ["bo {code} tin and copper", "ann {code} tin", "bo {code} {"q".repeat(257)}"] {
+        expect knock("late", "join {rest}")
+          == "No: too many have joined from your address. Try later."
+        scenarios.close("late")
+      }
+    }
+
+    log_in("back", "ann")
+  })
+}
+
+test "no code reaches a reply, the news, the log or the saved data" {
+  with_invitations(() => {
+    join_with("ann", "Bronze2027a")
+    var heard = knock("again", "join bo Bronze2027a tin and copper")
+    heard += knock("swapped", "join Bronze2027b bo tin and copper")
+    heard += knock("confused", "login Bronze2027b Bronze2027b")
+    heard += knock("bo", "join bo Bronze2027b")
+    heard += send("bo", "join bo Bronze2027b tin and copper\ncast do")
+    set_disk_fault(:full)
+    heard += knock("cy", "join cy Bronze2027c tin and copper")
+    heard += receive("ann")
+    expect heard.contains("* bo casts") and not heard.contains("ronze2027")
+
+    whole_scene = scenarios.Checkpoint {}
+    expect whole_scene.was_logged("can't add a player")
+    expect not whole_scene.was_logged("ronze2027")
+    expect scenarios.count_files_containing("ronze2027") == 1  // That's the file of codes.
+  })
+}
+
 // ## Time at the gate
 
 const too_long_at_gate = "You've been at the gate too long. Goodbye.\n\n"

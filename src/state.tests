@@ -131,3 +131,21 @@ test "nobody else can put a bell on a shut bench, whether it's an old one or a n
   expect playing.broken_rule(game.state, after, "bo", game.now)
     == if bench is :open { none } else { some("no bell is handed to a shut bench") }
 }
+
+// ## Invitations
+
+test "a player's code can't be shared with another player, or given up" {
+  (used, fresh) = (invitations.hash_code("Bronze2027a"), invitations.hash_code("Bronze2027b"))
+  (name, code, rule) = each<(Name, CodeHash?, Text?)>(
+    ("bo", fresh, none),
+    ("bo", used, "no code makes two players"),
+    ("ann", fresh, "nobody takes over a player's name"),
+    ("ann", none, "nobody takes over a player's name"),
+  )
+
+  var before = State {}
+  before.players.insert("ann", Player("", used))
+  var after = copy before
+  after.players.put(name, Player("", code))
+  expect playing.broken_rule(before, after, name, Moment.epoch()) == rule
+}
