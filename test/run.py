@@ -4,6 +4,7 @@ import os
 import re
 import socket
 import subprocess
+import tarfile
 from concurrent.futures import ThreadPoolExecutor
 
 PORT = int(os.environ["PORT"])
@@ -12,19 +13,19 @@ BAND_FOR = {"hum": "crown", "prime": "shoulder", "tierce": "hip", "quint": "wais
 TONES = list(BAND_FOR)
 
 
-def start_server():
-    command = [os.environ["PROGRAM"], "--listen", f"127.0.0.1:{PORT}", "--data", "yard"]
+def start_server(*options, data="yard"):
+    command = [os.environ["PROGRAM"], "--listen", f"127.0.0.1:{PORT}", "--data", data, *options]
     server = subprocess.Popen(command, stdout=subprocess.PIPE)
     assert server.stdout.readline().startswith(b"listening")
     return server
 
 
 class Player:
-    def __init__(self, name, verb="join"):
+    def __init__(self, name, verb="join", credentials="tin and copper"):
         self.socket = socket.create_connection(("127.0.0.1", PORT), timeout=60)
         self.lines = self.socket.makefile(encoding="utf-8")
         self.read()
-        reply = self.ask(f"{verb} {name} tin and copper")
+        reply = self.ask(f"{verb} {name} {credentials}")
         assert reply.startswith("Welcome"), reply
 
     def read(self):
@@ -124,7 +125,38 @@ def check_a_crowd_hears_the_news(speaker):
         assert message == "* bo notes on the yard: hello, all\n", message
 
 
+def check_an_old_yard_opens(by_invitation):
+    """The archive has what the last build without invitations or shut benches left when killed."""
+    folder = f"old-{by_invitation}"
+    with tarfile.open(os.path.join(os.path.dirname(__file__), "before-invitations.tar.gz")) as old:
+        old.extractall(folder)
+    options, code = [], ""
+    if by_invitation:
+        codes = [f"{number:064}" for number in range(100_000)]
+        with open("codes", "w") as file:
+            file.write("\n".join(codes))
+        options, code = ["--invitations", "codes"], codes[-1]
+
+    server = start_server(*options, data=f"{folder}/yard")
+    try:
+        ann = Player("ann", "login")
+        wilhelmina = Player("wilhelmina9", "login", "WILHELMINA9")
+        assert ann.ask("bells") == "Bell 1 (do) is with ann on lathe 1.\n"
+        assert re.search(r"hip +19.1 +2 +31 ", ann.ask("show 1"))
+        assert "24 pulses" in ann.ask("listen hum 125")
+        assert wilhelmina.ask("hand 2 ann") == "Bell 2 is on ann's bench now.\n"
+
+        # The longest name, code and password fit on a line.
+        Player("sixteenletters16", "join", f"{code} {'q' * 256}")
+        Player("sixteenletters16", "login", "q" * 256)
+    finally:
+        server.kill()
+        server.wait()
+
+
 def main():
+    check_an_old_yard_opens(by_invitation=False)
+    check_an_old_yard_opens(by_invitation=True)
     server = start_server()
     try:
         check_a_ring_is_tuned_by_ear()
