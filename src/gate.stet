@@ -160,16 +160,7 @@ fn join(
   if database.state().players.has(name) { return name_taken }
   if invited is none and not spend_a_try(connection) { return out_of_tries }
 
-  // Some clients send their editing keys, and then the password isn't the one that the player saw.
-  // `log_in` doesn't test this, since a saved password may have such characters.
-  if not protocol.is_printable(password) {
-    return :try_again("No: a password can't have control characters, such as a backspace or a tab.")
-  }
-
-  if unicode.fold_simple(password) == name {
-    return :try_again("No: a password can't be your name.")
-  }
-
+  if flaw_in_password(name, password) is some(flaw) { return :try_again(flaw) }
   password_hash = account.check_and_hash(password, account.PasswordRules {}) catch e {
     if e.status != 400 { return trouble(e) }
     return :try_again("No: a password needs 8 characters or more, and can't be a common one.")
@@ -191,6 +182,18 @@ fn join(
 
 fn spend_a_try(connection: listener.Connection) -> Bool {
   rate.spend(joins_per_address, "{connection.source()}", 1)
+}
+
+// Returns the reply to a new password that the account library would take, but shouldn't.
+fn flaw_in_password(name: Name, password: Str) -> Text? {
+  // Some clients send their editing keys, and then the password isn't the one that the player saw.
+  // `log_in` doesn't test this, since a saved password may have such characters.
+  if not protocol.is_printable(password) {
+    return "No: a password can't have control characters, such as a backspace or a tab."
+  }
+
+  if unicode.fold_simple(password) == name { return "No: a password can't be your name." }
+  none
 }
 
 type Addition = added | code_used | name_taken
