@@ -47,7 +47,7 @@
 - With `--invitations FILE`, the yard is by invitation and the form is `join NAME CODE PASSWORD`, as the greeting and the reply to a malformed `join` say. Without it, anyone may join. Players log in the same way in both.
 - That file is read once, at the start. Each line is a code of 8 to 64 ASCII letters or digits, and case matters. Blank lines and surrounding white space are ignored, and a repeated code counts once. An empty file lets nobody join.
 - An unreadable file or a bad line stops the server before it listens, with a failing exit status and the reason. A bad line is given by its number, and not its text.
-- A `join` with an unknown or used code is told just that, whatever else is wrong with it, and the connection closes. Any word after a valid name is taken for a code, if a password follows.
+- A well-formed `join` with an unknown or used code is told just that, even if the name is taken or the password poor, and the connection closes. It's well formed if it has a valid name, any word for the code, and a password.
 - In a yard by invitation, every well-formed `join` counts among the address's 200 tries. Past those, good and bad codes get the same reply.
 - A code is used exactly when it makes a player. It stays used through a crash, and if it's taken out of the file and put back.
 - No reply, news or log line shows a code.

@@ -7,7 +7,13 @@ A communal bell foundry, played over TCP with any line-by-line client. Cast a ro
     stet build
     tmp/main --listen 127.0.0.1:7000 --data data
 
-Everything is saved in the folder that `--data` names, and also has to fit in memory. Anyone who can connect may join, so read NOTES.md's open questions before you open it to strangers. The connection isn't encrypted, so players should make up a password for it.
+Everything is saved in the folder that `--data` names, and also has to fit in memory. The connection isn't encrypted, so players should make up a password for it.
+
+**A yard that's open to strangers needs invitations.** Without them anyone who can connect may join, and one person can fill the memory for good or hold every lathe. Put one random code on each line of a file, 8 to 64 ASCII letters or digits, and give a code to each person that you invite:
+
+    tmp/main --listen 127.0.0.1:7000 --data data --invitations codes.txt
+
+They join with `join NAME CODE PASSWORD`, and each code makes one player. The file is read at the start, so restart the server after you change it.
 
 ## Playing
 
@@ -34,6 +40,8 @@ Connect with `nc 127.0.0.1 7000`, or telnet. `guide` teaches the craft, and `hel
     > offer 1
     No: the tower finds these out of tolerance: hum, prime, tierce, quint, nominal.
 
+`bench shut` stops other players from handing you bells, until you send `bench open`.
+
 Each message ends with an empty line. A refusal begins with `No:`, and news with `* `. If the disk fails while a command is being saved, the reply begins with `Unsure:`.
 
 ## What's proved
@@ -44,6 +52,8 @@ Each message ends with an empty line. A refusal begins with `No:`, and news with
 - Only a bell's keeper can cut it, move it, hand it over, scrap it or hang it. The one exception is that anyone can send it back to its keeper's bench, uncut, once it has been idle on a lathe for 30 minutes. A bell in the yard can only go to the bench of whoever adopts it, and one on the scrap heap stays there.
 - A new bell is uncut.
 - No player is removed, and no password is replaced.
+- No two players have joined with the same code, and a code that's been used stays used.
+- Only a bench's owner can shut or open it. While it's shut, nobody else can put a bell in their keeping.
 
 **Of a bell.**
 
@@ -66,12 +76,16 @@ The rest is only tested: finding the widest disagreements in the whole tower, wh
 **Of the gate.**
 
 - A player gets in only if they joined under a name that was nobody's, or the account library accepted their password. That the library is given the right player's hash, and that a connection's changes are made in the name that it signed in with, are only tested.
+- In a yard by invitation, the gate makes a player only with a code from the list, and saves that code's hash with the player. That the list is the one in the file, and that the code is the one that was typed, are only tested.
 - No query's reply or refusal depends on a password's hash. For other code there's no proof, but the compiler lets only the gate read a hash or sign a player in. Whether a name is taken is public.
 
 ## What's only tested
 
 - Reading commands and wording replies. The posted pitches and tolerances and the guide's chart are compared with fixed numbers, and each tone of each note is offered at both edges of its tolerance and just past them.
 - That a player can log in with the password that they joined with, up to the longest.
+- That a new password can't be the name, the limits on one address's guesses at a name, and the five minutes at the gate.
+- That an unused code lets its holder join, that a refused join leaves it unused, and that no code reaches a reply, the news or the log. Races and crashes are simulated.
+- That a yard that was saved before there were invitations or shut benches still opens.
 - That commands are accepted when they should be. Generated games are compared with a plain list of bells.
 - Sharing the lathes, the quotas, notes, news and the pages of a list.
 - That confirmed cuts and handovers survive a crash or a power failure, that nobody sees a cut before it's saved, and that players who race get one winner. These are simulated.
@@ -80,4 +94,4 @@ The rest is only tested: finding the widest disagreements in the whole tower, wh
 
 ## The code
 
-In src/, `scale`, `casting` and `forks` are the model of sound, and `bell` has the rules for one bell. `protocol` reads a line, `actions` and `queries` carry it out on the saved `state`, and `gate` and `talk` handle the connection. `tower` finds disagreements, and `hours` plays them.
+In src/, `scale`, `casting` and `forks` are the model of sound, and `bell` has the rules for one bell. `protocol` reads a line, `actions` and `queries` carry it out on the saved `state`, and `gate` and `talk` handle the connection. `invitations` reads the file of codes. `tower` finds disagreements, and `hours` plays them.
