@@ -1,18 +1,20 @@
 # Notes
 
 ## Open questions
-- Should a code be hidden even where a player types it into a note, or takes it as a name? It isn't, since those are the player's own words. Refusing or masking them would let a player find out which codes are listed.
+None.
 
 ## Rules that must always hold
 1. Metal that has been shaved off never comes back, even if the server crashes.
 2. A cut that would leave the wall too thin is refused, and takes nothing off.
 3. The same cuts give the same tones in any order.
-4. The tower accepts a bell only when every tone is within its posted tolerance, and a bell that hangs there never changes.
+4. The tower accepts a bell only when every tone is within its posted tolerance. A bell that it has accepted is never lost, cut or kept by anyone again.
 5. Nobody can cut, scrap or take my bell unless I hand it over.
 6. I'm never given a casting that can't be tuned, and the forks never mislead me.
-7. The tower plays once every hour, and any disagreement between its bells is heard.
+7. The tower plays once every hour, and any disagreement between its seated bells is heard.
 8. In a yard by invitation, nobody joins without a listed code, and no code ever makes two players.
 9. Only I can shut or open my bench, and while it's shut nobody can hand me a bell.
+10. A seat holds one bell at most, of its own note and within tolerance. That bell leaves only for a truer one, or at its ring's dedication.
+11. A ring is dedicated only when it's finished, and exactly once, by the first hour that's played after that. A dedicated ring and its bells never change.
 
 ## Other rules
 - Pitches are exact to a tenth of a hertz, which is one pulse in ten seconds.
@@ -29,10 +31,16 @@
 - A shut bench stops only handovers to it. `bells` and the welcome end by saying that it's shut.
 - A scrapped bell keeps its number and its notes, and can't be recovered.
 - The tower credits everyone who cut a bell.
-- The tower takes any number of bells of each note, so the game has no end.
-- The tower reports every pitch at which any two bells differ, and names the two that are furthest apart there. `ring` compares any other pair.
+- The tower has one seat for each note. A bell's error is the sum of its five tones' distances from their posted pitches, in pulses.
+- An offered bell that's within tolerance takes its note's seat if that's empty, or if its error is less than the sitting bell's. That bell then goes to the gallery for good, with its metal, tuners and notes.
+- The hour and the tower's report use only the seated bells. The report has every pitch at which any two differ, and names the two that are furthest apart there. `ring` compares any two accepted bells, wherever they are.
+- The ring is finished when all eight seats are filled and no two of its bells disagree. They needn't be true. It then takes no offers.
+- An offer is refused first for its keeper or its tolerances, then for a finished ring, and last for its error.
+- The next hour that's played plays a finished ring, dedicates it and empties the seats, all or nothing. A skipped hour dedicates nothing.
+- Rings are numbered from 1. A ring is dated by the hour that dedicated it, and credits everyone who cut any of its bells, once each, in alphabetical order with digits first.
+- When a yard that was saved before there were seats is opened, its truest bell of each note is seated, the lowest number on a tie, and the rest are in the gallery. That makes no news, and may leave a finished ring.
 - Anyone may pin a note on any bell. Notes can't be edited or removed.
-- Lists show 20 entries at a time, newest first.
+- Lists show 20 entries at a time, newest first. The gallery goes by its bells' numbers, highest first.
 - News goes to the other players who are connected at the time. One who falls over 500 items behind misses the oldest.
 - The tower plays on the hour by the server's clock, in UTC. An hour that can't be played within five minutes, as when the server is down, is skipped.
 - The yard follows a clock that's set back. The hours are played again as it passes them, and a lathe that was used while the clock was fast takes that much longer to count as idle.
@@ -50,4 +58,4 @@
 - A well-formed `join` with an unknown or used code is told just that, even if the name is taken or the password poor, and the connection closes. It's well formed if it has a valid name, any word for the code, and a password.
 - In a yard by invitation, every well-formed `join` counts among the address's 200 tries. Past those, good and bad codes get the same reply.
 - A code is used exactly when it makes a player. It stays used through a crash, and if it's taken out of the file and put back.
-- No reply, news or log line shows a code.
+- No reply, news or log line shows a code, except that one which a player types into a note, or takes as a name, is shown like any other words.
