@@ -152,7 +152,29 @@ fn scrap(edit state: State, turn: Turn, id: BellId) -> Text {
 // ## The tower
 
 fn offer(edit state: State, turn: Turn, id: BellId) -> Text {
-  state.edit_bell(id, bell => bell.hang(turn.player))
-  announce(edit state, turn, "hangs bell {id} ({state.bell(id).casting.note.label}) in the tower!")
-  "Every tone is within tolerance. Bell {id} is hoisted into the tower, and will ring every hour."
+  var bell = state.bell(id)
+  bell.hang(turn.player)
+  unseated = clear_seat_for(edit state, id, bell.casting)
+  state.bells.put(id, bell)
+
+  var deed = "hangs bell {id} ({bell.casting.note.label}) in the tower!"
+  var reply =
+    "Every tone is within tolerance. Bell {id} is hoisted into the tower, and will ring every hour."
+  if unseated is some(loser) {
+    sentence = "Bell {loser} goes to the gallery."
+    deed.add(" {sentence}")
+    reply.add("\n{sentence}")
+  }
+
+  announce(edit state, turn, deed)
+  reply
+}
+
+// Returns the bell that had the seat, if there was one.
+fn clear_seat_for(edit state: State, id: BellId, offered: Casting) -> BellId? {
+  (sitting_id, sitting) = try state.seated(offered.note)
+  (error, sitting_error) = (offered.error(), sitting.casting.error())
+  if error >= sitting_error { fail Refusal.not_truer(id, error, sitting_id, sitting_error) }
+  state.edit_bell(sitting_id, bell => bell.unseat())
+  sitting_id
 }

@@ -150,7 +150,7 @@ test "the tower refuses a rough bell, and names the tones at fault" {
     :quint,
     :nominal,
   ])
-  expect game.play("ann", "tower").starts_with("No bells")
+  expect game.play("ann", "tower").starts_with("Ring 1, with 0 of its 8 seats filled:")
 }
 
 test "an overcut bell is rescued at the lip, and the tower credits both tuners" {
@@ -161,18 +161,40 @@ test "an overcut bell is rescued at the lip, and the tower credits both tuners" 
   game.play_all("bo", ["mount 1", "cut lip 2"])
   expect game.play("ann", "offer 1") fails Refusal.not_yours
   expect game.play("bo", "offer 1").starts_with("Every tone is within tolerance.")
-  expect game.play("ann", "tower")
-    == "In the tower:\n  Bell 1 (mi) is in the tower, tuned by ann, bo.\nNo two of them disagree."
+  expect game.play("ann", "show 1").starts_with("Bell 1 (mi) is in the tower, tuned by ann, bo.\n")
+  expect game.play("ann", "tower").contains(" from true, tuned by ann, bo.\n  fa: empty.")
 }
 
-test "a bell in the tower is beyond anyone's reach" {
+test "a bell in the tower or the gallery is beyond anyone's reach" {
   var game = Game()
-  _ = game.make_true_bell("ann", :do)
-  _ = game.play("ann", "offer 1")
+  _ = game.offer_new("ann", :do, [0, 3, 0, 0, 0])
+  if each(false, true) { _ = game.offer_new("bo", :do) }
   expect game.play("ann", "cut hip 1") fails Refusal.nothing_mounted
   expect game.play(
     "ann",
     each("mount 1", "scrap 1", "leave 1", "hand 1 bo", "offer 1"),
   ) fails Refusal.not_yours
   expect game.play("bo", "adopt 1") fails Refusal.not_left
+}
+
+test "a truer bell takes the seat, and the other goes to the gallery with its metal and notes" {
+  var game = Game()
+  expect game.offer_new("ann", :do, [0, 0, 3, 1, 1])
+    == "Every tone is within tolerance. Bell 1 is hoisted into the tower, and will ring every hour."
+  _ = game.play("ann", "note 1 the hip is a shaving short")
+  (shown, notes) = (game.play("bo", "show 1"), game.play("bo", "notes 1"))
+
+  expect game.offer_new("bo", :do, [0, 3, 0, 0, 0]).ends_with("hour.\nBell 1 goes to the gallery.")
+  expect game.state.news.since(0, "ann")
+    .ends_with("* bo hangs bell 2 (do) in the tower! Bell 1 goes to the gallery.\n\n")
+  expect game.play("bo", "show 1") == shown.replace("in the tower", "in the gallery")
+  expect game.play("bo", "notes 1") == notes
+}
+
+test "a bell that's no truer than the sitting one is refused, whether it's sharp or flat" {
+  (offered, error) = each(([-1, -1, 0, 0, 0], 2), ([2, 1, 0, 0, 0], 3), ([0, 0, 3, 1, 1], 5))
+  var game = Game()
+  _ = game.offer_new("ann", :do, [-1, -1, 0, 0, 0])
+  expect game.offer_new("bo", :do, offered) fails Refusal.not_truer(2, error, 1, 2)
+  expect game.play("ann", "offer 2") fails Refusal.not_yours
 }

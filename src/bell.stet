@@ -14,19 +14,38 @@ const lathe_idle_limit = 30m
 
 pub data Mount { lathe: Int, last_used: Moment }
 
-pub type Place = bench(keeper: Name) | lathe(keeper: Name, mount: Mount) | yard | scrap_heap | tower
+pub type Place =
+  | bench(keeper: Name)
+  | lathe(keeper: Name, mount: Mount)
+  | yard
+  | scrap_heap
+  | gallery
+  | seat  // in the tower, in the seat for its note
+
+// Before there were seats, every accepted bell was saved as "tower". Those are read as being in the
+// gallery.
+pub Place is store.Row { gallery as "tower" }
+
+pub fn Place.is_accepted(self) -> Bool { self is :seat | :gallery }
 
 pub type Bell {
   pub readonly casting: Casting,
   pub readonly place: Place,
   pub readonly tuners: List<Name> = [],
 }
-  // Every bell in the tower is in tune.
-  claim if @place is :tower { Tone.all.all(tone => @casting.is_within_tolerance(tone)) }
+  // Every bell that the tower has accepted is in tune.
+  claim if @place.is_accepted() { Tone.all.all(tone => @casting.is_within_tolerance(tone)) }
 
-  // A bell that's in the tower or on the scrap heap stays as it is.
+  // A bell that's on the scrap heap stays as it is.
   claim every method {
-    if old @place is :tower | :scrap_heap { self == old self }
+    if old @place is :scrap_heap { self == old self }
+  }
+
+  // An accepted bell stays accepted, and only its place can change.
+  claim every method {
+    if (old @place).is_accepted() {
+      @place.is_accepted() and self == Bell { ..old self, place: @place }
+    }
   }
 
   // Whatever is done to a bell, no metal comes back.
@@ -42,7 +61,7 @@ pub fn Bell.new(casting: Casting, keeper: Name) -> Bell { Bell { casting, place:
 pub fn Bell.keeper(self) -> Name? {
   match @place {
     :bench(keeper) | :lathe(keeper, _) => keeper
-    :yard | :scrap_heap | :tower => none
+    :yard | :scrap_heap | :gallery | :seat => none
   }
 }
 
@@ -152,9 +171,9 @@ spec fn sharpness(casting: Casting, tone: Tone) -> Int {
   casting.pitch(tone) - posted_pitch(casting.note, tone)
 }
 
-// However a bell got into the tower, it's within those tolerances.
+// However a bell came to be accepted, it's within those tolerances.
 pub proof fn hung_bells_are_as_posted(bell: Bell) {
-  require bell.place is :tower
+  require bell.place.is_accepted()
 
   claim is_as_posted(bell.casting)
 }
@@ -169,10 +188,16 @@ pub fn Bell.hang(edit self, by: Name) {
     })
 
   claim succeeds == ((old self).keeper() == by and is_as_posted(old @casting))
-  claim self == if succeeds { Bell { ..old self, place: :tower } } else { old self }
+  claim self == if succeeds { Bell { ..old self, place: :seat } } else { old self }
 
   @check_keeper(by)
   astray = @casting.tones_out_of_tolerance()
   if not astray.is_empty() { fail Refusal.out_of_tolerance(astray) }
-  @place = :tower
+  @place = :seat
+}
+
+pub fn Bell.unseat(edit self) {
+  require @place is :seat
+
+  @place = :gallery
 }

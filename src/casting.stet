@@ -149,6 +149,11 @@ pub fn Casting.tones_out_of_tolerance(self) -> List<Tone> {
   Tone.all.filter(tone => not @is_within_tolerance(tone))
 }
 
+// How many pulses it is from true, over all five tones.
+pub fn Casting.error(self) -> Int {
+  Tone.all.sum(tone => (@pitch(tone) - posted_pitch(@note, tone)).abs())
+}
+
 // The cuts that make a new casting true. This is for proofs and tests, since players have to find
 // them by ear.
 pub fn Casting.ideal_cuts(self) -> List<Cut> {

@@ -57,13 +57,13 @@ fn play_if_due(edit state: State, now: Moment) {
 
 fn performance(state: State, hour_of_day: Int) -> Text {
   time = "{hour_of_day.zero_pad(2)}:00 UTC"
-  hung = Note.all.sum(note => state.count_hung(note))
+  hung = state.seated_bells().size
   if hung == 0 { return "It's {time}. The hammers swing in an empty tower." }
 
   var text = "It's {time}, and the tower plays its {hung.with_noun("bell", "bells")}:"
   for line in 0..rows_per_tune {
     row = plain_hunt(hour_of_day * rows_per_tune + line)
-    strokes = row.map(note => if state.count_hung(note) > 0 { note.label } else { "." })
+    strokes = row.map(note => if state.seated(note) is none { "." } else { note.label })
     text.add("\n  {strokes.map(stroke => stroke.pad_end(8)).join("").trim_end()}")
   }
 

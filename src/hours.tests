@@ -23,22 +23,16 @@ test "the hour's tune has gaps for missing notes, and exposes a disagreement" {
 
 test "everyone is told all of the tower's disagreements, at every hour of the day" {
   var game = Game()
-  for note in Note.all {
-    _ = game.play("ann", "offer {game.make_true_bell("ann", note)}")
-    id = game.make_true_bell("ann", note)
-    game.play_all("ann", ["cut lip 2", "offer {id}"])
-  }
+  game.fill_seats_at_odds()
 
   report = tower.ring_all(game.state)
-  expect report.count(" is flat of ") == 29 and game.play("bo", "tower").ends_with(report)
+  expect report.count(" is flat of ") == 7 and game.play("bo", "tower").ends_with(report)
   for hour in 0..24 {
     told = game.state.news.latest
     play_if_due(edit game.state, Moment.epoch() + 1h * hour)
     for player in ["ann", "bo"] {
       heard = game.state.news.since(told, player)
-      expect heard.starts_with(
-        "* It's {hour.zero_pad(2)}:00 UTC, and the tower plays its 16 bells:"
-      )
+      expect heard.starts_with("* It's {hour.zero_pad(2)}:00 UTC, and the tower plays its 8 bells:")
       expect heard.ends_with("\n{report}\n\n")
     }
   }

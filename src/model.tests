@@ -24,7 +24,7 @@ type Step =
 
 type Steps = List<(Who, Step)> where it.size <= 40
 
-type Spot = bench(Who) | lathe(Who) | yard | scrap_heap | tower
+type Spot = bench(Who) | lathe(Who) | yard | scrap_heap | tower | gallery
 
 data PlainBell { rough: Casting, spot: Spot, shaved: [Int; 6] = [0; 6], tuners: List<Text> = [] }
 
@@ -46,6 +46,17 @@ fn PlainBell.is_in_tune(self) -> Bool {
   })
 }
 
+fn PlainBell.error(self) -> Int {
+  casting = @casting()
+  var total = 0
+  for tone in Tone.all {
+    (pitch, posted) = (casting.pitch(tone), posted_pitch(:mi, tone))
+    total += max(pitch, posted) - min(pitch, posted)
+  }
+
+  total
+}
+
 data Model { bells: List<PlainBell> = [], shut: List<Who> = [] }
 
 fn Model.has_room(self, who: Who) -> Bool { @bells.count(bell => bell.is_kept_by(who)) < 5 }
@@ -56,6 +67,11 @@ fn Model.mounted(self, who: Who) -> Int? { @bells.find_where(bell => bell.spot =
 fn Model.move(edit self, who: Who, id: Id, spot: Spot) -> Bool {
   if id > @bells.size or not @bells[id - 1].is_kept_by(who) { return false }
   if spot is :tower and not @bells[id - 1].is_in_tune() { return false }
+  if spot is :tower and @bells.find_where(bell => bell.spot is :tower) is some(sitting) {
+    if @bells[id - 1].error() >= @bells[sitting].error() { return false }
+    @bells[sitting].spot = :gallery
+  }
+
   if spot is :lathe(_) and @mounted(who) is some(at) { @bells[at].spot = :bench(who) }
   @bells[id - 1].spot = spot
   true
@@ -144,6 +160,7 @@ fn PlainBell.whereabouts(self) -> Text {
     :yard => "in the yard"
     :scrap_heap => "on the scrap heap."
     :tower => "in the tower, tuned by {@tuners.join(", ")}.\n"
+    :gallery => "in the gallery, tuned by {@tuners.join(", ")}.\n"
   }
 }
 

@@ -2,11 +2,11 @@
 import server/saved_state
 import ./actions { Turn }
 import ./bell { BellId }
-import ./casting { Casting, Cut }
+import ./casting { Band, Casting, Cut }
 import ./player { Name, Player }
 import ./protocol
 import ./queries
-import ./scale { Note }
+import ./scale { Note, Tone, posted_pitch }
 import ./state { State }
 
 pub data Game { state: State, now: Moment = Moment.epoch(), seed: Int = 1 }
@@ -60,4 +60,49 @@ pub fn Game.make_bell(edit self, player: Name, note: Note, slips: [Int; 6]) -> B
 
 pub fn Game.make_true_bell(edit self, player: Name, note: Note) -> BellId {
   @make_bell(player, note, [0; 6])
+}
+
+// This seed's metal is so near to ordinary that a slip moves the tones as the guide's chart says.
+pub const ordinary_seed = 111
+
+// Finds the slips that leave a casting from that seed this many pulses sharp in each tone.
+pub fn slips_for(sharpness: [Int; 5]) -> [Int; 6] {
+  for band in Band.all {
+    for slip in -2..=2 {
+      var slips = [0; 6], trial = Casting.rough(:do, ordinary_seed)
+      slips[Int(band)] = slip
+      trial.shave(cuts_past_true(trial, slips))
+      if Tone.all.all(tone => trial.pitch(tone) == posted_pitch(:do, tone) + sharpness[Int(tone)]) {
+        return slips
+      }
+    }
+  }
+
+  panic("no slip in one band gives those tones")
+}
+
+pub fn Game.make_sharp_bell(edit self, player: Name, note: Note, sharpness: [Int; 5]) -> BellId {
+  @seed = ordinary_seed
+  @make_bell(player, note, slips_for(sharpness))
+}
+
+// Makes a bell that's so many pulses sharp in each tone, and returns the reply to offering it.
+pub fn Game.offer_new(edit self, player: Name, note: Note, sharpness: [Int; 5] = [0; 5]) -> Text {
+  @play(player, "offer {@make_sharp_bell(player, note, sharpness)}")
+}
+
+// Notes share a tone at seven pitches, and these eight bells disagree at all of them.
+pub fn Game.fill_seats_at_odds(edit self) {
+  for note in Note.all {
+    sharpness = if note is :do | :mi | :sol { [0, 0, 3, 1, 1] } else { [-1, -1, 0, 0, 0] }
+    _ = @offer_new("ann", note, sharpness)
+  }
+}
+
+// Moves a bell that's in tune straight to the gallery, as no command can.
+pub fn Game.put_in_gallery(edit self, id: BellId) {
+  @state.edit_bell(id, bell => {
+    bell.hang(bell.keeper() else panic("the bell has a keeper"))
+    bell.unseat()
+  })
 }

@@ -25,8 +25,9 @@ pub table Verb | arguments: Str       | summary: Str {
   adopt        | "BELL"               | "take on a bell that was left in the yard"
   scrap        | "BELL"               | "break up a ruined bell, for good"
   offer        | "BELL"               | "ask the tower to accept one of your bells"
-  tower        | "[BEFORE]"           | "see the bells that hang there, and hear them all"
-  ring         | "BELL BELL"          | "ring two of them together"
+  tower        | ""                   | "see the seated bells, and hear them all"
+  gallery      | "[BEFORE]"           | "see the bells that lost their seats"
+  ring         | "BELL BELL"          | "ring two accepted bells together"
   help         | ""                   | "see this list"
   quit         | ""                   | "go home (your work is saved)"
 }
@@ -53,7 +54,8 @@ pub type Query =
   | strike
   | listen(Tone, List<Fork>)
   | yard(before: BellId?)
-  | tower(before: BellId?)
+  | tower
+  | gallery(before: BellId?)
   | ring(BellId, BellId)
   | notes(Topic, before: Int?)
   | guide
@@ -108,8 +110,9 @@ fn parse_arguments(verb: Verb, text: Str) -> Command? {
     (:adopt, [id]) => :action(:adopt(try parse_number(id)))
     (:scrap, [id]) => :action(:scrap(try parse_number(id)))
     (:offer, [id]) => :action(:offer(try parse_number(id)))
-    (:tower, []) => :query(:tower(none))
-    (:tower, [id]) => :query(:tower(try parse_number(id)))
+    (:tower, []) => :query(:tower)
+    (:gallery, []) => :query(:gallery(none))
+    (:gallery, [id]) => :query(:gallery(try parse_number(id)))
     (:ring, [first, second]) => :query(:ring(try parse_number(first), try parse_number(second)))
     (:guide, []) => :query(:guide)
     (:help, _) => :query(:help)

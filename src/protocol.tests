@@ -20,6 +20,9 @@ expect parse(
 expect parse("Bench SHUT") == :action(:bench(:shut))
 expect parse(each("bench", "bench closed", "bench shut ann")) fails :misused(:bench)
 
+expect parse("gallery 7") == :query(:gallery(7))
+expect parse("tower 7") fails :misused(:tower)
+
 expect parse([0xff]) fails :unprintable
 
 test "any line is a command or gets an explanation" (verb: Verb, rest: List<u8>) {

@@ -7,7 +7,7 @@ import ./pages
 import ./player { Name, Player }
 import ./protocol { Query }
 import ./refusal { Refusal }
-import ./scale { Tone, decimal, posted_pitch }
+import ./scale { Note, Tone, decimal, posted_pitch, pulses }
 import ./state { State }
 import ./tower
 
@@ -19,7 +19,8 @@ pub fn run(state: State, player: Name, query: Query) -> Text fails Refusal {
     :strike => strike(mounted_casting(state, player))
     :listen(tone, against) => listen(mounted_casting(state, player), tone, against)
     :yard(before) => list_yard(state, before)
-    :tower(before) => list_tower(state, before)
+    :tower => list_tower(state)
+    :gallery(before) => list_gallery(state, before)
     :ring(first, second) => tower.ring_together(state, first, second)
     :notes(topic, before) => {
       state.check_topic(topic)
@@ -36,11 +37,14 @@ fn summary(id: BellId, bell: Bell) -> Text {
     :lathe(keeper, mount) => "with {keeper} on lathe {mount.lathe}"
     :yard => "in the yard, for anyone to adopt"
     :scrap_heap => "on the scrap heap"
-    :tower => "in the tower, tuned by {bell.tuners.join(", ")}"
+    :gallery => "in the gallery, {credit(bell.tuners)}"
+    :seat => "in the tower, {credit(bell.tuners)}"
   }
 
   "Bell {id} ({bell.casting.note.label}) is {place}."
 }
+
+fn credit(tuners: [Name]) -> Text { "tuned by {tuners.join(", ")}" }
 
 pub fn list_kept(state: State, player: Name) -> Text {
   kept = state.bells_kept_by(player)
@@ -71,18 +75,29 @@ fn list_yard(state: State, before: BellId?) -> Text {
   "{lathes}\n{pages.render("Waiting for a keeper:", left, "yard")}"
 }
 
-fn list_tower(state: State, before: BellId?) -> Text {
-  if state.bells.all_by(it => it.in_tower).first() is none {
-    return "No bells to list. The tower's beams are waiting."
-  }
+fn list_tower(state: State) -> Text {
+  filled = state.seated_bells().size
+  var reply = "Ring 1, with {filled} of its {Note.all.size} seats filled:"
+  for note in Note.all { reply.add("\n  {note.label}: {describe_seat(state, note)}.") }
+  if filled > 0 { reply.add("\n{tower.ring_all(state)}") }
+  reply
+}
 
-  hung = state.bells
-    .all_by(it => it.in_tower)
+fn describe_seat(state: State, note: Note) -> Text {
+  (id, bell) = state.seated(note) else return "empty"
+  "bell {id}, {pulses(bell.casting.error())} from true, {credit(bell.tuners)}"
+}
+
+fn list_gallery(state: State, before: BellId?) -> Text {
+  if state.bells.all_by(it => it.in_gallery).first() is none { return "The gallery is empty." }
+
+  unseated = state.bells
+    .all_by(it => it.in_gallery)
     .before(before)
     .reversed()
     .limit(pages.rows_to_fetch)
     .map(row => (row.key(), summary(row.key(), row.value())))
-  "{pages.render("In the tower:", hung, "tower")}\n{tower.ring_all(state)}"
+  pages.render("In the gallery:", unseated, "gallery")
 }
 
 fn show(state: State, id: BellId) -> Text {
@@ -140,7 +155,7 @@ fn listen(casting: Casting, tone: Tone, against: [Fork]) -> Text {
   var reply = "You sound the {tone.name}, and count for ten seconds."
   for fork in against {
     heard = match forks.count_pulses(casting.pitch(tone), fork) {
-      some(count) => "{count.with_noun("pulse", "pulses").pad_end(11)}{forks.draw_pulses(count)}"
+      some(count) => "{pulses(count).pad_end(11)}{forks.draw_pulses(count)}"
       none => "too fast to count"
     }
 

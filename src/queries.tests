@@ -98,12 +98,32 @@ test "the yard lists the lathes, and pages through the bells that were left" {
     """
 }
 
+test "the tower lists its seats, and reports only once one is filled" {
+  var game = Game()
+  expect game.play("bo", "tower")
+    == "Ring 1, with 0 of its 8 seats filled:{Note.all.map(note => "\n  {note.label}: empty.").join("")}"
+
+  _ = game.offer_new("ann", :do, [0, 0, 3, 1, 1])
+  expect game.play("bo", "tower") == """
+    Ring 1, with 1 of its 8 seats filled:
+      do: bell 1, 5 pulses from true, tuned by ann.
+      re: empty.
+      mi: empty.
+      fa: empty.
+      sol: empty.
+      la: empty.
+      ti: empty.
+      high-do: empty.
+    No two of them disagree.
+    """
+}
+
 test "a page from before the oldest bell doesn't say that there are none" {
   var game = Game()
-  _ = game.play("ann", "offer {game.make_true_bell("ann", :do)}")
+  _ = game.offer_new("ann", :do, [0, 3, 0, 0, 0])
   game.play_all("ann", ["cast re", "leave 2", "note 2 free to a good home"])
-  expect game.play("bo", "tower 1")
-    == "In the tower:\n  None that old. For the newest: tower\nNo two of them disagree."
+  _ = game.offer_new("ann", :do)
+  expect game.play("bo", "gallery 1") == "In the gallery:\n  None that old. For the newest: gallery"
   expect game.play("bo", "yard 2")
     == "The lathes are still.\nWaiting for a keeper:\n  None that old. For the newest: yard"
   expect game.play("bo", "notes 2 1")
@@ -115,11 +135,12 @@ test "every page has the newest entries before its number, and only an empty lis
   var game = Game()
   for _ in 0..size {
     id = game.make_true_bell("ann", :do)
-    game.play_all("ann", ["offer {id}", "cast re", "leave {id + 1}", "note yard hello"])
+    game.put_in_gallery(id)
+    game.play_all("ann", ["cast re", "leave {id + 1}", "note yard hello"])
   }
 
   lists = [
-    ("tower", List.filled_by(size, i => 2 * i + 1), "The tower's beams are waiting."),
+    ("gallery", List.filled_by(size, i => 2 * i + 1), "The gallery is empty."),
     ("yard", List.filled_by(size, i => 2 * i + 2), "No bells are waiting"),
     ("notes yard", List.filled_by(size, i => i + 1), "There are no notes"),
   ]

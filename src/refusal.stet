@@ -1,6 +1,6 @@
 // Why the yard turned a command down. A refused command changes nothing.
 import ./casting { Band }
-import ./scale { Tone }
+import ./scale { Tenths, Tone, pulses }
 
 pub type Refusal =
   | no_such_bell(Int)
@@ -15,6 +15,7 @@ pub type Refusal =
   | lathes_busy
   | too_thin(Band)
   | out_of_tolerance(List<Tone>)
+  | not_truer(id: Int, error: Tenths, sitting_id: Int, sitting_error: Tenths)
 
 pub fn Refusal.explain(self) -> Text {
   match self {
@@ -31,8 +32,14 @@ pub fn Refusal.explain(self) -> Text {
     :too_thin(band) => "that would leave the {band.name} too thin. Nothing was cut."
     :out_of_tolerance(tones) =>
       "the tower finds these out of tolerance: {tones.map(tone => tone.name).join(", ")}."
+    :not_truer(id, error, sitting_id, sitting_error) =>
+      "bell {id} is {pulses(error)} from true, and has to be truer than bell {sitting_id}, "
+        + "which is {sitting_error}."
   }
 }
 
 expect Refusal.out_of_tolerance([:hum, :tierce, :nominal]).explain()
   == "the tower finds these out of tolerance: hum, tierce, nominal."
+
+expect Refusal.not_truer(3, 1, 2, 0).explain()
+  == "bell 3 is 1 pulse from true, and has to be truer than bell 2, which is 0."

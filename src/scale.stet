@@ -40,3 +40,5 @@ pub fn decimal(tenths: Int) -> Text {
 }
 
 expect decimal(1205) == "120.5" and decimal(3) == "0.3"
+
+pub fn pulses(gap: Tenths) -> Text { gap.with_noun("pulse", "pulses") }

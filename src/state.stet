@@ -22,8 +22,8 @@ pub data BellIndexes {
   keeper: store.Index<Name>,
   lathe: store.Index<Int>,
   in_yard: store.Index<BellId>,
-  in_tower: store.Index<BellId>,
-  hung_note: store.Index<Text>,
+  in_gallery: store.Index<BellId>,
+  seat: store.Index<Text>,
   voices: store.Index<(Tenths, Tenths)>,  // each tone in the tower, by posted and actual pitch
 }
 
@@ -36,9 +36,9 @@ pub BellIndexes is store.Indexes<BellId, Bell> {
         @lathe.add_unique(mount.lathe)
       }
       :yard => @in_yard.add(id)
-      :tower => {
-        @in_tower.add(id)
-        @hung_note.add(bell.casting.note.name)
+      :gallery => @in_gallery.add(id)
+      :seat => {
+        @seat.add_unique(bell.casting.note.name)
         for tone in Tone.all {
           @voices.add((posted_pitch(bell.casting.note, tone), bell.casting.pitch(tone)))
         }
@@ -87,9 +87,23 @@ pub State is saved_state.Stored {
     kept_metal_stays_off = tx.keeps_rule("removed metal never returns", metal_stays_off)
     proved require kept_metal_stays_off
 
-    tower_is_fixed = after.bells.all_old_rows(before.bells, bell => bell.place is not :tower)
-    kept_tower_is_fixed = tx.keeps_rule("a bell in the tower never changes", tower_is_fixed)
-    proved require kept_tower_is_fixed
+    accepted_for_good = after.bells.all_changes(before.bells, (_, earlier, later) => {
+      was = earlier else return true
+      not was.place.is_accepted()
+        or (later is some(bell) and bell.place.is_accepted() and is_only_moved(was, bell))
+    })
+
+    kept_accepted_for_good =
+      tx.keeps_rule("an accepted bell is never lost, cut or kept", accepted_for_good)
+    proved require kept_accepted_for_good
+
+    tower_decides = after.bells.all_changes(before.bells, (_, earlier, later) => {
+      was = earlier else return true
+      later is some(bell) and tower_allows(after, was, bell)
+    })
+
+    kept_tower_decides = tx.keeps_rule("only the tower moves its bells", tower_decides)
+    proved require kept_tower_decides
 
     keepers_decide = after.bells.all_changes(before.bells, (_, earlier, later) => {
       was = earlier else return true
@@ -129,13 +143,29 @@ pub State is saved_state.Stored {
 // Whether this player may turn the bell `was` into `bell`. It calls none of Bell's own checks, so
 // that a slip in one of those isn't repeated here.
 fn may_change(player: Str, now: Moment, was: Bell, bell: Bell) -> Bool {
-  is_only_moved = bell.casting == was.casting and bell.tuners == was.tuners
   match was.place {
     :bench(keeper) => keeper == player
     :lathe(keeper, mount) => keeper == player
-      or (now - mount.last_used >= 30m and is_only_moved and bell.place == :bench(keeper))
-    :yard => is_only_moved and bell.place is :bench(adopter) and adopter == player
-    :scrap_heap | :tower => false
+      or (now - mount.last_used >= 30m
+        and is_only_moved(was, bell)
+        and bell.place == :bench(keeper))
+    :yard => is_only_moved(was, bell) and bell.place is :bench(adopter) and adopter == player
+    :scrap_heap => false
+    :gallery | :seat => true  // It has no keeper, and `tower_allows` says where it may go.
+  }
+}
+
+fn is_only_moved(was: Bell, bell: Bell) -> Bool {
+  bell.casting == was.casting and bell.tuners == was.tuners
+}
+
+// Whether the bell `was` may go where `bell` is, as far as the tower is concerned.
+fn tower_allows(after: State, was: Bell, bell: Bell) -> Bool {
+  match (was.place, bell.place) {
+    (:seat, :gallery) => after.seated(was.casting.note) is some((_, heir))
+      and heir.casting.error() < was.casting.error()
+    (_, :seat) => was.keeper() is not none
+    else => not was.place.is_accepted() and not bell.place.is_accepted()
   }
 }
 
@@ -145,13 +175,18 @@ pub fn State.is_code_used(self, code: CodeHash) -> Bool {
 
 pub fn State.bell(self, id: BellId) -> Bell { @bells.get(id) else fail Refusal.no_such_bell(id) }
 
-pub fn State.hung_bell(self, id: BellId) -> Bell {
+pub fn State.accepted_bell(self, id: BellId) -> Bell {
   bell = @bell(id)
-  if bell.place is not :tower { fail Refusal.not_hung(id) }
+  if not bell.place.is_accepted() { fail Refusal.not_hung(id) }
   bell
 }
 
-pub fn State.count_hung(self, note: Note) -> Int { @bells.count_by(it => it.hung_note, note.name) }
+pub fn State.seated(self, note: Note) -> (BellId, Bell)? { @bells.find(it => it.seat, note.name) }
+
+// From do to high-do.
+pub fn State.seated_bells(self) -> List<(BellId, Bell)> {
+  Note.all.filter_map(note => @seated(note))
+}
 
 pub fn State.bells_kept_by(self, player: Name) -> List<(BellId, Bell)> {
   @bells.all_with_key(it => it.keeper, player).to_list()

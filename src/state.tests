@@ -4,7 +4,8 @@ import ./casting { Casting, Cut }
 import ./playing { Game }
 
 const metal_rule = "removed metal never returns"
-const tower_rule = "a bell in the tower never changes"
+const accepted_rule = "an accepted bell is never lost, cut or kept"
+const tower_rule = "only the tower moves its bells"
 const keeper_rule = "only its keeper can cut or move a bell"
 
 const one_shaving: List<Cut> = [Cut { band: :hip, shavings: 1 }]
@@ -32,7 +33,25 @@ test "a bell can be moved, but not restored, recast or forgotten" {
 
 test "a bell can't be taken down from the tower" {
   expect broken_by("ann", state => state.bells.put(2, Bell(state.bell(2).casting, "ann")))
-    == tower_rule
+    == accepted_rule
+}
+
+test "a seated bell gives way only to a truer one of its own note" {
+  (note, sharpness, rule) = each<(Note, [Int; 5], Text?)>(
+    (:do, [-1, -1, 0, 0, 0], none),
+    (:do, [2, 1, 0, 0, 0], tower_rule),
+    (:do, [0, 0, 3, 1, 1], tower_rule),
+    (:re, [0; 5], tower_rule),
+  )
+
+  var game = Game()
+  _ = game.offer_new("ann", :do, [0, 3, 0, 0, 0])
+  _ = game.make_sharp_bell("bo", note, sharpness)
+
+  var after = copy game.state
+  after.edit_bell(1, bell => bell.unseat())
+  after.edit_bell(2, bell => bell.hang("bo"))
+  expect playing.broken_rule(game.state, after, "bo", game.now) == rule
 }
 
 test "a new bell can't arrive with metal already gone" {

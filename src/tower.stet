@@ -1,7 +1,7 @@
 // How the tower's bells sound together. Two bells disagree when they should share a pitch and
 // don't quite, which can happen even though each is within tolerance.
 import ./bell { Bell, BellId }
-import ./scale { Note, Tenths, Tone, decimal, posted_pitch }
+import ./scale { Note, Tenths, Tone, decimal, posted_pitch, pulses }
 import ./state { State }
 
 // One tone of one bell.
@@ -41,8 +41,8 @@ fn disagreement(a: Voice, b: Voice) -> Disagreement? {
 }
 
 fn Disagreement.describe(self) -> Text {
-  pulses = (@sharper.pitch - @flatter.pitch).with_noun("pulse", "pulses")
-  "{decimal(@flatter.posted)} Hz, {pulses}: bell {@flatter.bell}'s {@flatter.tone.name} is flat of "
+  gap = pulses(@sharper.pitch - @flatter.pitch)
+  "{decimal(@flatter.posted)} Hz, {gap}: bell {@flatter.bell}'s {@flatter.tone.name} is flat of "
     + "bell {@sharper.bell}'s {@sharper.tone.name}"
 }
 
@@ -79,8 +79,8 @@ fn disagreements_between(ours: [Voice], theirs: [Voice]) -> List<Disagreement> {
 }
 
 pub fn ring_together(state: State, first: BellId, second: BellId) -> Text {
-  ours = voices(first, state.hung_bell(first))
-  theirs = voices(second, state.hung_bell(second))
+  ours = voices(first, state.accepted_bell(first))
+  theirs = voices(second, state.accepted_bell(second))
   found = disagreements_between(ours, theirs)
   "You ring bells {first} and {second} together. {report(found, "Nothing pulses between them.")}"
 }

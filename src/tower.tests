@@ -1,3 +1,4 @@
+import ./bell { Place }
 import ./casting { Band }
 import ./playing { Game }
 import ./refusal { Refusal }
@@ -36,13 +37,15 @@ test "the tower's report agrees with trying every pair of tones" (
   for (note, slips) in attempts {
     game.seed += 1
     id = game.make_bell("ann", note, [slips[0], 0, slips[1], 0, 0, 0])
-    _ = game.play("ann", "offer {id}")
+    _ = game.play("ann", "offer {id}") catch Refusal.not_truer(_, _, _, _) {
+      game.play("ann", "leave {id}")
+    }
   }
 
   // This one is far out of tune, but isn't in the tower.
   game.play_all("bo", ["cast do"])
 
-  hung = game.state.bells.all().values().filter(bell => bell.place is :tower)
+  hung = game.state.bells.all().values().filter(bell => bell.place is :seat)
   sounds = hung.flat_map(bell => {
     Tone.all.map(tone => (posted_pitch(bell.casting.note, tone), bell.casting.pitch(tone)))
   })
@@ -69,7 +72,10 @@ fn Game.try_to_hang(edit self, note: Note, band: Band, slip: Slip) {
   slips[Int(band)] = slip
   @seed += 1
   id = @make_bell("ann", note, slips)
-  _ = @play("ann", "offer {id}") catch Refusal.out_of_tolerance(_) { @play("ann", "leave {id}") }
+  _ = @play("ann", "offer {id}") catch Refusal(refusal) {
+    expect refusal is :out_of_tolerance(_) | :not_truer(_, _, _, _)
+    @play("ann", "leave {id}")
+  }
 }
 
 data Clash { posted: Tenths, pulses: Int, line: Text }
@@ -98,13 +104,13 @@ fn reported_lines(reply: Str) -> List<Text> {
   (listed else "").lines().map(line => copy line)
 }
 
-fn Game.hung_ids(self) -> List<BellId> {
-  @state.bells.all().to_list().filter(((_, bell)) => bell.place is :tower).map(((id, _)) => id)
+fn Game.ids_in(self, place: Place) -> List<BellId> {
+  @state.bells.all().to_list().filter(((_, bell)) => bell.place == place).map(((id, _)) => id)
 }
 
 // `tower` has to name one of the widest pairs at each pitch that has any, from the lowest pitch up.
 fn Game.expect_whole_report(edit self) {
-  clashes = @clashes_among(@hung_ids())
+  clashes = @clashes_among(@ids_in(:seat))
   pitches = Set.of(clashes.map(clash => clash.posted)).keys().sorted()
   lines = reported_lines(@play("bo", "tower"))
   expect lines.size == pitches.size
@@ -122,7 +128,7 @@ test "tower and ring tell of the same clashes as trying every pair" (attempts: A
   for (note, band, slip) in attempts { game.try_to_hang(note, band, slip) }
   game.expect_whole_report()
 
-  hung = game.hung_ids()
+  hung = game.ids_in(:seat) + game.ids_in(:gallery)
   for at, first in hung {
     for second in hung[..at] {
       lines = reported_lines(game.play("bo", "ring {first} {second}"))
@@ -131,24 +137,20 @@ test "tower and ring tell of the same clashes as trying every pair" (attempts: A
   }
 }
 
-test "a tower that disagrees at every pitch is told so, even of bells that aren't on the page" {
+test "a tower that disagrees at every pitch that its notes share is told so" {
   var game = Game()
-  for band in [Band.crown, :shoulder, :waist, :hip, :bow] {
-    for note in Note.all { game.try_to_hang(note, band, 1) }
-  }
-
-  expect game.hung_ids().size == 40
+  game.fill_seats_at_odds()
   game.expect_whole_report()
-  expect reported_lines(game.play("bo", "tower")).size == 29
-  expect reported_lines(game.play("bo", "tower 3")) == reported_lines(game.play("bo", "tower"))
+  expect reported_lines(game.play("bo", "tower")).size == 7
 }
 
-test "two bells can disagree in all five tones at once" {
+test "two bells can disagree in all five tones at once, and the tower hears only the seated one" {
   var game = Game()
-  _ = game.play("ann", "offer {game.make_true_bell("ann", :do)}")
   _ = game.make_true_bell("ann", :do)
-  game.play_all("ann", ["cut lip 2", "offer 2"])
-  expect game.play("bo", each("tower", "ring 1 2", "ring 2 1")).ends_with("""
+  _ = game.make_true_bell("ann", :do)
+  game.play_all("ann", ["cut lip 2", "offer 2", "offer 1"])
+  expect game.play("bo", "tower").ends_with("No two of them disagree.")
+  expect game.play("bo", each("ring 1 2", "ring 2 1")).ends_with("""
     They disagree, and you count the pulses for ten seconds:
       120.0 Hz, 1 pulse: bell 1's hum is flat of bell 2's hum
       240.0 Hz, 1 pulse: bell 1's prime is flat of bell 2's prime

@@ -167,7 +167,7 @@ def main():
         assert ann.ask("cut crown 3").startswith("Bronze")
         views = ["tower", "show 9", "strike", "notes yard"]
         before = [ann.ask(view) for view in views]
-        assert before[0].count("is in the tower") == len(NOTES)
+        assert before[0].count(" from true, tuned by ") == len(NOTES)
         server.kill()
         server.wait()
         assert os.listdir("yard") and not os.path.exists("data")
