@@ -8,7 +8,7 @@ import ./news { News }
 import ./notebook { Notebook, Topic }
 import ./player { Bench, Name, Player }
 import ./refusal { Refusal }
-import ./scale { Note, Tenths, Tone, posted_pitch }
+import ./scale { Note }
 
 pub data PlayerIndexes { code: store.Index<CodeHash> }
 
@@ -24,7 +24,6 @@ pub data BellIndexes {
   in_yard: store.Index<BellId>,
   in_gallery: store.Index<BellId>,
   seat: store.Index<Text>,
-  voices: store.Index<(Tenths, Tenths)>,  // each tone in the tower, by posted and actual pitch
 }
 
 pub BellIndexes is store.Indexes<BellId, Bell> {
@@ -37,12 +36,7 @@ pub BellIndexes is store.Indexes<BellId, Bell> {
       }
       :yard => @in_yard.add(id)
       :gallery => @in_gallery.add(id)
-      :seat => {
-        @seat.add_unique(bell.casting.note.name)
-        for tone in Tone.all {
-          @voices.add((posted_pitch(bell.casting.note, tone), bell.casting.pitch(tone)))
-        }
-      }
+      :seat => @seat.add_unique(bell.casting.note.name)
       :scrap_heap => {}
     }
   }

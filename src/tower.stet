@@ -95,19 +95,19 @@ fn all_posted_pitches() -> List<Tenths> {
 
 const posted_pitches: List<Tenths> = all_posted_pitches()
 
-// Returns the two voices that are furthest apart, at each pitch where any two differ. So the report
-// stays short, and takes two lookups for each pitch, however many bells there are.
-fn widest_disagreements(state: State) -> List<Disagreement> {
-  posted_pitches.filter_map(posted => {
-    flattest = state.bells.all_by(it => it.voices).under(posted).limit(1).to_list()
-    sharpest = state.bells.all_by(it => it.voices).under(posted).reversed().limit(1).to_list()
-    disagreement(voice_at(posted, try flattest.first()), voice_at(posted, try sharpest.first()))
-  })
+fn seated_voices(state: State) -> List<Voice> {
+  state.seated_bells().flat_map(((id, bell)) => voices(id, bell))
 }
 
-fn voice_at(posted: Tenths, row: (BellId, Bell)) -> Voice {
-  voices(row.0, row.1).first_where(voice => voice.posted == posted)
-    else panic("a bell is indexed only under its own tones")
+// Returns the two voices that are furthest apart, at each pitch where any two differ.
+fn widest_disagreements(state: State) -> List<Disagreement> {
+  all = seated_voices(state)
+  posted_pitches.filter_map(posted => {
+    here = all.filter(voice => voice.posted == posted)
+    flattest = try here.min_by(voice => (voice.pitch, voice.bell))
+    sharpest = try here.max_by(voice => (voice.pitch, voice.bell))
+    disagreement(flattest, sharpest)
+  })
 }
 
 pub fn ring_all(state: State) -> Text {

@@ -159,3 +159,19 @@ test "two bells can disagree in all five tones at once, and the tower hears only
       480.0 Hz, 2 pulses: bell 1's nominal is flat of bell 2's nominal
     """)
 }
+
+test "on a tie, the report names the lowest number as flat and the highest as sharp" {
+  var game = Game()
+  _ = game.offer_new("ann", :high_do, [0, 3, 0, 0, 0])
+  _ = game.offer_new("ann", :la)
+  _ = game.offer_new("ann", :do)
+  expect reported_lines(game.play("bo", "tower"))
+    == ["  480.0 Hz, 3 pulses: bell 2's tierce is flat of bell 1's prime"]
+
+  game = Game()
+  _ = game.offer_new("ann", :la, [0, 0, 3, 1, 1])
+  _ = game.offer_new("ann", :high_do, [0, 3, 0, 0, 0])
+  _ = game.offer_new("ann", :do)
+  expect reported_lines(game.play("bo", "tower"))
+    == ["  480.0 Hz, 3 pulses: bell 3's nominal is flat of bell 2's prime"]
+}
