@@ -7,6 +7,7 @@ import ./player { Bench, Name }
 import ./protocol { Action }
 import ./refusal { Refusal }
 import ./scale { Note, decimal }
+import ./seats
 import ./state { State }
 
 const max_bells_kept = 5
@@ -154,7 +155,7 @@ fn scrap(edit state: State, turn: Turn, id: BellId) -> Text {
 fn offer(edit state: State, turn: Turn, id: BellId) -> Text {
   var bell = state.bell(id)
   bell.hang(turn.player)
-  unseated = clear_seat_for(edit state, id, bell.casting)
+  unseated = seats.clear_seat_for(edit state, id, bell.casting)
   state.bells.put(id, bell)
 
   var deed = "hangs bell {id} ({bell.casting.note.label}) in the tower!"
@@ -168,13 +169,4 @@ fn offer(edit state: State, turn: Turn, id: BellId) -> Text {
 
   announce(edit state, turn, deed)
   reply
-}
-
-// Returns the bell that had the seat, if there was one.
-fn clear_seat_for(edit state: State, id: BellId, offered: Casting) -> BellId? {
-  (sitting_id, sitting) = try state.seated(offered.note)
-  (error, sitting_error) = (offered.error(), sitting.casting.error())
-  if error >= sitting_error { fail Refusal.not_truer(id, error, sitting_id, sitting_error) }
-  state.edit_bell(sitting_id, bell => bell.unseat())
-  sitting_id
 }

@@ -23,7 +23,7 @@ pub type Place =
   | seat  // in the tower, in the seat for its note
 
 // Before there were seats, every accepted bell was saved as "tower". Those are read as being in the
-// gallery.
+// gallery, and `seats.upgrade_old_yard` seats the truest.
 pub Place is store.Row { gallery as "tower" }
 
 pub fn Place.is_accepted(self) -> Bool { self is :seat | :gallery }
@@ -200,4 +200,11 @@ pub fn Bell.unseat(edit self) {
   require @place is :seat
 
   @place = :gallery
+}
+
+// This is only for a yard from before there were seats.
+pub fn Bell.seat_from_gallery(edit self) {
+  require @place is :gallery
+
+  @place = :seat
 }

@@ -10,6 +10,7 @@ import server/listener
 import server/saved_state
 import ./hours
 import ./invitations { Invitations }
+import ./seats
 import ./state { database }
 import ./talk
 
@@ -40,6 +41,7 @@ fn main() {
   account.reserve_hash_memory()
   with saved_state.Store = database.open_in(folder),
       account.LoginCache = account.MemoryLoginCache() {
+    seats.upgrade_old_yard()
     database.upkeep().run(() => serve(options.listen, invited))
   }
 }

@@ -93,7 +93,7 @@ pub State is saved_state.Stored {
 
     tower_decides = after.bells.all_changes(before.bells, (_, earlier, later) => {
       was = earlier else return true
-      later is some(bell) and tower_allows(after, was, bell)
+      later is some(bell) and tower_allows(before, after, was, bell)
     })
 
     kept_tower_decides = tx.keeps_rule("only the tower moves its bells", tower_decides)
@@ -154,10 +154,11 @@ fn is_only_moved(was: Bell, bell: Bell) -> Bool {
 }
 
 // Whether the bell `was` may go where `bell` is, as far as the tower is concerned.
-fn tower_allows(after: State, was: Bell, bell: Bell) -> Bool {
+fn tower_allows(before: State, after: State, was: Bell, bell: Bell) -> Bool {
   match (was.place, bell.place) {
     (:seat, :gallery) => after.seated(was.casting.note) is some((_, heir))
       and heir.casting.error() < was.casting.error()
+    (:gallery, :seat) => before.predates_seats()
     (_, :seat) => was.keeper() is not none
     else => not was.place.is_accepted() and not bell.place.is_accepted()
   }
@@ -180,6 +181,13 @@ pub fn State.seated(self, note: Note) -> (BellId, Bell)? { @bells.find(it => it.
 // From do to high-do.
 pub fn State.seated_bells(self) -> List<(BellId, Bell)> {
   Note.all.filter_map(note => @seated(note))
+}
+
+// Whether it's as a build without seats left it. In any other yard, a bell reaches the gallery only
+// when another is seated.
+pub fn State.predates_seats(self) -> Bool {
+  Note.all.all(note => @seated(note) is none)
+    and @bells.all_by(it => it.in_gallery).first() is not none
 }
 
 pub fn State.bells_kept_by(self, player: Name) -> List<(BellId, Bell)> {

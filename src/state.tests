@@ -54,6 +54,16 @@ test "a seated bell gives way only to a truer one of its own note" {
   expect playing.broken_rule(game.state, after, "bo", game.now) == rule
 }
 
+test "a bell can't come back from the gallery" {
+  var game = Game()
+  _ = game.offer_new("ann", :do, [0, 3, 0, 0, 0])
+  game.put_in_gallery(game.make_true_bell("ann", :re))
+
+  var after = copy game.state
+  after.edit_bell(2, bell => bell.seat_from_gallery())
+  expect playing.broken_rule(game.state, after, "ann", game.now) == tower_rule
+}
+
 test "a new bell can't arrive with metal already gone" {
   var casting = Casting.rough(:la, 1)
   expect broken_by("bo", state => state.bells.put(6, Bell(casting, "bo"))) is none

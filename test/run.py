@@ -1,5 +1,6 @@
 #!/usr/bin/env python3
 """Plays the built server over real sockets, knowing only what it tells a player."""
+import json
 import os
 import re
 import socket
@@ -125,11 +126,15 @@ def check_a_crowd_hears_the_news(speaker):
         assert message == "* bo notes on the yard: hello, all\n", message
 
 
+def unpack(archive, folder):
+    with tarfile.open(os.path.join(os.path.dirname(__file__), archive)) as old:
+        old.extractall(folder)
+
+
 def check_an_old_yard_opens(by_invitation):
     """The archive has what the last build without invitations or shut benches left when killed."""
     folder = f"old-{by_invitation}"
-    with tarfile.open(os.path.join(os.path.dirname(__file__), "before-invitations.tar.gz")) as old:
-        old.extractall(folder)
+    unpack("before-invitations.tar.gz", folder)
     options, code = [], ""
     if by_invitation:
         codes = [f"{number:064}" for number in range(100_000)]
@@ -154,7 +159,43 @@ def check_an_old_yard_opens(by_invitation):
         server.wait()
 
 
+def check_an_old_tower_is_seated():
+    """The archive has what the last build without seats left when killed, and what it showed.
+
+    That build's castings were given a fixed seed. It hung do bells 1, 2 and 3, which are 5, 3 and 3
+    pulses from true, and a true sol, bell 4. Bell 5 is a true do that ann keeps.
+    """
+    unpack("before-seats.tar.gz", "old-tower")
+    with open("old-tower/replies.json") as file:
+        old_replies = json.load(file)
+
+    def in_gallery(player):
+        return re.findall(r"Bell (\d+) \(do\) is in the gallery", player.ask("gallery"))
+
+    server = start_server(data="old-tower/yard")
+    try:
+        ann = Player("ann", "login")
+        tower = ann.ask("tower")
+        assert tower.startswith("Ring 1, with 2 of its 8 seats filled:\n  do: bell 2, 3 pulses"), tower
+        assert "sol: bell 4, 0 pulses" in tower and tower.endswith("No two of them disagree.\n"), tower
+        assert in_gallery(ann) == ["3", "1"]
+        for line, reply in old_replies.items():
+            if line in ("show 1", "show 3"):
+                reply = reply.replace("in the tower", "in the gallery")
+            assert ann.ask(line) == reply, line
+
+        assert ann.ask("offer 5").endswith("\nBell 2 goes to the gallery.\n")
+        server.kill()
+        server.wait()
+        server = start_server(data="old-tower/yard")
+        assert in_gallery(Player("ann", "login")) == ["3", "2", "1"]
+    finally:
+        server.kill()
+        server.wait()
+
+
 def main():
+    check_an_old_tower_is_seated()
     check_an_old_yard_opens(by_invitation=False)
     check_an_old_yard_opens(by_invitation=True)
     server = start_server()

@@ -1,0 +1,32 @@
+import ./playing { Game }
+
+const sharpnesses: [[Int; 5]; 5] = [
+  [0; 5],
+  [-1, -1, 0, 0, 0],
+  [0, 3, 0, 0, 0],
+  [2, 1, 0, 0, 0],
+  [0, 0, 3, 1, 1],
+]
+
+type Choice = Int where 0 <= it < 5
+type OldTower = List<(Note, Choice)> where it.size <= 20
+
+test "an old yard seats its truest bell of each note, the first on a tie" (hung: OldTower) {
+  var game = Game()
+  for (note, choice) in hung {
+    game.put_in_gallery(game.make_sharp_bell("ann", note, sharpnesses[choice]))
+  }
+
+  before = copy game.state
+  seat_the_truest(edit game.state)
+  expect playing.broken_rule(before, game.state, "", game.now) is none
+  expect game.state.news.latest == before.news.latest and not game.state.predates_seats()
+
+  errors = [0, 2, 3, 3, 5]
+  for at, (note, choice) in hung {
+    is_beaten = hung[..at].any(
+      ((other, rival)) => other == note and errors[rival] <= errors[choice]
+    ) or hung[at..].any(((other, rival)) => other == note and errors[rival] < errors[choice])
+    expect game.state.bell(at + 1).place == if is_beaten { :gallery } else { :seat }
+  }
+}
