@@ -106,3 +106,10 @@ pub fn Game.put_in_gallery(edit self, id: BellId) {
     bell.unseat()
   })
 }
+
+// The re isn't true, but no other note shares the tones in which it's sharp.
+pub fn Game.finish_ring(edit self, player: Name) {
+  for note in Note.all {
+    _ = @offer_new(player, note, if note is :re { [2, 1, 0, 0, 0] } else { [0; 5] })
+  }
+}

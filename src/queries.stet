@@ -80,6 +80,10 @@ fn list_tower(state: State) -> Text {
   var reply = "Ring 1, with {filled} of its {Note.all.size} seats filled:"
   for note in Note.all { reply.add("\n  {note.label}: {describe_seat(state, note)}.") }
   if filled > 0 { reply.add("\n{tower.ring_all(state)}") }
+  if tower.is_ring_finished(state) {
+    reply.add("\nThe ring is finished, and will be dedicated on the hour.")
+  }
+
   reply
 }
 

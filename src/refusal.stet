@@ -15,6 +15,7 @@ pub type Refusal =
   | lathes_busy
   | too_thin(Band)
   | out_of_tolerance(List<Tone>)
+  | ring_finished
   | not_truer(id: Int, error: Tenths, sitting_id: Int, sitting_error: Tenths)
 
 pub fn Refusal.explain(self) -> Text {
@@ -32,6 +33,7 @@ pub fn Refusal.explain(self) -> Text {
     :too_thin(band) => "that would leave the {band.name} too thin. Nothing was cut."
     :out_of_tolerance(tones) =>
       "the tower finds these out of tolerance: {tones.map(tone => tone.name).join(", ")}."
+    :ring_finished => "the ring is finished. Offer that bell after its dedication, on the hour."
     :not_truer(id, error, sitting_id, sitting_error) =>
       "bell {id} is {pulses(error)} from true, and has to be truer than bell {sitting_id}, "
         + "which is {sitting_error}."

@@ -5,9 +5,11 @@ import ./casting { Casting }
 import ./refusal { Refusal }
 import ./scale { Note }
 import ./state { State, database }
+import ./tower
 
 // Returns the bell that had the seat, if there was one.
 pub fn clear_seat_for(edit state: State, id: BellId, offered: Casting) -> BellId? {
+  if tower.is_ring_finished(state) { fail Refusal.ring_finished }
   (sitting_id, sitting) = try state.seated(offered.note)
   (error, sitting_error) = (offered.error(), sitting.casting.error())
   if error >= sitting_error { fail Refusal.not_truer(id, error, sitting_id, sitting_error) }

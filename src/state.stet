@@ -9,6 +9,7 @@ import ./notebook { Notebook, Topic }
 import ./player { Bench, Name, Player }
 import ./refusal { Refusal }
 import ./scale { Note }
+import ./tower
 
 pub data PlayerIndexes { code: store.Index<CodeHash> }
 
@@ -158,6 +159,7 @@ fn tower_allows(before: State, after: State, was: Bell, bell: Bell) -> Bool {
   match (was.place, bell.place) {
     (:seat, :gallery) => after.seated(was.casting.note) is some((_, heir))
       and heir.casting.error() < was.casting.error()
+      and not tower.is_ring_finished(before)
     (:gallery, :seat) => before.predates_seats()
     (_, :seat) => was.keeper() is not none
     else => not was.place.is_accepted() and not bell.place.is_accepted()

@@ -54,6 +54,17 @@ test "a seated bell gives way only to a truer one of its own note" {
   expect playing.broken_rule(game.state, after, "bo", game.now) == rule
 }
 
+test "not even a truer bell can break up a finished ring" {
+  var game = Game()
+  game.finish_ring("ann")
+  id = game.make_true_bell("bo", :re)
+
+  var after = copy game.state
+  after.edit_bell(2, bell => bell.unseat())
+  after.edit_bell(id, bell => bell.hang("bo"))
+  expect playing.broken_rule(game.state, after, "bo", game.now) == tower_rule
+}
+
 test "a bell can't come back from the gallery" {
   var game = Game()
   _ = game.offer_new("ann", :do, [0, 3, 0, 0, 0])

@@ -113,3 +113,9 @@ fn widest_disagreements(state: State) -> List<Disagreement> {
 pub fn ring_all(state: State) -> Text {
   report(widest_disagreements(state), "No two of them disagree.")
 }
+
+pub fn is_ring_finished(state: State) -> Bool {
+  all = seated_voices(state)
+  Note.all.all(note => state.seated(note) is not none)
+    and disagreements_between(all, all).is_empty()
+}

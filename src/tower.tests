@@ -3,13 +3,15 @@ import ./casting { Band }
 import ./playing { Game }
 import ./refusal { Refusal }
 
+const finished = "The ring is finished, and will be dedicated on the hour."
+
 test "true bells of every note agree" {
   var game = Game()
   for note in Note.all {
     _ = game.play("ann", "offer {game.make_true_bell("ann", note)}")
   }
 
-  expect game.play("bo", "tower").ends_with("No two of them disagree.")
+  expect game.play("bo", "tower").ends_with("No two of them disagree.\n{finished}")
   expect game.play("bo", "ring 1 8")
     == "You ring bells 1 and 8 together. Nothing pulses between them."
 }
@@ -174,4 +176,29 @@ test "on a tie, the report names the lowest number as flat and the highest as sh
   _ = game.offer_new("ann", :do)
   expect reported_lines(game.play("bo", "tower"))
     == ["  480.0 Hz, 3 pulses: bell 3's nominal is flat of bell 2's prime"]
+}
+
+// ## A finished ring
+
+test "a ring isn't finished with a seat empty, or with any bell at odds" {
+  odd_one = each(Note.all)
+  var game = Game()
+  for note in Note.all {
+    if note != odd_one { _ = game.offer_new("ann", note) }
+  }
+
+  expect game.play("bo", "tower").ends_with("No two of them disagree.")
+  _ = game.offer_new("ann", odd_one, [0, 0, 3, 1, 1])
+  expect game.play("bo", "tower").contains(" is flat of ") and not is_ring_finished(game.state)
+  _ = game.offer_new("ann", odd_one)
+  expect game.play("bo", "tower").ends_with(finished)
+}
+
+test "a finished ring needn't be true, and refuses even a truer bell" {
+  var game = Game()
+  game.finish_ring("ann")
+  expect game.play("bo", "tower").contains("re: bell 2, 3 pulses from true")
+  expect game.offer_new("bo", :re, each([0; 5], [0, 0, 3, 1, 1])) fails Refusal.ring_finished
+  expect game.play("ann", "offer 9") fails Refusal.not_yours
+  expect game.offer_new("bo", :re, [0, 1, 6, 2, 2]) fails Refusal.out_of_tolerance([:tierce])
 }
