@@ -21,12 +21,13 @@ pub type Place =
   | scrap_heap
   | gallery
   | seat  // in the tower, in the seat for its note
+  | dedicated(ring: Int)
 
 // Before there were seats, every accepted bell was saved as "tower". Those are read as being in the
 // gallery, and `seats.upgrade_old_yard` seats the truest.
 pub Place is store.Row { gallery as "tower" }
 
-pub fn Place.is_accepted(self) -> Bool { self is :seat | :gallery }
+pub fn Place.is_accepted(self) -> Bool { self is :seat | :gallery | :dedicated(_) }
 
 pub type Bell {
   pub readonly casting: Casting,
@@ -36,9 +37,9 @@ pub type Bell {
   // Every bell that the tower has accepted is in tune.
   claim if @place.is_accepted() { Tone.all.all(tone => @casting.is_within_tolerance(tone)) }
 
-  // A bell that's on the scrap heap stays as it is.
+  // A bell that's on the scrap heap or in a dedicated ring stays as it is.
   claim every method {
-    if old @place is :scrap_heap { self == old self }
+    if old @place is :scrap_heap | :dedicated(_) { self == old self }
   }
 
   // An accepted bell stays accepted, and only its place can change.
@@ -61,7 +62,7 @@ pub fn Bell.new(casting: Casting, keeper: Name) -> Bell { Bell { casting, place:
 pub fn Bell.keeper(self) -> Name? {
   match @place {
     :bench(keeper) | :lathe(keeper, _) => keeper
-    :yard | :scrap_heap | :gallery | :seat => none
+    :yard | :scrap_heap | :gallery | :seat | :dedicated(_) => none
   }
 }
 
@@ -200,6 +201,12 @@ pub fn Bell.unseat(edit self) {
   require @place is :seat
 
   @place = :gallery
+}
+
+pub fn Bell.dedicate(edit self, ring: Int) {
+  require @place is :seat
+
+  @place = :dedicated(ring)
 }
 
 // This is only for a yard from before there were seats.

@@ -2,6 +2,7 @@
 import tasks
 import server/rules
 import server/saved_state
+import ./rings
 import ./scale { Note }
 import ./state { State, database }
 import ./tower
@@ -38,8 +39,8 @@ fn due_hour(state: State, now: Moment) -> Moment? {
   if now - hour < latest_start and state.last_hour_played != hour { hour } else { none }
 }
 
-// The hour is saved along with its news, so a restart doesn't play it twice.
-fn play_if_due(edit state: State, now: Moment) {
+// The hour is saved along with its news and any dedication, so a restart doesn't play it twice.
+pub fn play_if_due(edit state: State, now: Moment) {
   // A due hour is announced once, and then isn't due again at any time within it.
   claim state.news.latest
     == (old state).news.latest + if due_hour(old state, now) is none { 0 } else { 1 }
@@ -52,7 +53,9 @@ fn play_if_due(edit state: State, now: Moment) {
 
   hour = due_hour(state, now) else return
   state.last_hour_played = hour
-  state.news.announce(none, performance(state, hour.seconds().floor_div(3600).floor_mod(24)))
+  var item = performance(state, hour.seconds().floor_div(3600).floor_mod(24))
+  if tower.is_ring_finished(state) { item.add("\n{rings.dedicate(edit state, hour)}") }
+  state.news.announce(none, item)
 }
 
 fn performance(state: State, hour_of_day: Int) -> Text {

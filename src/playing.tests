@@ -3,6 +3,7 @@ import server/saved_state
 import ./actions { Turn }
 import ./bell { BellId }
 import ./casting { Band, Casting, Cut }
+import ./hours
 import ./player { Name, Player }
 import ./protocol
 import ./queries
@@ -41,6 +42,15 @@ pub fn Game.play(edit self, player: Name, line: Str) -> Text {
 
 pub fn Game.play_all(edit self, player: Name, lines: [Str]) {
   for line in lines { _ = @play(player, line) }
+}
+
+// Moves the clock, lets the tower play if it's due, and returns what everyone hears.
+pub fn Game.let_tower_play(edit self, now: Moment) -> Text {
+  before = copy @state
+  @now = now
+  hours.play_if_due(edit @state, now)
+  expect broken_rule(before, @state, "", now) is none
+  @state.news.since(before.news.latest, "ann").trim_end()
 }
 
 pub fn cuts_past_true(casting: Casting, slips: [Int; 6]) -> List<Cut> {

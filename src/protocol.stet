@@ -27,6 +27,7 @@ pub table Verb | arguments: Str       | summary: Str {
   offer        | "BELL"               | "ask the tower to accept one of your bells"
   tower        | ""                   | "see the seated bells, and hear them all"
   gallery      | "[BEFORE]"           | "see the bells that lost their seats"
+  rings        | "[BEFORE]"           | "see the rings of eight that have been dedicated"
   ring         | "BELL BELL"          | "ring two accepted bells together"
   help         | ""                   | "see this list"
   quit         | ""                   | "go home (your work is saved)"
@@ -56,6 +57,7 @@ pub type Query =
   | yard(before: BellId?)
   | tower
   | gallery(before: BellId?)
+  | rings(before: Int?)
   | ring(BellId, BellId)
   | notes(Topic, before: Int?)
   | guide
@@ -113,6 +115,8 @@ fn parse_arguments(verb: Verb, text: Str) -> Command? {
     (:tower, []) => :query(:tower)
     (:gallery, []) => :query(:gallery(none))
     (:gallery, [id]) => :query(:gallery(try parse_number(id)))
+    (:rings, []) => :query(:rings(none))
+    (:rings, [number]) => :query(:rings(try parse_number(number)))
     (:ring, [first, second]) => :query(:ring(try parse_number(first), try parse_number(second)))
     (:guide, []) => :query(:guide)
     (:help, _) => :query(:help)

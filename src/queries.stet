@@ -7,6 +7,7 @@ import ./pages
 import ./player { Name, Player }
 import ./protocol { Query }
 import ./refusal { Refusal }
+import ./rings
 import ./scale { Note, Tone, decimal, posted_pitch, pulses }
 import ./state { State }
 import ./tower
@@ -21,6 +22,7 @@ pub fn run(state: State, player: Name, query: Query) -> Text fails Refusal {
     :yard(before) => list_yard(state, before)
     :tower => list_tower(state)
     :gallery(before) => list_gallery(state, before)
+    :rings(before) => rings.page(state, before)
     :ring(first, second) => tower.ring_together(state, first, second)
     :notes(topic, before) => {
       state.check_topic(topic)
@@ -39,6 +41,7 @@ fn summary(id: BellId, bell: Bell) -> Text {
     :scrap_heap => "on the scrap heap"
     :gallery => "in the gallery, {credit(bell.tuners)}"
     :seat => "in the tower, {credit(bell.tuners)}"
+    :dedicated(ring) => "in dedicated ring {ring}, {credit(bell.tuners)}"
   }
 
   "Bell {id} ({bell.casting.note.label}) is {place}."
@@ -77,7 +80,7 @@ fn list_yard(state: State, before: BellId?) -> Text {
 
 fn list_tower(state: State) -> Text {
   filled = state.seated_bells().size
-  var reply = "Ring 1, with {filled} of its {Note.all.size} seats filled:"
+  var reply = "Ring {state.current_ring()}, with {filled} of its {Note.all.size} seats filled:"
   for note in Note.all { reply.add("\n  {note.label}: {describe_seat(state, note)}.") }
   if filled > 0 { reply.add("\n{tower.ring_all(state)}") }
   if tower.is_ring_finished(state) {

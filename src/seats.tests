@@ -30,3 +30,13 @@ test "an old yard seats its truest bell of each note, the first on a tie" (hung:
     expect game.state.bell(at + 1).place == if is_beaten { :gallery } else { :seat }
   }
 }
+
+test "an old yard may open with a finished ring, and its gallery isn't seated after the dedication" {
+  var game = Game()
+  for note in Note.all[..] + Note.all { game.put_in_gallery(game.make_true_bell("ann", note)) }
+  seat_the_truest(edit game.state)
+  expect game.let_tower_play(Moment.epoch()).contains("Ring 1 is dedicated")
+
+  seat_the_truest(edit game.state)
+  expect game.state.seated_bells().is_empty()
+}

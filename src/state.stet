@@ -8,6 +8,7 @@ import ./news { News }
 import ./notebook { Notebook, Topic }
 import ./player { Bench, Name, Player }
 import ./refusal { Refusal }
+import ./rings { Dedication }
 import ./scale { Note }
 import ./tower
 
@@ -25,6 +26,7 @@ pub data BellIndexes {
   in_yard: store.Index<BellId>,
   in_gallery: store.Index<BellId>,
   seat: store.Index<Text>,
+  in_ring: store.Index<Int>,
 }
 
 pub BellIndexes is store.Indexes<BellId, Bell> {
@@ -38,6 +40,7 @@ pub BellIndexes is store.Indexes<BellId, Bell> {
       :yard => @in_yard.add(id)
       :gallery => @in_gallery.add(id)
       :seat => @seat.add_unique(bell.casting.note.name)
+      :dedicated(ring) => @in_ring.add(ring)
       :scrap_heap => {}
     }
   }
@@ -46,6 +49,7 @@ pub BellIndexes is store.Indexes<BellId, Bell> {
 pub type State {
   pub players: store.Table<Name, Player, store.InMemory, PlayerIndexes> = store.Table(),
   pub bells: store.Table<BellId, Bell, store.InMemory, BellIndexes> = store.Table(),
+  pub rings: store.Table<Int, Dedication> = store.Table(),
   pub notebook: Notebook = Notebook(),
   pub news: News = News(),
   pub last_hour_played: Moment? = none,
@@ -100,6 +104,24 @@ pub State is saved_state.Stored {
     kept_tower_decides = tx.keeps_rule("only the tower moves its bells", tower_decides)
     proved require kept_tower_decides
 
+    rings_are_fixed = after.rings.all_old_rows(before.rings, _ => false)
+    kept_rings_are_fixed = tx.keeps_rule("a dedicated ring never changes", rings_are_fixed)
+    proved require kept_rings_are_fixed
+
+    is_ring_due =
+      after.last_hour_played != before.last_hour_played and tower.is_ring_finished(before)
+    dedicated_when_due = if is_ring_due {
+      after.rings.size() == before.rings.size() + 1
+        and after.rings.get(before.current_ring())?.hour == after.last_hour_played
+        and after.are_seats_empty()
+    } else {
+      after.rings.size() == before.rings.size()
+    }
+
+    kept_dedicated_when_due =
+      tx.keeps_rule("the next hour dedicates a finished ring, and no other", dedicated_when_due)
+    proved require kept_dedicated_when_due
+
     keepers_decide = after.bells.all_changes(before.bells, (_, earlier, later) => {
       was = earlier else return true
       later is some(bell) and may_change(tx.user_id, tx.now, was, bell)
@@ -146,7 +168,7 @@ fn may_change(player: Str, now: Moment, was: Bell, bell: Bell) -> Bool {
         and bell.place == :bench(keeper))
     :yard => is_only_moved(was, bell) and bell.place is :bench(adopter) and adopter == player
     :scrap_heap => false
-    :gallery | :seat => true  // It has no keeper, and `tower_allows` says where it may go.
+    :gallery | :seat | :dedicated(_) => true  // `tower_allows` says where these may go.
   }
 }
 
@@ -160,6 +182,8 @@ fn tower_allows(before: State, after: State, was: Bell, bell: Bell) -> Bool {
     (:seat, :gallery) => after.seated(was.casting.note) is some((_, heir))
       and heir.casting.error() < was.casting.error()
       and not tower.is_ring_finished(before)
+    (:seat, :dedicated(ring)) =>
+      ring == before.current_ring() and after.rings.has(ring) and not before.rings.has(ring)
     (:gallery, :seat) => before.predates_seats()
     (_, :seat) => was.keeper() is not none
     else => not was.place.is_accepted() and not bell.place.is_accepted()
@@ -185,10 +209,16 @@ pub fn State.seated_bells(self) -> List<(BellId, Bell)> {
   Note.all.filter_map(note => @seated(note))
 }
 
+fn State.are_seats_empty(self) -> Bool { Note.all.all(note => @seated(note) is none) }
+
+// The number of the ring that's in the tower.
+pub fn State.current_ring(self) -> Int { @rings.size() + 1 }
+
 // Whether it's as a build without seats left it. In any other yard, a bell reaches the gallery only
-// when another is seated.
+// when another is seated, and the seats empty only when a ring is dedicated.
 pub fn State.predates_seats(self) -> Bool {
-  Note.all.all(note => @seated(note) is none)
+  @rings.size() == 0
+    and @are_seats_empty()
     and @bells.all_by(it => it.in_gallery).first() is not none
 }
 

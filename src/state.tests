@@ -89,6 +89,48 @@ test "a player's password can't be replaced" {
     == "nobody takes over a player's name"
 }
 
+// ## Rings
+
+const due_rule = "the next hour dedicates a finished ring, and no other"
+
+test "a ring is dedicated exactly when it's finished and an hour is played" {
+  (is_finished, is_played, is_dedicated) = (each(false, true), each(false, true), each(false, true))
+  var game = Game()
+  if is_finished { game.finish_ring("ann") } else { game.fill_seats_at_odds() }
+
+  var after = copy game.state
+  if is_played { after.last_hour_played = game.now }
+  if is_dedicated { _ = rings.dedicate(edit after, game.now) }
+  expect playing.broken_rule(game.state, after, "", game.now)
+    == if is_dedicated == (is_finished and is_played) { none } else { some(due_rule) }
+}
+
+test "a dedication takes all eight bells, into its own ring" {
+  (count, ring, rule) = each<(Int, Int, Text?)>((8, 1, none), (7, 1, due_rule), (8, 2, tower_rule))
+  var game = Game()
+  game.finish_ring("ann")
+
+  var after = copy game.state
+  after.last_hour_played = game.now
+  after.rings.insert(1, Dedication { hour: game.now })
+  for id in 1..=count { after.edit_bell(id, bell => bell.dedicate(ring)) }
+  expect playing.broken_rule(game.state, after, "", game.now) == rule
+}
+
+test "a dedicated ring can't be redated, lose a bell or gain one" {
+  var game = Game()
+  game.finish_ring("ann")
+  _ = game.let_tower_play(game.now)
+  _ = game.offer_new("ann", :do)
+
+  var redated = copy game.state, shrunk = copy game.state, grown = copy game.state
+  redated.rings.put(1, Dedication { hour: game.now + 1h })
+  shrunk.bells.put(1, game.state.bell(9))
+  grown.edit_bell(9, bell => bell.dedicate(1))
+  expect playing.broken_rule(game.state, redated, "", game.now) == "a dedicated ring never changes"
+  expect playing.broken_rule(game.state, each(shrunk, grown), "", game.now) == tower_rule
+}
+
 // ## Keepers
 
 type Deed = cut | remount | hand_to_bo | leave | scrap
