@@ -21,6 +21,12 @@ pub fn guide() -> Text {
     4. Metal never goes back. If you go flat, the lip can raise the tones a little.
     5. Offer the bell once every tone is within the tolerance that `show` posts.
        The tower plays every hour, and a bell that only scraped in will be heard.
+    6. The tower has one seat for each note. A bell's error is the sum of its five
+       tones' distances from their posted pitches, in pulses. To take a seat that's
+       filled, yours needs a smaller error. The other bell goes to the gallery.
+    7. When all eight seats are filled and no two bells disagree, the ring is
+       finished, and takes no more offers. The next hour plays it, dedicates it
+       with thanks to its tuners, and empties the seats for a new ring.
     """
 }
 
