@@ -989,6 +989,95 @@ test "three players finish a ring, through crashes and a skipped hour" {
   })
 }
 
+test "when two true bells are offered for one seat at once, only one is seated" {
+  names = ["ann", "bo"]
+  with_server(() => {
+    for i, name in names {
+      join(name)
+      make_bell(name, i + 1, :sol)
+    }
+
+    replies = simulate(only: [], () => tasks.map_index(2, i => send(names[i], "offer {i + 1}")))
+    winner = replies.find_where(reply => reply.contains("is hoisted")) else panic("nobody won")
+    loser = 1 - winner
+    expect replies[loser].contains(
+      "No: bell {loser + 1} is 0 pulses from true, and has to be truer than bell {winner + 1}, which is 0."
+    )
+
+    expect ask(names[loser], "bells").starts_with("Bell {loser + 1} (sol) is with {names[loser]}")
+    expect ask("ann", "tower").contains("sol: bell {winner + 1}, 0 pulses")
+    expect ask("ann", "gallery") == "The gallery is empty."
+  })
+}
+
+test "whatever fails in an unseating, one bell has the seat and the other isn't lost" {
+  with_server(() => {
+    join("ann")
+    _ = offer_new("ann", 1, :do, [0, 3, 0, 0, 0])
+    make_bell("ann", 2, :do)
+    reply = simulate(() => send("ann", "offer 2"))
+
+    power_loss()
+    restart_for(["ann"])
+    has_won = ask("ann", "bells") == "You keep no bells."
+    expect not reply.starts_with(if has_won { "No:" } else { "Every tone" })
+    expect ask("ann", "tower").contains("  do: bell {if has_won { 2 } else { 1 }},")
+    expect ask("ann", "gallery").contains(if has_won { "Bell 1 (do)" } else { "is empty" })
+  })
+}
+
+// Ann finishes a ring, and keeps bell 9, which is a truer re than the ring's.
+fn with_finished_ring(scenario: fn()) {
+  with_server(() => {
+    set_clock("12:10:00")
+    join("ann")
+    for at, note in Note.all {
+      _ = offer_new("ann", at + 1, note, if note is :re { [2, 1, 0, 0, 0] } else { [0; 5] })
+    }
+
+    make_bell("ann", 9, :re)
+    scenario()
+  })
+}
+
+const first_ring = "Dedicated rings:\n  Ring 1, on 2027-01-08 at 13:00 UTC: bells 1, 2, 3, 4, 5, 6, 7, 8, tuned by ann."
+
+test "whatever fails on the hour, a dedication is all or nothing, and happens once" {
+  set_time_limit(120s)
+  with_finished_ring(() => {
+    heard = simulate(() => hear_the_hour("ann", "13:00:00"))
+
+    power_loss()
+    set_clock("13:06:00")
+    restart_for(["ann"])
+    is_dedicated = ask("ann", "rings") == first_ring
+    expect is_dedicated or not heard.contains("It's 13:00")
+    expect ask("ann", "tower")
+      .starts_with(if is_dedicated { "Ring 2, with 0 of" } else { "Ring 1, with 8 of" })
+
+    expect hear_the_hour("ann", "14:00:00").contains("is dedicated") == not is_dedicated
+    expect ask("ann", "rings")
+      == if is_dedicated { copy first_ring } else { first_ring.replace("13:00", "14:00") }
+  })
+}
+
+test "an offer that races the dedication is refused, or begins the next ring" {
+  set_time_limit(120s)
+  delay = each(0ms, 500ms, 1s, 2s)
+  with_finished_ring(() => {
+    set_disk_fault(:slow(700ms))
+    set_clock("13:00:00")
+    wait(delay)
+    var heard = simulate(only: [], () => send("ann", "offer 9"))
+    wait(5s)
+    heard += receive("ann")
+
+    expect ask("ann", "rings") == first_ring and ask("ann", "gallery") == "The gallery is empty."
+    is_seated = ask("ann", "tower").contains("re: bell 9,")
+    expect heard.contains(if is_seated { hoisted(9) } else { ring_finished })
+  })
+}
+
 // ## Greedy and slow callers
 
 test "a player who floods the yard is made to rest, and others play on" {
