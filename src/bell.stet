@@ -179,6 +179,16 @@ pub proof fn hung_bells_are_as_posted(bell: Bell) {
   claim is_as_posted(bell.casting)
 }
 
+// The error that decides who has a seat, as NOTES.md gives it.
+pub proof fn error_counts_every_tone(casting: Casting) {
+  claim casting.error()
+    == sharpness(casting, :hum).abs()
+      + sharpness(casting, :prime).abs()
+      + sharpness(casting, :tierce).abs()
+      + sharpness(casting, :quint).abs()
+      + sharpness(casting, :nominal).abs()
+}
+
 pub fn Bell.hang(edit self, by: Name) {
   // The tower takes a bell from its keeper exactly when every tone is within its tolerance.
   claim succeeds

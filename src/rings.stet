@@ -11,6 +11,17 @@ pub data Dedication { hour: Moment }
 
 // Empties the seats of a finished ring, and returns the line that announces it.
 pub fn dedicate(edit state: State, hour: Moment) -> Text {
+  // Every seated bell joins the ring as it is, and no other bell changes.
+  claim every id: BellId {
+    match (old state).bells.row(id) {
+      some(was) if was.place is :seat => state.bells.row(id) is some(bell)
+        and bell.casting == was.casting
+        and bell.tuners == was.tuners
+        and bell.place == :dedicated((old state).current_ring())
+      else => identical(state.bells.row(id), (old state).bells.row(id))
+    }
+  }
+
   number = state.current_ring()
   for note in Note.all {
     (id, _) = state.seated(note) else panic("a finished ring has every seat filled")

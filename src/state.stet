@@ -96,9 +96,18 @@ pub State is saved_state.Stored {
       tx.keeps_rule("an accepted bell is never lost, cut or kept", accepted_for_good)
     proved require kept_accepted_for_good
 
+    seats_hold_one = after.bells.all_changes(before.bells, (_, _, later) => {
+      bell = later else return true
+      bell.place is not :seat or after.bells.count_by(it => it.seat, bell.casting.note.name) == 1
+    })
+
+    kept_seats_hold_one = tx.keeps_rule("a seat holds one bell at most", seats_hold_one)
+    proved require kept_seats_hold_one
+
     tower_decides = after.bells.all_changes(before.bells, (_, earlier, later) => {
-      was = earlier else return true
-      later is some(bell) and tower_allows(before, after, was, bell)
+      bell = later else return earlier is none
+      was = earlier else return not bell.place.is_accepted()
+      tower_allows(before, after, was, bell)
     })
 
     kept_tower_decides = tx.keeps_rule("only the tower moves its bells", tower_decides)
@@ -202,7 +211,20 @@ pub fn State.accepted_bell(self, id: BellId) -> Bell {
   bell
 }
 
-pub fn State.seated(self, note: Note) -> (BellId, Bell)? { @bells.find(it => it.seat, note.name) }
+pub spec fn State.has_seat(self, id: BellId, note: Note) -> Bool {
+  @bells.row(id) is some(bell) and bell.place is :seat and bell.casting.note == note
+}
+
+pub fn State.seated(self, note: Note) -> (BellId, Bell)? {
+  claim every id: BellId {
+    @has_seat(id, note) == (result is some((found, _)) and found == id)
+  }
+
+  claim if result is some((id, bell)) { @bells.row(id) is some(row) and identical(row, bell) }
+  claim @bells.rows_with(it => it.seat, note.name).size() == if result is none { 0 } else { 1 }
+
+  @bells.find(it => it.seat, note.name)
+}
 
 // From do to high-do.
 pub fn State.seated_bells(self) -> List<(BellId, Bell)> {

@@ -54,6 +54,16 @@ test "a seated bell gives way only to a truer one of its own note" {
   expect playing.broken_rule(game.state, after, "bo", game.now) == rule
 }
 
+test "two bells can't share a seat" {
+  var game = Game()
+  _ = game.offer_new("ann", :do, [0, 3, 0, 0, 0])
+  _ = game.make_true_bell("bo", :do)
+
+  var after = copy game.state
+  after.edit_bell(2, bell => bell.hang("bo"))
+  expect playing.broken_rule(game.state, after, "bo", game.now) == "a seat holds one bell at most"
+}
+
 test "not even a truer bell can break up a finished ring" {
   var game = Game()
   game.finish_ring("ann")
@@ -123,9 +133,11 @@ test "a dedicated ring can't be redated, lose a bell or gain one" {
   _ = game.let_tower_play(game.now)
   _ = game.offer_new("ann", :do)
 
+  var unseated = game.state.bell(9)
+  unseated.unseat()
   var redated = copy game.state, shrunk = copy game.state, grown = copy game.state
   redated.rings.put(1, Dedication { hour: game.now + 1h })
-  shrunk.bells.put(1, game.state.bell(9))
+  shrunk.bells.put(1, unseated)
   grown.edit_bell(9, bell => bell.dedicate(1))
   expect playing.broken_rule(game.state, redated, "", game.now) == "a dedicated ring never changes"
   expect playing.broken_rule(game.state, each(shrunk, grown), "", game.now) == tower_rule

@@ -17,12 +17,16 @@ fn voices(id: BellId, bell: Bell) -> List<Voice> {
       and voice.pitch == bell.casting.pitch(tone)
   }
 
-  Tone.all.map(tone => Voice {
+  Tone.all.map(tone => voice_of(id, bell, tone))
+}
+
+fn voice_of(id: BellId, bell: Bell, tone: Tone) -> Voice {
+  Voice {
     bell: id,
     tone,
     posted: posted_pitch(bell.casting.note, tone),
     pitch: bell.casting.pitch(tone),
-  })
+  }
 }
 
 fn disagreement(a: Voice, b: Voice) -> Disagreement? {
@@ -114,8 +118,35 @@ pub fn ring_all(state: State) -> Text {
   report(widest_disagreements(state), "No two of them disagree.")
 }
 
+// ## A finished ring
+
+// Both seats are filled, and wherever their bells should share a pitch, they do.
+spec fn are_in_accord(state: State, first: Note, second: Note) -> Bool {
+  (_, a) = state.seated(first) else return false
+  (_, b) = state.seated(second) else return false
+  every ours: Tone {
+    every theirs: Tone {
+      if posted_pitch(first, ours) == posted_pitch(second, theirs) {
+        a.casting.pitch(ours) == b.casting.pitch(theirs)
+      }
+    }
+  }
+}
+
+fn seats_agree(state: State, first: Note, second: Note) -> Bool {
+  claim result == are_in_accord(state, first, second)
+
+  (our_id, our_bell) = state.seated(first) else return false
+  (their_id, their_bell) = state.seated(second) else return false
+  Tone.all.all(ours => Tone.all.all(theirs => {
+    disagreement(voice_of(our_id, our_bell, ours), voice_of(their_id, their_bell, theirs)) is none
+  }))
+}
+
 pub fn is_ring_finished(state: State) -> Bool {
-  all = seated_voices(state)
-  Note.all.all(note => state.seated(note) is not none)
-    and disagreements_between(all, all).is_empty()
+  claim result == every first: Note {
+    every second: Note { are_in_accord(state, first, second) }
+  }
+
+  Note.all.all(first => Note.all.all(second => seats_agree(state, first, second)))
 }
