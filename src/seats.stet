@@ -61,6 +61,7 @@ fn seat_the_truest(edit state: State) {
       }
     }
 
+    // The seat for this note is still empty, so filling it keeps this true.
     invariant no_seat_is_shared(state)
 
     id = truest_in_gallery(state, note) else continue
