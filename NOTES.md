@@ -38,7 +38,7 @@ None.
 - An offer is refused first for its keeper or its tolerances, then for a finished ring, and last for its error.
 - The next hour that's played plays a finished ring, dedicates it and empties the seats, all or nothing. A skipped hour dedicates nothing.
 - Rings are numbered from 1. A ring is dated by the hour that dedicated it, and credits everyone who cut any of its bells, once each, in alphabetical order with digits first.
-- When a yard that was saved before there were seats is opened, its truest bell of each note is seated, the lowest number on a tie, and the rest are in the gallery. That makes no news, and may leave a finished ring.
+- When a yard that was saved before there were seats is opened, its truest bell of each note is seated, the lowest number on a tie, and the rest are in the gallery. That makes no news, and may leave a finished ring. If it can't be saved, the server stops before it listens.
 - Anyone may pin a note on any bell. Notes can't be edited or removed.
 - Lists show 20 entries at a time, newest first. The gallery goes by its bells' numbers, highest first.
 - News goes to the other players who are connected at the time. One who falls over 500 items behind misses the oldest.

@@ -1,6 +1,6 @@
 # The Bell Tuners' Yard
 
-A communal bell foundry, played over TCP with any line-by-line client. Cast a rough bell, mount it on a lathe, count its pulses against tuning forks, and shave its wall until its five tones line up. Every shaving moves several tones, and none can be put back. Players share notes and hand over unfinished bells. Accepted bells join a tower that plays to everyone on the hour, and names the bells that disagree.
+A communal bell foundry, played over TCP with any line-by-line client. Cast a rough bell, mount it on a lathe, count its pulses against tuning forks, and shave its wall until its five tones line up. Every shaving moves several tones, and none can be put back. Players share notes and hand over unfinished bells. The tower seats the truest bell of each note, plays to everyone on the hour, and names the bells that disagree. When all eight agree, the next hour dedicates the ring, and a new one begins.
 
 ## Running it
 
@@ -8,6 +8,8 @@ A communal bell foundry, played over TCP with any line-by-line client. Cast a ro
     tmp/main --listen 127.0.0.1:7000 --data data
 
 Everything is saved in the folder that `--data` names, and also has to fit in memory. The connection isn't encrypted, so players should make up a password for it.
+
+A yard that was saved before there were seats is converted at the first start, and older builds can't open it after that. So back it up first.
 
 **A yard that's open to strangers needs invitations.** Without them anyone who can connect may join, and one person can fill the memory for good or hold every lathe. Put one random code on each line of a file, 8 to 64 ASCII letters or digits, and give a code to each person that you invite:
 
@@ -40,6 +42,8 @@ Connect with `nc 127.0.0.1 7000`, or telnet. `guide` teaches the craft, and `hel
     > offer 1
     No: the tower finds these out of tolerance: hum, prime, tierce, quint, nominal.
 
+`tower` lists the eight seats, and how many pulses from true each bell is. A truer bell takes the seat, and sends the other to the `gallery`. `rings` lists the rings that have been dedicated.
+
 `bench shut` stops other players from handing you bells, until you send `bench open`.
 
 Each message ends with an empty line. A refusal begins with `No:`, and news with `* `. If the disk fails while a command is being saved, the reply begins with `Unsure:`.
@@ -48,7 +52,11 @@ Each message ends with an empty line. A refusal begins with `No:`, and news with
 
 **Of every change that the server saves,** including any command that's added later. These assume that the store library works, and are checked again on every save.
 
-- No metal goes back on a bell, no bell is removed, and a bell in the tower never changes.
+- No metal goes back on a bell, and no bell is removed.
+- A bell that the tower has accepted keeps its metal and its tuners, and nobody keeps it again.
+- A seat holds one bell at most, of its own note. That bell leaves only for the gallery, when the ring is unfinished and a truer one takes the seat, or at its ring's dedication.
+- A bell in the gallery stays there. The one exception is a yard with no seated bell and no dedicated ring, which is how one from before there were seats is read.
+- A ring is dedicated exactly when an hour is played while it's finished. It takes the next number and all eight bells, and leaves the seats empty. After that it never changes, and neither gains nor loses a bell.
 - Only a bell's keeper can cut it, move it, hand it over, scrap it or hang it. The one exception is that anyone can send it back to its keeper's bench, uncut, once it has been idle on a lathe for 30 minutes. A bell in the yard can only go to the bench of whoever adopts it, and one on the scrap heap stays there.
 - A new bell is uncut.
 - No player is removed, and no password is replaced.
@@ -59,7 +67,8 @@ Each message ends with an empty line. A refusal begins with `No:`, and news with
 
 - No wall is ever too thin. The keeper of a mounted bell can make exactly the cuts that the wall allows, and they take off just what was asked. Refused cuts take nothing off.
 - The same cuts leave the same wall, and so the same tones, in any order and however they're split between commands.
-- The tower accepts a bell from its keeper exactly when every tone is within the tolerances in NOTES.md, and no bell hangs there that isn't. That `show` posts those numbers is only tested.
+- A bell passes the tower's test exactly when its keeper offers it and every tone is within the tolerances in NOTES.md. Every accepted bell is within them, wherever it is. That `show` posts those numbers is only tested.
+- A bell's error is the sum of its five tones' distances from their posted pitches.
 - Any uncut casting can be cut exactly true.
 - A count of pulses is the exact distance from the fork. Every tone has two forks close enough to count against, and those two counts settle its pitch. That `strike` and `listen` print the right counts for the right bell is only tested.
 
@@ -67,11 +76,13 @@ How far a shaving moves each tone is only tested. So is that a command reaches t
 
 **Of the tower.**
 
+- The ring counts as finished exactly when all eight seats are filled, and their bells sound the same pitch wherever they should share one.
+- A bell that has passed the test is refused its seat exactly when the ring is finished, or the sitting bell's error is no greater than its own.
 - Comparing two bells finds exactly the pairs of tones that should share a pitch and don't.
 - A report has a line for each disagreement that was found.
 - An hour is due throughout its first five minutes, until it's played. Playing it adds one item of news, and leaves it no longer due.
 
-The rest is only tested: finding the widest disagreements in the whole tower, what the lines say, and that the players hear each hour once. Setting the clock back can repeat an hour.
+The rest is only tested: finding the widest disagreements in the whole tower, what the lines say, who is thanked for a ring, the order of the refusals, and that the players hear each hour once. Setting the clock back can repeat an hour.
 
 **Of the gate.**
 
@@ -85,13 +96,13 @@ The rest is only tested: finding the widest disagreements in the whole tower, wh
 - That a player can log in with the password that they joined with, up to the longest.
 - That a new password can't be the name, the limits on one address's guesses at a name, and the five minutes at the gate.
 - That an unused code lets its holder join, that a refused join leaves it unused, and that no code reaches a reply, the news or the log. Races and crashes are simulated.
-- That a yard that was saved before there were invitations or shut benches still opens.
-- That commands are accepted when they should be. Generated games are compared with a plain list of bells.
+- That a yard that was saved before there were invitations, shut benches or seats still opens, and that its truest bells are the ones that are seated.
+- That commands are accepted when they should be. Generated games, and generated offers and hours, are compared with a plain list of bells.
 - Sharing the lathes, the quotas, notes, news and the pages of a list.
-- That confirmed cuts and handovers survive a crash or a power failure, that nobody sees a cut before it's saved, and that players who race get one winner. These are simulated.
+- That confirmed cuts, handovers and offers survive a crash or a power failure, that a dedication is all or nothing through one, that nobody sees a cut before it's saved, and that players who race get one winner. These are simulated.
 - That the tower plays every hour, through a restart or a full disk, and names the widest disagreement at each pitch. The words of `tower` and `ring` are compared with trying every pair of tones, and the hourly report with `tower`'s.
 - That a player who knows only what the server says can get a bell of each note accepted, and that the tower's verdicts and report agree with that player's forks. test/run.py does so against the built program.
 
 ## The code
 
-In src/, `scale`, `casting` and `forks` are the model of sound, and `bell` has the rules for one bell. `protocol` reads a line, `actions` and `queries` carry it out on the saved `state`, and `gate` and `talk` handle the connection. `invitations` reads the file of codes. `tower` finds disagreements, and `hours` plays them.
+In src/, `scale`, `casting` and `forks` are the model of sound, and `bell` has the rules for one bell. `protocol` reads a line, `actions` and `queries` carry it out on the saved `state`, and `gate` and `talk` handle the connection. `invitations` reads the file of codes. `seats` decides who has a seat, `tower` finds disagreements, `hours` plays them, and `rings` dedicates a finished ring.
