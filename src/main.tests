@@ -1001,7 +1001,8 @@ test "when two true bells are offered for one seat at once, only one is seated" 
     winner = replies.find_where(reply => reply.contains("is hoisted")) else panic("nobody won")
     loser = 1 - winner
     expect replies[loser].contains(
-      "No: bell {loser + 1} is 0 pulses from true, and has to be truer than bell {winner + 1}, which is 0."
+      "No: bell {loser + 1} is 0 pulses from true, and has to be truer than bell {winner + 1}, "
+        + "which is 0."
     )
 
     expect ask(names[loser], "bells").starts_with("Bell {loser + 1} (sol) is with {names[loser]}")
@@ -1040,7 +1041,10 @@ fn with_finished_ring(scenario: fn()) {
   })
 }
 
-const first_ring = "Dedicated rings:\n  Ring 1, on 2027-01-08 at 13:00 UTC: bells 1, 2, 3, 4, 5, 6, 7, 8, tuned by ann."
+const first_ring = """
+  Dedicated rings:
+    Ring 1, on 2027-01-08 at 13:00 UTC: bells 1, 2, 3, 4, 5, 6, 7, 8, tuned by ann.
+  """
 
 test "whatever fails on the hour, a dedication is all or nothing, and happens once" {
   set_time_limit(120s)

@@ -31,7 +31,7 @@ test "an old yard seats its truest bell of each note, the first on a tie" (hung:
   }
 }
 
-test "an old yard may open with a finished ring, and its gallery isn't seated after the dedication" {
+test "an old yard's ring may be finished, and the gallery isn't seated after its dedication" {
   var game = Game()
   for note in Note.all[..] + Note.all { game.put_in_gallery(game.make_true_bell("ann", note)) }
   seat_the_truest(edit game.state)

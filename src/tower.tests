@@ -39,9 +39,7 @@ test "the tower's report agrees with trying every pair of tones" (
   for (note, slips) in attempts {
     game.seed += 1
     id = game.make_bell("ann", note, [slips[0], 0, slips[1], 0, 0, 0])
-    _ = game.play("ann", "offer {id}") catch Refusal.not_truer(_, _, _, _) {
-      game.play("ann", "leave {id}")
-    }
+    expect game.offer_or_leave(id) is not some(:out_of_tolerance(_))
   }
 
   // This one is far out of tune, but isn't in the tower.
@@ -74,10 +72,22 @@ fn Game.try_to_hang(edit self, note: Note, band: Band, slip: Slip) {
   slips[Int(band)] = slip
   @seed += 1
   id = @make_bell("ann", note, slips)
+  _ = @offer_or_leave(id)
+}
+
+// Returns why the tower refused the bell, which is then left in the yard.
+fn Game.offer_or_leave(edit self, id: BellId) -> Refusal? {
+  seated = @ids_in(:seat)
+  is_finished = seated.size == 8 and @clashes_among(seated).is_empty()
   _ = @play("ann", "offer {id}") catch Refusal(refusal) {
-    expect refusal is :out_of_tolerance(_) | :not_truer(_, _, _, _)
-    @play("ann", "leave {id}")
+    expect refusal is :out_of_tolerance(_)
+      or if is_finished { refusal is :ring_finished } else { refusal is :not_truer(_, _, _, _) }
+    _ = @play("ann", "leave {id}")
+    return refusal
   }
+
+  expect not is_finished
+  none
 }
 
 data Clash { posted: Tenths, pulses: Int, line: Text }
