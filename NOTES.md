@@ -1,7 +1,7 @@
 # Notes
 
 ## Open questions
-None.
+- What should a `trim` say when it asks for a band to be thicker than it is? The ticket gives it only the refusals of `cut`, and none of them fits. Obeying would break rule 1, and skipping the band would break rule 12. So the whole trim is refused, with `No: the crown is thinner than that already. Nothing was cut.`
 
 ## Rules that must always hold
 1. Metal that has been shaved off never comes back, even if the server crashes.
@@ -15,12 +15,18 @@ None.
 9. Only I can shut or open my bench, and while it's shut nobody can hand me a bell.
 10. A seat holds one bell at most, of its own note and within tolerance. That bell leaves only for a truer one, or at its ring's dedication.
 11. A ring is dedicated only when it's finished, and exactly once, by the first hour that's played after that. A dedicated ring and its bells never change.
+12. After a trim that isn't refused, each band that I named is exactly as thick as I asked, and no other has changed.
+13. Sending the same trim twice in a row leaves the bell as sending it once does.
 
 ## Other rules
 - Pitches are exact to a tenth of a hertz, which is one pulse in ten seconds.
 - The tolerances are 0.3 Hz for the hum, 0.4 for the prime, 0.5 for the tierce, 0.8 for the quint and 0.5 for the nominal, sharp or flat. A tone at the very edge of its tolerance is accepted.
 - The forks run from 100 to 1000 Hz in steps of 5, and more than 60 pulses are too fast to count.
 - A `cut` that names several bands makes all of its cuts or none.
+- `trim BAND MM ...` brings each band named to that thickness, all of them or none. MM is one or two digits, a point and one digit, so `06.0` is allowed. No band may be named twice.
+- A trim counts as a cut in all of these rules, and has its refusals and its reply. That has a line for each band named, even one that was that thick already. It makes no news.
+- If every band named is that thick already, a trim says so, earns no credit and doesn't keep the lathe from going idle. Every well-formed trim counts among the commands that change the yard.
+- A trim is refused first for having no bell on a lathe, then for a band that would be too thin, and last for one that's already thinner than was asked. The refusal names the first such band that was typed.
 - A bell can be struck, listened to and cut only on your own lathe. It can be offered from there or from your bench, and a refused offer costs nothing.
 - There are 24 lathes, and a player has one at most, so mounting a second bell takes the first off.
 - If every lathe is taken, `mount` clears the one that has gone the longest without a mount or a cut, provided that's 30 minutes or more. Its bell goes back to its keeper's bench.
