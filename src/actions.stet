@@ -1,7 +1,7 @@
 // The commands that change the yard. Each edits a draft of the State, which is thrown away if the
 // command is refused.
 import ./bell { Bell, BellId, Mount }
-import ./casting { Band, Casting, Cut }
+import ./casting { Band, Casting, Cut, Targets }
 import ./notebook { Entry, Topic }
 import ./player { Bench, Name }
 import ./protocol { Action }
@@ -23,6 +23,7 @@ pub fn run(edit state: State, turn: Turn, action: Action) -> Text fails Refusal 
     :mount(id) => mount(edit state, turn, id)
     :unmount => unmount(edit state, turn)
     :cut(cuts) => cut(edit state, turn, cuts)
+    :trim(targets) => trim(edit state, turn, targets)
     :hand(id, to) => hand_over(edit state, turn, id, to)
     :bench(bench) => set_bench(edit state, turn, bench)
     :leave(id) => leave(edit state, turn, id)
@@ -101,11 +102,22 @@ fn unmount(edit state: State, turn: Turn) -> Text {
 fn cut(edit state: State, turn: Turn, cuts: [Cut]) -> Text {
   (id, _) = state.mounted_by(turn.player) else fail Refusal.nothing_mounted
   state.edit_bell(id, bell => bell.shave(turn.player, cuts, turn.now))
+  describe_cut(id, state.bell(id).casting, cuts.map(made => made.band))
+}
 
-  metal = state.bell(id).casting
+fn trim(edit state: State, turn: Turn, targets: Targets) -> Text {
+  (id, mounted) = state.mounted_by(turn.player) else fail Refusal.nothing_mounted
+  var bell = mounted
+  has_cut = bell.trim(turn.player, targets, turn.now)
+  if not has_cut { return "Bell {id} measures that already. Nothing was cut." }
+  state.bells.put(id, bell)
+  describe_cut(id, bell.casting, targets.keys())
+}
+
+fn describe_cut(id: BellId, metal: Casting, named: [Band]) -> Text {
   var reply = "Bronze curls away from bell {id}."
   for band in Band.all {
-    if not cuts.any(made => made.band == band) { continue }
+    if not named.has(band) { continue }
     wall = metal.thickness(band)
     left = (wall - band.thinnest).with_noun("shaving", "shavings")
     reply.add("\n  The {band.name} is {decimal(wall)} mm thick, with {left} left.")

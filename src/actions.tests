@@ -74,6 +74,65 @@ test "a clock that's been set back clears nobody's lathe" {
   expect game.play("ann", "mount 25") fails Refusal.lathes_busy
 }
 
+// ## Trimming
+
+fn game_with_measured_bell() -> Game {
+  var game = Game { ..Game(), seed: playing.measured_seed }
+  game.play_all("ann", ["cast do", "mount 1"])
+  game
+}
+
+test "a trim does just what the matching cut does, and makes no news" {
+  var by_trim = game_with_measured_bell()
+  by_trim.now += 5m
+  var by_cut = copy by_trim
+  news = by_trim.state.news.latest
+  expect by_trim.play("ann", "trim lip 7.0 crown 14.9") == by_cut.play("ann", "cut lip 5 crown 8")
+  expect by_trim.state.bell(1) == by_cut.state.bell(1)
+  expect by_trim.state.news.latest == news
+}
+
+test "a refused trim names the first band that would be too thin, or else one that's thinner" {
+  var game = game_with_measured_bell()
+  expect game.play("bo", "trim crown 0.0 hip 99.9") fails Refusal.nothing_mounted
+  expect game.play("ann", "trim hip 20.1 lip 5.9 crown 11.9") fails Refusal.too_thin(:lip)
+  expect game.play("ann", "trim lip 7.0 hip 20.1 crown 99.9") fails Refusal.already_thinner(:hip)
+  expect game.play("ann", "trim hip 20.0 crown 15.8") fails Refusal.already_thinner(:crown)
+}
+
+test "a trim earns credit only if it cuts" {
+  var game = game_with_measured_bell()
+  _ = game.make_true_bell("ann", :do)
+  _ = game.play("ann", "hand 2 bo")
+  expect game.play("bo", "trim crown 13.5") fails Refusal.nothing_mounted
+  _ = game.play("bo", "mount 2")
+  expect game.play("bo", "trim crown 13.5") == "Bell 2 measures that already. Nothing was cut."
+
+  (crown, tuners) = each(("13.5", "ann"), ("13.4", "ann, bo"))
+  game.play_all("bo", ["trim crown {crown}", "offer 2"])
+  expect game.play("bo", "show 2").starts_with("Bell 2 (do) is in the tower, tuned by {tuners}.\n")
+}
+
+test "a trim keeps its lathe from going idle only if it cuts" {
+  ten_o_clock = Moment.epoch() + 10h
+  var game = Game { ..Game(), now: ten_o_clock, seed: playing.measured_seed }
+  _ = game.play("bo", "cast do")
+  game.play_all("ann", ["cast do", "mount 2"])
+  game.now = ten_o_clock + 1m
+  expect game.play("bo", "mount 1") == "Bell 1 turns on lathe 2."
+  game.now = ten_o_clock + 10m
+  for number in 3..=24 { game.play_all("p{number}", ["cast do", "mount {number}"]) }
+
+  game.now = ten_o_clock + 20m
+  expect game.play("ann", "trim crown 15.6").starts_with("Bronze")
+  expect game.play("bo", "trim crown 15.7") == "Bell 1 measures that already. Nothing was cut."
+
+  game.now = ten_o_clock + 32m
+  for name in ["cy", "di"] { _ = game.play(name, "cast do") }
+  expect game.play("cy", "mount 25") == "Bell 25 turns on lathe 2."
+  expect game.play("di", "mount 26") fails Refusal.lathes_busy
+}
+
 // ## Changing hands
 
 test "a bell that's handed over keeps its cuts, and its old keeper can't touch it" {

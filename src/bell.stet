@@ -3,7 +3,7 @@
 must not panic
 
 import server/store
-import ./casting { Band, Casting, Cut, asked_of }
+import ./casting { Band, Casting, Cut, Targets, asked_of }
 import ./player { Name }
 import ./refusal { Refusal }
 import ./scale { Tone, posted_pitch }
@@ -120,6 +120,31 @@ pub fn Bell.shave(edit self, by: Name, cuts: [Cut], now: Moment) {
   @casting.shave(cuts) catch e { fail Refusal.too_thin(e.band) }
   @place = :lathe(by, Mount { ..mount, last_used: now })
   _ = @tuners.push_unique(by)
+}
+
+// Returns whether any metal came off.
+pub fn Bell.trim(edit self, by: Name, targets: Targets, now: Moment) -> Bool {
+  @check_keeper(by)
+  if @place is not :lathe(_, _) { fail Refusal.nothing_mounted }
+  cuts = cuts_to_reach(@casting, targets)
+  if cuts.is_empty() { return false }
+  @shave(by, cuts, now)
+  true
+}
+
+fn cuts_to_reach(casting: Casting, targets: Targets) -> List<Cut> {
+  for band, target in targets {
+    if target < band.thinnest { fail Refusal.too_thin(band) }
+  }
+
+  var cuts = List<Cut>()
+  for band, target in targets {
+    wall = casting.thickness(band)
+    if target > wall { fail Refusal.already_thinner(band) }
+    if target < wall { cuts.push(Cut { band, shavings: wall - target }) }
+  }
+
+  cuts
 }
 
 // ## Changing hands

@@ -24,6 +24,9 @@ pub type Shavings = Int where 1 <= it <= 999
 pub data Cut { band: Band, shavings: Shavings }
 pub data TooThin { band: Band }
 
+// How thick a trim should leave each band that it names, in the order that they were typed.
+pub type Targets = Map<Band, Int>
+
 type Surplus = Int where 0 <= it <= 40
 type Spare = Int where 10 <= it <= 25
 type Temper = Int where 80 <= it <= 120

@@ -18,6 +18,8 @@ pub fn guide() -> Text {
     {chart()}
        A band may respond up to a fifth more or less than that, and each cut drags
        the other tones down too. So take half of what you think, and listen again.
+       Or work to a measurement: `trim crown 14.9` cuts the crown down to 14.9
+       mm. Unlike a cut, it takes nothing more off if it's sent twice.
     4. Metal never goes back. If you go flat, the lip can raise the tones a little.
     5. Offer the bell once every tone is within the tolerance that `show` posts.
        The tower plays every hour, and a bell that only scraped in will be heard.
@@ -47,6 +49,13 @@ fn shift(drop: Int) -> Text {
 
 expect chart().contains("waist        -0.03        .    -0.08    -0.40    -0.05\n")
 expect chart().ends_with("lip          +0.05    +0.08    +0.10    +0.12    +0.15")
+
+test "the help lists trim after cut, and the guide mentions it" {
+  expect commands().contains(
+    "off each band named\ntrim BAND MM ...          bring each band named to MM millimeters\n"
+  )
+  expect guide().contains("`trim crown 14.9`")
+}
 
 test "the help fits a narrow terminal" {
   expect each(commands(), guide()).lines().all(line => line.size <= 80)

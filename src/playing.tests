@@ -75,6 +75,9 @@ pub fn Game.make_true_bell(edit self, player: Name, note: Note) -> BellId {
 // This seed's metal is so near to ordinary that a slip moves the tones as the guide's chart says.
 pub const ordinary_seed = 111
 
+// This seed's crown is 15.7 mm thick, its hip 20.0 and its lip 7.5. The crown is true at 13.5.
+pub const measured_seed = 63_447
+
 // Finds the slips that leave a casting from that seed this many pulses sharp in each tone.
 pub fn slips_for(sharpness: [Int; 5]) -> [Int; 6] {
   for band in Band.all {

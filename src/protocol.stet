@@ -1,6 +1,6 @@
 // Turns a player's line into a command.
 import ./bell { BellId }
-import ./casting { Band, Cut, Shavings }
+import ./casting { Band, Cut, Shavings, Targets }
 import ./forks { Fork }
 import ./notebook { Topic }
 import ./player { Bench, Name, parse_name }
@@ -16,6 +16,7 @@ pub table Verb | arguments: Str       | summary: Str {
   strike       | ""                   | "hear which fork each of its tones is nearest"
   listen       | "TONE FORK ..."      | "count pulses against forks: 100, 105 and on to 1000"
   cut          | "BAND N ..."         | "shave N tenths of a millimeter off each band named"
+  trim         | "BAND MM ..."        | "bring each band named to MM millimeters"
   note         | "BELL|yard TEXT"     | "pin up a note for everyone"
   notes        | "BELL|yard [BEFORE]" | "read the notes"
   hand         | "BELL PLAYER"        | "hand an unfinished bell to another player"
@@ -41,6 +42,7 @@ pub type Action =
   | mount(BellId)
   | unmount
   | cut(List<Cut>)
+  | trim(Targets)
   | hand(BellId, Name)
   | bench(Bench)
   | leave(BellId)
@@ -101,6 +103,7 @@ fn parse_arguments(verb: Verb, text: Str) -> Command? {
     (:listen, [tone, _, ..]) =>
       :query(:listen(try Tone.from_name(tone), try parse_forks(words[1..])))
     (:cut, [_, ..]) => :action(:cut(try parse_cuts(words)))
+    (:trim, [_, ..]) => :action(:trim(try parse_targets(words)))
     (:note, [topic, _, ..]) => :action(:note(try parse_topic(topic), text[topic.size..].trim()))
     (:notes, [topic]) => :query(:notes(try parse_topic(topic), none))
     (:notes, [topic, number]) => :query(:notes(try parse_topic(topic), try parse_number(number)))
@@ -136,6 +139,26 @@ fn parse_cuts(words: [Str]) -> List<Cut>? {
   }
 
   cuts
+}
+
+fn parse_targets(words: [Str]) -> Targets? {
+  var targets = Targets()
+  for pair in words.chunks(2) {
+    [name, millimeters] = pair else return none
+    band = try Band.from_name(name)
+    if targets.has(band) { return none }
+    targets[band] = try parse_thickness(millimeters)
+  }
+
+  targets
+}
+
+// Reads millimeters as `show` prints them, and returns tenths.
+fn parse_thickness(word: Str) -> Int? {
+  (whole, rest) = word.cut('.')
+  tenth = try rest
+  if whole.size > 2 or tenth.size != 1 { return none }
+  10 * (try parse_number(whole)) + (try parse_number(tenth))
 }
 
 fn parse_forks(words: [Str]) -> List<Fork>? {

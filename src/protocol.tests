@@ -11,6 +11,24 @@ expect parse(
   each("cut", "cut hip", "cut hip 0", "cut hip -1", "cut hip 1000", "cut hip 1 lip", "cut toe 1")
 ) fails :misused(:cut)
 
+expect parse("TRIM Hip 19.5  lip 6.0")
+  == :action(:trim(Map.of_pairs([(Band.hip, 195), (Band.lip, 60)])))
+
+expect parse("trim lip 06.0") == parse("trim lip 6.0")
+
+test "every thickness up to 99.9 is read as `show` prints it" {
+  for tenths in 0..=999 { expect parse_thickness(scale.decimal(tenths)) == tenths }
+}
+
+test "a thickness is one or two digits, a point and one digit" {
+  word = each(".", ".5", "100.0", "014.5", "+4.5", "4.-", "1.4.5", "1_.5", "1e.1", "14.5mm", "٤.5")
+  expect parse("trim crown {word}") fails :misused(:trim)
+}
+
+expect parse(
+  each("trim hip 19.5 lip", "trim 19.5 hip", "trim hip 19.5 lip 6.0 HIP 19.5")
+) fails :misused(:trim)
+
 expect parse("listen hum 100 1000") == :query(:listen(:hum, [100, 1000]))
 
 expect parse(

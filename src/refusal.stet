@@ -14,6 +14,7 @@ pub type Refusal =
   | nothing_mounted
   | lathes_busy
   | too_thin(Band)
+  | already_thinner(Band)
   | out_of_tolerance(List<Tone>)
   | ring_finished
   | not_truer(id: Int, error: Tenths, sitting_id: Int, sitting_error: Tenths)
@@ -31,6 +32,7 @@ pub fn Refusal.explain(self) -> Text {
     :nothing_mounted => "you have no bell on a lathe. Mount one first."
     :lathes_busy => "every lathe is in use. One comes free when it has stood idle for a while."
     :too_thin(band) => "that would leave the {band.name} too thin. Nothing was cut."
+    :already_thinner(band) => "the {band.name} is thinner than that already. Nothing was cut."
     :out_of_tolerance(tones) =>
       "the tower finds these out of tolerance: {tones.map(tone => tone.name).join(", ")}."
     :ring_finished => "the ring is finished. Offer that bell after its dedication, on the hour."
