@@ -2,17 +2,22 @@
 // list keeps only each band's total of shavings, so the game can't depend on their order either.
 import ./casting { Band, Casting, Cut }
 import ./playing { Game }
-import ./scale { Tone, posted_pitch }
+import ./scale { Tone, decimal, posted_pitch }
 
 type Who = ann | bo
 type Id = Int where 1 <= it <= 4
 type Depth = Int where 1 <= it <= 30
+
+// The thickness that a trim asks for, measured from the wall as it stands or from its limit.
+type Aim = as_it_is | thinner(Depth) | thicker(Depth) | at_limit | past_limit
 
 type Step =
   | cast
   | mount(Id)
   | unmount
   | cut(Band, Depth, Band, Depth)
+  | trim(Band, Aim)
+  | trim_two(Band, Aim, Band, Aim)
   | tune
   | hand(Id, Who)
   | shut_bench
@@ -92,6 +97,36 @@ fn Model.cut(edit self, who: Who, cuts: [Cut]) -> Bool {
   true
 }
 
+fn Model.trim(edit self, who: Who, targets: [(Band, Int)]) -> Bool {
+  at = @mounted(who) else return false
+  var bell = copy @bells[at]
+  for (band, target) in targets {
+    if targets.count(((named, _)) => named == band) > 1 { return false }
+    shaved = bell.rough.thickness(band) - target
+    if target < band.thinnest or shaved < bell.shaved[Int(band)] { return false }
+    bell.shaved[Int(band)] = shaved
+  }
+
+  if bell.shaved == @bells[at].shaved { return true }
+  if not bell.tuners.has(who.name) { bell.tuners.push(who.name) }
+  @bells[at] = bell
+  true
+}
+
+fn Model.target(self, who: Who, band: Band, aim: Aim) -> (Band, Int) {
+  at = @mounted(who) else return (band, band.thinnest)
+  wall = @bells[at].casting().thickness(band)
+  thickness = match aim {
+    :as_it_is => wall
+    :thinner(depth) => wall - depth
+    :thicker(depth) => wall + depth
+    :at_limit => band.thinnest
+    :past_limit => band.thinnest - 1
+  }
+
+  (band, thickness)
+}
+
 // The cuts that would bring the player's mounted bell down to true.
 fn Model.cuts_to_tune(self, who: Who) -> List<Cut> {
   bell = @bells[@mounted(who) else return []]
@@ -103,6 +138,10 @@ fn Model.cuts_to_tune(self, who: Who) -> List<Cut> {
 
 fn cut_line(cuts: [Cut]) -> Text {
   "cut {cuts.map(cut => "{cut.band.name} {cut.shavings}").join(" ")}"
+}
+
+fn trim_line(targets: [(Band, Int)]) -> Text {
+  "trim {targets.map(((band, target)) => "{band.name} {decimal(target)}").join(" ")}"
 }
 
 // Returns the line that a player would type, and whether it should be accepted.
@@ -125,6 +164,14 @@ fn Model.take_step(edit self, who: Who, step: Step, seed: Int) -> (Text, Bool) {
     :cut(band, shavings, other, more) => {
       cuts = [Cut { band, shavings }, Cut { band: other, shavings: more }]
       (cut_line(cuts), @cut(who, cuts))
+    }
+    :trim(band, aim) => {
+      targets = [@target(who, band, aim)]
+      (trim_line(targets), @trim(who, targets))
+    }
+    :trim_two(band, aim, other, other_aim) => {
+      targets = [@target(who, band, aim), @target(who, other, other_aim)]
+      (trim_line(targets), @trim(who, targets))
     }
     :tune => {
       cuts = @cuts_to_tune(who)
