@@ -111,6 +111,11 @@ def check_the_longest_lines(player):
     player.ask("mount 9")
     assert player.ask("listen hum" + " 120" * 125).count("fork 120") == 125
     assert "too thin" in player.ask("cut" + " hip 999" * 63)
+    walls = re.findall(r"^  (\w+) +(\d+\.\d) +\d+ ", player.ask("show 9"), re.M)
+    every_band = " ".join(f"{band} {float(wall) - 0.1:.1f}" for band, wall in walls)
+    assert player.ask("trim" + every_band.rjust(508)).count("mm thick") == 6
+    assert "measures that already" in player.ask(f"trim {every_band}")
+    assert "write `trim" in player.ask("trim" + " hip 19.5" * 56)
     assert "512 bytes at most" in player.ask("x" * 10_000_000)
     for _ in range(21):
         assert "pinned up" in player.ask("note 9 " + "n" * 505)
@@ -149,6 +154,7 @@ def check_an_old_yard_opens(by_invitation):
         assert ann.ask("bells") == "Bell 1 (do) is with ann on lathe 1.\n"
         assert re.search(r"hip +19.1 +2 +31 ", ann.ask("show 1"))
         assert "24 pulses" in ann.ask("listen hum 125")
+        assert "The hip is 19.0 mm thick, with 30 shavings left." in ann.ask("trim hip 19.0")
         assert wilhelmina.ask("hand 2 ann") == "Bell 2 is on ann's bench now.\n"
 
         # The longest name, code and password fit on a line.
