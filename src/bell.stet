@@ -124,6 +124,27 @@ pub fn Bell.shave(edit self, by: Name, cuts: [Cut], now: Moment) {
 
 // Returns whether any metal came off.
 pub fn Bell.trim(edit self, by: Name, targets: Targets, now: Moment) -> Bool {
+  // The keeper of a mounted bell can ask for any thickness from a band's limit up to what it has.
+  claim succeeds
+    == (old @place is :lathe(keeper, _) and keeper == by and every band, target in targets {
+      band.thinnest <= target <= (old @casting).thickness(band)
+    })
+
+  // Each band named is exactly as thick as was asked, and no other has changed.
+  claim if succeeds {
+    every band: Band {
+      @casting.thickness(band) == (targets.get(band) else (old @casting).thickness(band))
+    }
+  }
+
+  // It earns credit and keeps the lathe busy if metal comes off, and otherwise changes nothing.
+  claim if succeeds { result == (@casting != old @casting) }
+  claim if succeeds and result {
+    @tuners.has(by) and @place is :lathe(keeper, mount) and keeper == by and mount.last_used == now
+  } else {
+    self == old self
+  }
+
   @check_keeper(by)
   if @place is not :lathe(_, _) { fail Refusal.nothing_mounted }
   cuts = cuts_to_reach(@casting, targets)
@@ -145,6 +166,26 @@ fn cuts_to_reach(casting: Casting, targets: Targets) -> List<Cut> {
   }
 
   cuts
+}
+
+// Sending a trim twice leaves the bell as sending it once does. The game never calls this.
+pub proof fn trimming_again_changes_nothing(
+  bell: Bell,
+  by: Name,
+  targets: Targets,
+  now: Moment,
+  later: Moment,
+) {
+  spec once = bell.after_trim(by, targets, now)
+
+  claim once.after_trim(by, targets, later) == once
+}
+
+// The bell as a trim leaves it, whether or not that's refused.
+fn Bell.after_trim(self, by: Name, targets: Targets, now: Moment) -> Bell {
+  var bell = copy self
+  _ = bell.trim(by, targets, now) catch _ {}
+  bell
 }
 
 // ## Changing hands
