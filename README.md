@@ -42,6 +42,8 @@ Connect with `nc 127.0.0.1 7000`, or telnet. `guide` teaches the craft, and `hel
     > offer 1
     No: the tower finds these out of tolerance: hum, prime, tierce, quint, nominal.
 
+`trim crown 14.9 hip 19.5` cuts each band down to that many millimeters. Unlike a `cut`, it's safe to send again after a dropped connection. It's refused if a band is already thinner than you ask.
+
 `tower` lists the eight seats, and how many pulses from true each bell is. A truer bell takes the seat, and sends the other to the `gallery`. `rings` lists the rings that have been dedicated.
 
 `bench shut` stops other players from handing you bells, until you send `bench open`.
@@ -66,13 +68,16 @@ Each message ends with an empty line. A refusal begins with `No:`, and news with
 **Of a bell.**
 
 - No wall is ever too thin. The keeper of a mounted bell can make exactly the cuts that the wall allows, and they take off just what was asked. Refused cuts take nothing off.
+- The keeper of a mounted bell can trim its bands to any thicknesses from their limits up to what they have, and every other trim is refused and changes nothing. After a trim that isn't refused, each band named is exactly as thick as was asked, and no other has changed.
+- The same trim twice in a row leaves the bell as it does once.
+- A trim that takes metal off credits its tuner and marks the lathe as used. One that takes none off leaves the bell as it was.
 - The same cuts leave the same wall, and so the same tones, in any order and however they're split between commands.
 - A bell passes the tower's test exactly when its keeper offers it and every tone is within the tolerances in NOTES.md. Every accepted bell is within them, wherever it is. That `show` posts those numbers is only tested.
 - A bell's error is the sum of its five tones' distances from their posted pitches.
 - Any uncut casting can be cut exactly true.
 - A count of pulses is the exact distance from the fork. Every tone has two forks close enough to count against, and those two counts settle its pitch. That `strike` and `listen` print the right counts for the right bell is only tested.
 
-How far a shaving moves each tone is only tested. So is that a command reaches the bell it names, with the cuts that were typed.
+How far a shaving moves each tone is only tested. So is that a command reaches the bell it names, with the cuts or thicknesses that were typed, and that the bell is then saved.
 
 **Of the tower.**
 
@@ -99,7 +104,7 @@ The rest is only tested: finding the widest disagreements in the whole tower, wh
 - That a yard that was saved before there were invitations, shut benches or seats still opens, and that its truest bells are the ones that are seated.
 - That commands are accepted when they should be. Generated games, and generated offers and hours, are compared with a plain list of bells.
 - Sharing the lathes, the quotas, notes, news and the pages of a list.
-- That confirmed cuts, handovers and offers survive a crash or a power failure, that a dedication is all or nothing through one, that nobody sees a cut before it's saved, and that players who race get one winner. These are simulated.
+- That confirmed cuts, trims, handovers and offers survive a crash or a power failure, that a dedication is all or nothing through one, that nobody sees a cut before it's saved, and that players who race get one winner. These are simulated.
 - That the tower plays every hour, through a restart or a full disk, and names the widest disagreement at each pitch. The words of `tower` and `ring` are compared with trying every pair of tones, and the hourly report with `tower`'s.
 - That a player who knows only what the server says can get a bell of each note accepted, and that the tower's verdicts and report agree with that player's forks. test/run.py does so against the built program.
 
