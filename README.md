@@ -42,7 +42,7 @@ Connect with `nc 127.0.0.1 7000`, or telnet. `guide` teaches the craft, and `hel
     > offer 1
     No: the tower finds these out of tolerance: hum, prime, tierce, quint, nominal.
 
-`trim crown 14.9 hip 19.5` cuts each band down to that many millimeters. Unlike a `cut`, it's safe to send again after a dropped connection. It's refused if a band is already thinner than you ask.
+`trim crown 14.9 hip 19.5` cuts each band down to that many millimeters. Unlike a `cut`, it's safe to send again after a dropped connection, as long as you haven't mounted another bell. It's refused if a band is already thinner than you ask.
 
 `tower` lists the eight seats, and how many pulses from true each bell is. A truer bell takes the seat, and sends the other to the `gallery`. `rings` lists the rings that have been dedicated.
 
@@ -57,43 +57,47 @@ Each message ends with an empty line. A refusal begins with `No:`, and news with
 - No metal goes back on a bell, and no bell is removed.
 - A bell that the tower has accepted keeps its metal and its tuners, and nobody keeps it again.
 - A seat holds one bell at most, of its own note. That bell leaves only for the gallery, when the ring is unfinished and a truer one takes the seat, or at its ring's dedication.
-- A bell in the gallery stays there. The one exception is a yard with no seated bell and no dedicated ring, which is how one from before there were seats is read.
+- A bell in the gallery stays there, except when a yard from before there were seats is converted.
 - A ring is dedicated exactly when an hour is played while it's finished. It takes the next number and all eight bells, and leaves the seats empty. After that it never changes, and neither gains nor loses a bell.
-- Only a bell's keeper can cut it, move it, hand it over, scrap it or hang it. The one exception is that anyone can send it back to its keeper's bench, uncut, once it has been idle on a lathe for 30 minutes. A bell in the yard can only go to the bench of whoever adopts it, and one on the scrap heap stays there.
+- Only a bell's keeper can cut it, move it, hand it over, scrap it or hang it. But once it has been idle on a lathe for 30 minutes, anyone can send it back to its keeper's bench, as it is. That `mount` and `cut` start those minutes afresh is only tested.
+- A bell that's left in the yard can only go to the bench of whoever adopts it, and one on the scrap heap stays there.
 - A new bell is uncut.
 - No player is removed, and no password is replaced.
 - No two players have joined with the same code, and a code that's been used stays used.
 - Only a bench's owner can shut or open it. While it's shut, nobody else can put a bell in their keeping.
 
+The proofs below cover the rules, and not the commands that use them. It's only tested that a command passes on the right bells and what was typed, saves the result, and prints the right answer, such as the counts that `listen` gives.
+
 **Of a bell.**
 
-- No wall is ever too thin. The keeper of a mounted bell can make exactly the cuts that the wall allows, and they take off just what was asked. Refused cuts take nothing off.
-- The keeper of a mounted bell can trim its bands to any thicknesses from their limits up to what they have, and every other trim is refused and changes nothing. After a trim that isn't refused, each band named is exactly as thick as was asked, and no other has changed.
+- No band is ever thinner than its limit. The keeper of a mounted bell can make any cuts within the limits, and they take off just what was asked. Other cuts are refused, and take nothing off.
+- The keeper of a mounted bell can trim a band to any thickness between its limit and what it measures now. Other trims are refused, and change nothing.
+- After a trim that isn't refused, each band named is exactly as thick as was asked, and no other has changed.
 - The same trim twice in a row leaves the bell as it does once.
 - A trim that takes metal off credits its tuner and marks the lathe as used. One that takes none off leaves the bell as it was.
 - The same cuts leave the same wall, and so the same tones, in any order and however they're split between commands.
-- A bell passes the tower's test exactly when its keeper offers it and every tone is within the tolerances in NOTES.md. Every accepted bell is within them, wherever it is. That `show` posts those numbers is only tested.
+- A bell passes the tower's test exactly when its keeper offers it and every tone is as near its posted pitch as the tolerances in NOTES.md require. Every accepted bell is within them, wherever it is.
 - A bell's error is the sum of its five tones' distances from their posted pitches.
 - Any uncut casting can be cut exactly true.
-- A count of pulses is the exact distance from the fork. Every tone has two forks close enough to count against, and those two counts settle its pitch. That `strike` and `listen` print the right counts for the right bell is only tested.
+- A count of pulses is the exact distance from the fork. Every tone has two forks close enough to count against, and those two counts settle its pitch.
 
-How far a shaving moves each tone is only tested. So is that a command reaches the bell it names, with the cuts or thicknesses that were typed, and that the bell is then saved.
+The game's own numbers are only tested: each band's limit, each note's posted pitches, and how far a shaving moves each tone.
 
 **Of the tower.**
 
 - The ring counts as finished exactly when all eight seats are filled, and their bells sound the same pitch wherever they should share one.
 - A bell that has passed the test is refused its seat exactly when the ring is finished, or the sitting bell's error is no greater than its own.
 - Comparing two bells finds exactly the pairs of tones that should share a pitch and don't.
-- A report has a line for each disagreement that was found.
-- An hour is due throughout its first five minutes, until it's played. Playing it adds one item of news, and leaves it no longer due.
+- A report has a line for each disagreement that was found. Finding them across the whole tower is only tested.
+- An hour can be played at any time in its first five minutes, and makes one item of news. It isn't played twice, unless the clock is set back.
 
-The rest is only tested: finding the widest disagreements in the whole tower, what the lines say, who is thanked for a ring, the order of the refusals, and that the players hear each hour once. Setting the clock back can repeat an hour.
+That the tower really plays every hour, and that the players then hear its report, are only tested. So are who is thanked for a ring, and the order of an offer's refusals.
 
-**Of the gate.**
+**Of joining and logging in.**
 
-- A player gets in only if they joined under a name that was nobody's, or the account library accepted their password. That the library is given the right player's hash, and that a connection's changes are made in the name that it signed in with, are only tested.
-- In a yard by invitation, the gate makes a player only with a code from the list, and saves that code's hash with the player. That the list is the one in the file, and that the code is the one that was typed, are only tested.
-- No query's reply or refusal depends on a password's hash. For other code there's no proof, but the compiler lets only the gate read a hash or sign a player in. Whether a name is taken is public.
+- A player gets in only if they've just joined under a name that was nobody's, or the account library has accepted a password. That it compares the typed password with that player's own is only tested. So is that they then act in their own name, which the rules about keepers and benches rest on.
+- Given a list of invitations, the server makes a player only with a code from that list, and records the code as used. That `--invitations` puts the file's list in force is only tested.
+- No command that only looks at the yard, such as `show` or `tower`, gives away anything about a password. For other commands there's no proof, but the compiler lets only the code for joining and logging in read a password's hash, or sign a player in. Whether a name is taken is public.
 
 ## What's only tested
 
