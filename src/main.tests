@@ -442,6 +442,31 @@ test "no code reaches a reply, the news, the log or the saved data" {
   })
 }
 
+// ## Starting a yard that's by invitation
+
+const needs_an_option =
+  "This yard is by invitation. Give --invitations FILE, or --open to let anyone join."
+
+// Expects the server to fail before it listens, and returns its standard error.
+fn refused_start(options: Str) -> Text {
+  server = scenarios.start_command("--listen 127.0.0.1:8090 {options}")
+  exit_code = server.wait_for_exit(10s)
+  expect server.stdout() == ""
+  expect exit_code is some(code) and code != 0
+  server.stderr()
+}
+
+test "a yard where a code has been used doesn't start if --invitations is forgotten" {
+  with_invitations(() => {
+    join_with("ann", "Bronze2027a")
+    scenarios.kill()
+    expect refused_start("").lines().has(needs_an_option)
+
+    scenarios.write_file("codes", "")
+    restart_for(["ann"])
+  })
+}
+
 // ## Time at the gate
 
 const too_long_at_gate = "You've been at the gate too long. Goodbye.\n\n"
