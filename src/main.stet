@@ -1,4 +1,4 @@
-// yard --listen HOST:PORT [--data DIR] [--invitations FILE]
+// yard --listen HOST:PORT [--data DIR] [--invitations FILE | --open]
 //
 // The Bell Tuners' Yard, a game that's played a line at a time over TCP.
 import cli
@@ -17,8 +17,9 @@ import ./talk
 data Options is cli.Cli {
   listen: net.Address,     // where players connect
   data: cli.File?,         // the folder that holds the yard (data by default)
-  invitations: cli.File?,  // the codes to join with, one on each line (or else anyone may join)
-}
+  invitations: cli.File?,  // the codes to join with, one on each line
+  open: Bool,              // let anyone join for this run, even if the yard is by invitation
+} where invitations is none or not open, "--invitations and --open can't be given together"
 
 fn serve(address: net.Address, invited: Invitations?) {
   has_listened = listener.serve(

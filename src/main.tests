@@ -467,6 +467,15 @@ test "a yard where a code has been used doesn't start if --invitations is forgot
   })
 }
 
+test "no yard starts with both --invitations and --open" {
+  with_invitations(() => {
+    if each(false, true) { join_with("ann", "Bronze2027a") }
+    scenarios.kill()
+    expect refused_start("--open --invitations codes")
+      .contains("--invitations and --open can't be given together")
+  })
+}
+
 // ## Time at the gate
 
 const too_long_at_gate = "You've been at the gate too long. Goodbye.\n\n"
