@@ -11,7 +11,7 @@ import server/saved_state
 import ./hours
 import ./invitations { Invitations }
 import ./seats
-import ./state { database }
+import ./state { State, database }
 import ./talk
 
 data Options is cli.Cli {
@@ -20,6 +20,13 @@ data Options is cli.Cli {
   invitations: cli.File?,  // the codes to join with, one on each line
   open: Bool,              // let anyone join for this run, even if the yard is by invitation
 } where invitations is none or not open, "--invitations and --open can't be given together"
+
+// Without invitations, the server listens only if it was given --open or no code has been used.
+claim before serve(_, invited) {
+  invited is not none
+    or (any cli.read<Options>(_, _, _, _, _) returned options { options.open })
+    or State.is_by_invitation returned false
+}
 
 fn serve(address: net.Address, invited: Invitations?) {
   has_listened = listener.serve(

@@ -476,6 +476,50 @@ test "no yard starts with both --invitations and --open" {
   })
 }
 
+table Admission | options: Str {
+  neither       | ""
+  open          | "--open"
+  invitations   | "--invitations codes"
+}
+
+fn start_with(admission: Admission) {
+  start("--listen 127.0.0.1:8090 {admission.options}".words().map(word => copy word))
+}
+
+type Ending = sigterm | kill | power_loss
+data Run { admission: Admission, has_newcomer: Bool, ending: Ending }
+type Runs = List<Run> where it.size <= 6
+
+test "whatever its history, a yard needs an option exactly if a code has been used" (runs: Runs) {
+  codes = List.filled_by(runs.size, at => "Bronze2027n{at}")
+  scenarios.run(main, autostart: false, files: [("codes", codes.join("\n"))], () => {
+    var is_code_used = false
+    for at, run in runs {
+      if is_code_used and run.admission is :neither {
+        expect refused_start("").lines().has(needs_an_option)
+        continue
+      }
+
+      start_with(run.admission)
+      if run.admission is :invitations {
+        expect_not_invited("join vic tin and copper")
+        if run.has_newcomer {
+          join_with("p{at}", codes[at])
+          is_code_used = true
+        }
+      } else if run.has_newcomer {
+        join("p{at}")
+      }
+
+      match run.ending {
+        :sigterm => send_sigterm()
+        :kill => scenarios.kill()
+        :power_loss => power_loss()
+      }
+    }
+  })
+}
+
 // ## Time at the gate
 
 const too_long_at_gate = "You've been at the gate too long. Goodbye.\n\n"

@@ -203,6 +203,13 @@ pub fn State.is_code_used(self, code: CodeHash) -> Bool {
   @players.count_by(it => it.code, code) > 0
 }
 
+// Whether any player has joined with a code.
+pub fn State.is_by_invitation(self) -> Bool {
+  claim result == any name: Name { @players.row(name)?.code is not none }
+
+  @players.all_by(it => it.code).first() is not none
+}
+
 pub fn State.bell(self, id: BellId) -> Bell { @bells.get(id) else fail Refusal.no_such_bell(id) }
 
 pub fn State.accepted_bell(self, id: BellId) -> Bell {
