@@ -17,6 +17,7 @@
 11. A ring is dedicated only when it's finished, and exactly once, by the first hour that's played after that. A dedicated ring and its bells never change.
 12. After a trim that isn't refused, each band that I named is exactly as thick as I asked, and no other has changed.
 13. Sending the same trim twice in a row leaves the bell as sending it once does.
+14. Once someone has joined my yard with a code, nobody joins without one unless I start it with `--open`.
 
 ## Other rules
 - Pitches are exact to a tenth of a hertz, which is one pulse in ten seconds.
@@ -58,7 +59,8 @@
 - In an hour, a player may try 1,000 commands that change the yard, and an address may try to join 200 times.
 - An address gets five wrong passwords at a name, and then one try every 1.5 seconds. After 30, it gets one every 30 seconds. A name gets 600 from all addresses together, and then one every 6 seconds. In between, even the right password is told that there have been too many, or that the gate is busy.
 - A public address gets ten wrong passwords at all names together, and then its logins wait for a turn, at one a second.
-- With `--invitations FILE`, the yard is by invitation and the form is `join NAME CODE PASSWORD`, as the greeting and the reply to a malformed `join` say. Without it, anyone may join. Players log in the same way in both.
+- With `--invitations FILE`, the yard is by invitation and the form is `join NAME CODE PASSWORD`, as the greeting and the reply to a malformed `join` say. With `--open`, anyone may join for that run. Players log in the same way in both.
+- With neither option, a yard where any player has joined with a code stops before it listens, with a failing exit status and the reason. Any other yard lets anyone join. Giving both options stops any yard.
 - That file is read once, at the start. Each line is a code of 8 to 64 ASCII letters or digits, and case matters. Blank lines and surrounding white space are ignored, and a repeated code counts once. An empty file lets nobody join.
 - An unreadable file or a bad line stops the server before it listens, with a failing exit status and the reason. A bad line is given by its number, and not its text.
 - A well-formed `join` with an unknown or used code is told just that, even if the name is taken or the password poor, and the connection closes. It's well formed if it has a valid name, any word for the code, and a password.

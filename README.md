@@ -17,6 +17,8 @@ A yard that was saved before there were seats is converted at the first start, a
 
 They join with `join NAME CODE PASSWORD`, and each code makes one player. The file is read at the start, so restart the server after you change it.
 
+Once anyone has joined with a code, the yard won't start without `--invitations`, unless you give `--open` instead, which lets anyone join for that run. Until a code has been used, a yard that's started with neither is open to anyone, with no warning.
+
 ## Playing
 
 Connect with `nc 127.0.0.1 7000`, or telnet. `guide` teaches the craft, and `help` lists the commands. Every casting is different, so your numbers will be too.
@@ -97,6 +99,7 @@ That the tower really plays every hour, and that the players then hear its repor
 
 - A player gets in only if they've just joined under a name that was nobody's, or the account library has accepted a password. That it compares the typed password with that player's own is only tested. So is that they then act in their own name, which the rules about keepers and benches rest on.
 - Given a list of invitations, the server makes a player only with a code from that list, and records the code as used. That `--invitations` puts the file's list in force is only tested.
+- Without such a list, the server listens only if it was given `--open`, or has found that no player joined with a code. That it looks in the saved yard for them, and that a yard with none does start, are only tested.
 - No command that only looks at the yard, such as `show` or `tower`, gives away anything about a password. For other commands there's no proof, but the compiler lets only the code for joining and logging in read a password's hash, or sign a player in. Whether a name is taken is public.
 
 ## What's only tested

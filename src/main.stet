@@ -49,6 +49,11 @@ fn main() {
   account.reserve_hash_memory()
   with saved_state.Store = database.open_in(folder),
       account.LoginCache = account.MemoryLoginCache() {
+    if invited is none and not options.open and database.state().is_by_invitation() {
+      Log.line("This yard is by invitation. Give --invitations FILE, or --open to let anyone join.")
+      tasks.quit(1)
+    }
+
     seats.upgrade_old_yard()
     database.upkeep().run(() => serve(options.listen, invited))
   }

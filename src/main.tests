@@ -380,7 +380,7 @@ test "a code stays used through a crash, and if it's taken out of the file and p
     expect_not_invited("join ed Bronze2027a tin and copper")
     join_with("bo", "Bronze2027b")
 
-    start(["--listen", "127.0.0.1:8090"])
+    start_with(:open)
     join("ed")
     log_in("again", "ann")
   })
@@ -397,6 +397,8 @@ test "whatever fails, a code is used exactly if it made a player" {
     expect not reply.starts_with(if has_joined { "No:" } else { "Welcome" })
     if has_joined {
       expect_not_invited("join bo Bronze2027a tin and copper")
+      scenarios.kill()
+      expect refused_start("").lines().has(needs_an_option)
     } else {
       join_with("bo", "Bronze2027a")
     }
@@ -484,6 +486,28 @@ table Admission | options: Str {
 
 fn start_with(admission: Admission) {
   start("--listen 127.0.0.1:8090 {admission.options}".words().map(word => copy word))
+}
+
+test "--open lets anyone join, for that run only" {
+  with_invitations(() => {
+    join_with("ann", "Bronze2027a")
+    start_with(:open)
+    expect receive("vic").contains("\n  join NAME PASSWORD ")
+    expect send("vic", "join vic tin and copper").starts_with("Welcome, vic.")
+    send_sigterm()
+    expect refused_start("").lines().has(needs_an_option)
+  })
+}
+
+test "a yard where no code has been used needs neither option" {
+  scenarios.run(main, autostart: false, files: [("codes", three_codes)], () => {
+    start_with(:neither)
+    join("ann")
+    for at, admission in [Admission.neither, :open, :invitations, :neither] {
+      start_with(admission)
+      log_in("back-{at}", "ann")
+    }
+  })
 }
 
 type Ending = sigterm | kill | power_loss

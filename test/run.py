@@ -14,9 +14,12 @@ BAND_FOR = {"hum": "crown", "prime": "shoulder", "tierce": "hip", "quint": "wais
 TONES = list(BAND_FOR)
 
 
+def command(data, *options):
+    return [os.environ["PROGRAM"], "--listen", f"127.0.0.1:{PORT}", "--data", data, *options]
+
+
 def start_server(*options, data="yard"):
-    command = [os.environ["PROGRAM"], "--listen", f"127.0.0.1:{PORT}", "--data", data, *options]
-    server = subprocess.Popen(command, stdout=subprocess.PIPE)
+    server = subprocess.Popen(command(data, *options), stdout=subprocess.PIPE)
     assert server.stdout.readline().startswith(b"listening")
     return server
 
@@ -163,6 +166,13 @@ def check_an_old_yard_opens(by_invitation):
     finally:
         server.kill()
         server.wait()
+
+    if by_invitation:
+        ended = subprocess.run(command(f"{folder}/yard"), capture_output=True, timeout=60)
+        assert ended.returncode == 1 and ended.stdout == b"", ended
+        assert ended.stderr.splitlines()[-1] == (
+            b"This yard is by invitation. Give --invitations FILE, or --open to let anyone join."
+        ), ended
 
 
 def check_an_old_tower_is_seated():
