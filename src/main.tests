@@ -861,6 +861,51 @@ test "every well-formed trim counts toward the hour's commands, even if it cuts 
   })
 }
 
+// ## Naming the bell
+
+fn not_on_lathe(id: Int) -> Text { "No: bell {id} isn't on your lathe. Nothing was cut." }
+
+test "after a mount that's refused, a cut that names its bell doesn't go to another" {
+  with_measured_bell(() => {
+    _ = send("ann", "cast re")
+    join("bo")
+    expect send("bo", "cast mi\nmount 3").ends_with("Bell 3 turns on lathe 2.")
+    uncut = ask("ann", "show 1\nshow 2\nshow 3")
+
+    expect send("ann", "mount 22") == "No: there's no bell 22."
+    for id in [2, 3, 22] {
+      expect send("ann", "cut {id} crown 8") == not_on_lathe(id)
+      expect send("ann", "trim {id} crown 0.0") == not_on_lathe(id)
+    }
+
+    expect send("ann", "show 1\nshow 2\nshow 3") == uncut
+    expect send("ann", "cut 1 crown 8")
+      == "Bronze curls away from bell 1.\n  The crown is 14.9 mm thick, with 29 shavings left."
+    expect send("ann", "cut crown 1")
+      == "Bronze curls away from bell 1.\n  The crown is 14.8 mm thick, with 28 shavings left."
+
+    _ = send("ann", "unmount")
+    expect send("ann", "cut 1 crown 1") == not_on_lathe(1)
+    expect send("ann", "cut crown 1") == "No: you have no bell on a lathe. Mount one first."
+    expect shown("ann", "crown", 2) == 9
+  })
+}
+
+test "a repeated trim that names its bell spares one that was mounted from another connection" {
+  with_measured_bell(() => {
+    Random.below.answer_next(playing.measured_seed)
+    _ = send("ann", "cast do")
+    expect send("ann", "trim 1 hip 19.4").starts_with("Bronze curls away from bell 1.")
+    expect send("ann", "trim 1 hip 19.4") == measures_that
+
+    log_in("twin", "ann")
+    expect send("twin", "mount 2") == "Bell 2 turns on lathe 1."
+    uncut = send("twin", "show 2")
+    expect send("ann", "trim 1 hip 19.4") == not_on_lathe(1)
+    expect send("ann", "show 2") == uncut and shown("ann", "hip", 2) == 6
+  })
+}
+
 // ## Changing hands
 
 test "whatever fails in a handover, the bell has one keeper and keeps its cuts" {
