@@ -15,9 +15,9 @@ type Step =
   | cast
   | mount(Id)
   | unmount
-  | cut(Band, Depth, Band, Depth)
-  | trim(Band, Aim)
-  | trim_two(Band, Aim, Band, Aim)
+  | cut(Id?, Band, Depth, Band, Depth)
+  | trim(Id?, Band, Aim)
+  | trim_two(Id?, Band, Aim, Band, Aim)
   | tune
   | hand(Id, Who)
   | shut_bench
@@ -68,6 +68,11 @@ fn Model.has_room(self, who: Who) -> Bool { @bells.count(bell => bell.is_kept_by
 
 fn Model.mounted(self, who: Who) -> Int? { @bells.find_where(bell => bell.spot == :lathe(who)) }
 
+fn Model.bell_to_cut(self, who: Who, named: Id?) -> Int? {
+  id = named else return @mounted(who)
+  if @bells.get(id - 1)?.spot == Spot.lathe(who) { id - 1 } else { none }
+}
+
 // Each of these returns false if the command should be refused.
 fn Model.move(edit self, who: Who, id: Id, spot: Spot) -> Bool {
   if id > @bells.size or not @bells[id - 1].is_kept_by(who) { return false }
@@ -82,8 +87,8 @@ fn Model.move(edit self, who: Who, id: Id, spot: Spot) -> Bool {
   true
 }
 
-fn Model.cut(edit self, who: Who, cuts: [Cut]) -> Bool {
-  at = @mounted(who) else return false
+fn Model.cut(edit self, who: Who, named: Id?, cuts: [Cut]) -> Bool {
+  at = @bell_to_cut(who, named) else return false
   var bell = copy @bells[at]
   for cut in cuts {
     bell.shaved[Int(cut.band)] += cut.shavings
@@ -97,11 +102,11 @@ fn Model.cut(edit self, who: Who, cuts: [Cut]) -> Bool {
   true
 }
 
-fn Model.trim(edit self, who: Who, targets: [(Band, Int)]) -> Bool {
-  at = @mounted(who) else return false
+fn Model.trim(edit self, who: Who, named: Id?, targets: [(Band, Int)]) -> Bool {
+  at = @bell_to_cut(who, named) else return false
   var bell = copy @bells[at]
   for (band, target) in targets {
-    if targets.count(((named, _)) => named == band) > 1 { return false }
+    if targets.count(((other, _)) => other == band) > 1 { return false }
     shaved = bell.rough.thickness(band) - target
     if target < band.thinnest or shaved < bell.shaved[Int(band)] { return false }
     bell.shaved[Int(band)] = shaved
@@ -136,12 +141,17 @@ fn Model.cuts_to_tune(self, who: Who) -> List<Cut> {
   })
 }
 
-fn cut_line(cuts: [Cut]) -> Text {
-  "cut {cuts.map(cut => "{cut.band.name} {cut.shavings}").join(" ")}"
+fn naming(verb: Str, named: Id?) -> Text {
+  if named is some(id) { "{verb} {id}" } else { verb }
 }
 
-fn trim_line(targets: [(Band, Int)]) -> Text {
-  "trim {targets.map(((band, target)) => "{band.name} {decimal(target)}").join(" ")}"
+fn cut_line(named: Id?, cuts: [Cut]) -> Text {
+  "{naming("cut", named)} {cuts.map(cut => "{cut.band.name} {cut.shavings}").join(" ")}"
+}
+
+fn trim_line(named: Id?, targets: [(Band, Int)]) -> Text {
+  pairs = targets.map(((band, target)) => "{band.name} {decimal(target)}")
+  "{naming("trim", named)} {pairs.join(" ")}"
 }
 
 // Returns the line that a player would type, and whether it should be accepted.
@@ -161,21 +171,21 @@ fn Model.take_step(edit self, who: Who, step: Step, seed: Int) -> (Text, Bool) {
       @bells[at].spot = :bench(who)
       ("unmount", true)
     }
-    :cut(band, shavings, other, more) => {
+    :cut(named, band, shavings, other, more) => {
       cuts = [Cut { band, shavings }, Cut { band: other, shavings: more }]
-      (cut_line(cuts), @cut(who, cuts))
+      (cut_line(named, cuts), @cut(who, named, cuts))
     }
-    :trim(band, aim) => {
+    :trim(named, band, aim) => {
       targets = [@target(who, band, aim)]
-      (trim_line(targets), @trim(who, targets))
+      (trim_line(named, targets), @trim(who, named, targets))
     }
-    :trim_two(band, aim, other, other_aim) => {
+    :trim_two(named, band, aim, other, other_aim) => {
       targets = [@target(who, band, aim), @target(who, other, other_aim)]
-      (trim_line(targets), @trim(who, targets))
+      (trim_line(named, targets), @trim(who, named, targets))
     }
     :tune => {
       cuts = @cuts_to_tune(who)
-      (cut_line(cuts), not cuts.is_empty() and @cut(who, cuts))
+      (cut_line(none, cuts), not cuts.is_empty() and @cut(who, none, cuts))
     }
     :hand(id, to) => {
       can_receive = to != who and @has_room(to) and not @shut.has(to)
