@@ -18,13 +18,15 @@
 12. After a trim that isn't refused, each band that I named is exactly as thick as I asked, and no other has changed.
 13. Sending the same trim twice in a row leaves the bell as sending it once does.
 14. Once someone has joined my yard with a code, nobody joins without one unless I start it with `--open`.
+15. A cut or trim that names a bell never takes metal off any other.
 
 ## Other rules
 - Pitches are exact to a tenth of a hertz, which is one pulse in ten seconds.
 - The tolerances are 0.3 Hz for the hum, 0.4 for the prime, 0.5 for the tierce, 0.8 for the quint and 0.5 for the nominal, sharp or flat. A tone at the very edge of its tolerance is accepted.
 - The forks run from 100 to 1000 Hz in steps of 5, and more than 60 pulses are too fast to count.
 - A `cut` that names several bands makes all of its cuts or none.
-- `trim BAND MM ...` brings each band named to that thickness, all of them or none. MM is one or two digits, a point and one digit, so `06.0` is allowed. No band may be named twice.
+- `cut` and `trim` may name their bell first, as `mount` does. If it's on the player's lathe, all is as without the number. Otherwise, even if there's no such bell, they're told that it isn't on their lathe, ahead of the refusals about lathes and bands.
+- `trim [BELL] BAND MM ...` brings each band named to that thickness, all of them or none. MM is one or two digits, a point and one digit, so `06.0` is allowed. No band may be named twice.
 - A trim counts as a cut in all of these rules, and has its refusals and its reply. That has a line for each band named, even one that was that thick already. It makes no news.
 - If every band named is that thick already, a trim says so, earns no credit and doesn't keep the lathe from going idle. Every well-formed trim counts among the commands that change the yard.
 - A trim is refused first for having no bell on a lathe, then for a band that would be too thin, and last for one that's already thinner than was asked. The refusal names the first such band that was typed.

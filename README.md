@@ -38,13 +38,15 @@ Connect with `nc 127.0.0.1 7000`, or telnet. `guide` teaches the craft, and `hel
       fork 190: 36 pulses  OOo..__..oOOOo..__..ooOOo..__...oOOo..__
     > note 1 the hum started at 186.4
     Your note on bell 1 is pinned up.
-    > cut crown 8
+    > cut 1 crown 8
     Bronze curls away from bell 1.
       The crown is 14.9 mm thick, with 29 shavings left.
     > offer 1
     No: the tower finds these out of tolerance: hum, prime, tierce, quint, nominal.
 
-`trim crown 14.9 hip 19.5` cuts each band down to that many millimeters. Unlike a `cut`, it's safe to send again after a dropped connection, as long as you haven't mounted another bell. It's refused if a band is already thinner than you ask.
+`trim 1 crown 14.9 hip 19.5` cuts each band down to that many millimeters. Unlike a `cut`, it's safe to send again after a dropped connection. It's refused if a band is already thinner than you ask.
+
+A `cut` or a `trim` that names its bell is refused unless that bell is on your lathe. You can leave the number out, but then the metal comes off whichever bell you have mounted. That may not be the one that you meant, if a `mount` was refused or you've mounted another from a second connection.
 
 `tower` lists the eight seats, and how many pulses from true each bell is. A truer bell takes the seat, and sends the other to the `gallery`. `rings` lists the rings that have been dedicated.
 

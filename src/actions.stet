@@ -22,8 +22,8 @@ pub fn run(edit state: State, turn: Turn, action: Action) -> Text fails Refusal 
     :cast(note) => cast(edit state, turn, note)
     :mount(id) => mount(edit state, turn, id)
     :unmount => unmount(edit state, turn)
-    :cut(cuts) => cut(edit state, turn, cuts)
-    :trim(targets) => trim(edit state, turn, targets)
+    :cut(named, cuts) => cut(edit state, turn, named, cuts)
+    :trim(named, targets) => trim(edit state, turn, named, targets)
     :hand(id, to) => hand_over(edit state, turn, id, to)
     :bench(bench) => set_bench(edit state, turn, bench)
     :leave(id) => leave(edit state, turn, id)
@@ -99,14 +99,21 @@ fn unmount(edit state: State, turn: Turn) -> Text {
   "Bell {id} is back on your bench."
 }
 
-fn cut(edit state: State, turn: Turn, cuts: [Cut]) -> Text {
-  (id, _) = state.mounted_by(turn.player) else fail Refusal.nothing_mounted
+// Returns the bell on the player's lathe, which has to be the one that they named, if any.
+fn bell_to_cut(state: State, player: Name, named: BellId?) -> (BellId, Bell) {
+  mounted = state.mounted_by(player)
+  if named is some(id) and mounted?.0 != id { fail Refusal.not_on_lathe(id) }
+  mounted else fail Refusal.nothing_mounted
+}
+
+fn cut(edit state: State, turn: Turn, named: BellId?, cuts: [Cut]) -> Text {
+  (id, _) = bell_to_cut(state, turn.player, named)
   state.edit_bell(id, bell => bell.shave(turn.player, cuts, turn.now))
   describe_cut(id, state.bell(id).casting, cuts.map(made => made.band))
 }
 
-fn trim(edit state: State, turn: Turn, targets: Targets) -> Text {
-  (id, mounted) = state.mounted_by(turn.player) else fail Refusal.nothing_mounted
+fn trim(edit state: State, turn: Turn, named: BellId?, targets: Targets) -> Text {
+  (id, mounted) = bell_to_cut(state, turn.player, named)
   var bell = mounted
   has_cut = bell.trim(turn.player, targets, turn.now)
   if not has_cut { return "Bell {id} measures that already. Nothing was cut." }

@@ -14,11 +14,14 @@ pub fn guide() -> Text {
     2. Listen to a tone against two forks. Ten pulses mean that it's 1 Hz from the
        fork, but not on which side. If `listen hum 125 130` gives 37 and 13 pulses,
        the hum is 128.7 Hz.
-    3. Cut. In ordinary metal, one shaving moves the tones by this many Hz:
+    3. Cut. `cut 1 crown 8` takes 8 shavings off the crown of bell 1, and is refused
+       unless that bell is on your lathe. With no number, a cut or a trim goes to
+       whichever bell you have mounted, even if it isn't the one that you meant.
+       In ordinary metal, one shaving moves the tones by this many Hz:
     {chart()}
        A band may respond up to a fifth more or less than that, and each cut drags
        the other tones down too. So take half of what you think, and listen again.
-       Or work to a measurement: `trim crown 14.9` cuts the crown down to 14.9
+       Or work to a measurement: `trim 1 crown 14.9` cuts the crown down to 14.9
        mm. Unlike a cut, it takes nothing more off if it's sent twice.
     4. Metal never goes back. If you go flat, the lip can raise the tones a little.
     5. Offer the bell once every tone is within the tolerance that `show` posts.
@@ -50,11 +53,12 @@ fn shift(drop: Int) -> Text {
 expect chart().contains("waist        -0.03        .    -0.08    -0.40    -0.05\n")
 expect chart().ends_with("lip          +0.05    +0.08    +0.10    +0.12    +0.15")
 
-test "the help lists trim after cut, and the guide mentions it" {
+test "the help lists trim after cut, and the guide names the bell in both" {
   expect commands().contains(
-    "off each band named\ntrim BAND MM ...          bring each band named to MM millimeters\n"
+    "off each band named\ntrim [BELL] BAND MM ...   bring each band named to MM millimeters\n"
   )
-  expect guide().contains("`trim crown 14.9`")
+  expect commands().contains("\ncut [BELL] BAND N ...     shave")
+  expect guide().contains(each("`cut 1 crown 8`", "`trim 1 crown 14.9`"))
 }
 
 test "the help fits a narrow terminal" {

@@ -802,7 +802,7 @@ test "a trim that's too thin, too thick or miswritten changes nothing" {
       "trim crown 14.5 crown 14.0",
     ] {
       expect send("ann", line)
-        == "No: write `trim BAND MM ...` to bring each band named to MM millimeters."
+        == "No: write `trim [BELL] BAND MM ...` to bring each band named to MM millimeters."
     }
 
     expect send("ann", "show 1") == before
@@ -903,6 +903,39 @@ test "a repeated trim that names its bell spares one that was mounted from anoth
     uncut = send("twin", "show 2")
     expect send("ann", "trim 1 hip 19.4") == not_on_lathe(1)
     expect send("ann", "show 2") == uncut and shown("ann", "hip", 2) == 6
+  })
+}
+
+test "a cut that races a mount lands on the bell that it names, or on none" {
+  with_measured_bell(() => {
+    _ = send("ann", "cast do")
+    log_in("twin", "ann")
+    uncut = send("ann", "show 2")
+    (cut, _) = simulate(only: [], () => {
+      tasks.all(() => send("ann", "cut 1 hip 2"), () => send("twin", "mount 2"))
+    })
+
+    expect cut.starts_with("Bronze curls away from bell 1.") or cut == not_on_lathe(1)
+    expect shown("ann", "hip", 2) == if cut.starts_with("Bronze") { 2 } else { 0 }
+    expect send("ann", "unmount") == "Bell 2 is back on your bench."
+    expect send("ann", "show 2") == uncut
+  })
+}
+
+test "a misplaced number is explained, and cuts nothing" {
+  with_measured_bell(() => {
+    uncut = send("ann", "show 1")
+    for line in ["cut 1", "cut 1 crown", "cut 1 2 crown 8", "cut crown 8 1"] {
+      expect send("ann", line)
+        == "No: write `cut [BELL] BAND N ...` to shave N tenths of a millimeter off each band named."
+    }
+
+    for line in ["trim 1", "trim 1 crown 14"] {
+      expect send("ann", line)
+        == "No: write `trim [BELL] BAND MM ...` to bring each band named to MM millimeters."
+    }
+
+    expect send("ann", "show 1") == uncut
   })
 }
 

@@ -15,8 +15,8 @@ pub table Verb | arguments: Str       | summary: Str {
   unmount      | ""                   | "put it back on your bench"
   strike       | ""                   | "hear which fork each of its tones is nearest"
   listen       | "TONE FORK ..."      | "count pulses against forks: 100, 105 and on to 1000"
-  cut          | "BAND N ..."         | "shave N tenths of a millimeter off each band named"
-  trim         | "BAND MM ..."        | "bring each band named to MM millimeters"
+  cut          | "[BELL] BAND N ..."  | "shave N tenths of a millimeter off each band named"
+  trim         | "[BELL] BAND MM ..." | "bring each band named to MM millimeters"
   note         | "BELL|yard TEXT"     | "pin up a note for everyone"
   notes        | "BELL|yard [BEFORE]" | "read the notes"
   hand         | "BELL PLAYER"        | "hand an unfinished bell to another player"
@@ -41,8 +41,8 @@ pub type Action =
   | cast(Note)
   | mount(BellId)
   | unmount
-  | cut(List<Cut>)
-  | trim(Targets)
+  | cut(BellId?, List<Cut>)
+  | trim(BellId?, Targets)
   | hand(BellId, Name)
   | bench(Bench)
   | leave(BellId)
@@ -102,8 +102,12 @@ fn parse_arguments(verb: Verb, text: Str) -> Command? {
     (:strike, []) => :query(:strike)
     (:listen, [tone, _, ..]) =>
       :query(:listen(try Tone.from_name(tone), try parse_forks(words[1..])))
-    (:cut, [_, ..]) => :action(:cut(try parse_cuts(words)))
-    (:trim, [_, ..]) => :action(:trim(try parse_targets(words)))
+    (:cut, [first, _, ..]) if parse_number(first) is some(id) =>
+      :action(:cut(id, try parse_cuts(words[1..])))
+    (:cut, [_, ..]) => :action(:cut(none, try parse_cuts(words)))
+    (:trim, [first, _, ..]) if parse_number(first) is some(id) =>
+      :action(:trim(id, try parse_targets(words[1..])))
+    (:trim, [_, ..]) => :action(:trim(none, try parse_targets(words)))
     (:note, [topic, _, ..]) => :action(:note(try parse_topic(topic), text[topic.size..].trim()))
     (:notes, [topic]) => :query(:notes(try parse_topic(topic), none))
     (:notes, [topic, number]) => :query(:notes(try parse_topic(topic), try parse_number(number)))

@@ -5,14 +5,14 @@ expect parse(each("cast", "cast doh", "cast do re")) fails :misused(:cast)
 expect parse(each("show -1", "show x", "show 99999999999999999999")) fails :misused(:show)
 
 expect parse("cut hip 3 Lip 1")
-  == :action(:cut([Cut { band: :hip, shavings: 3 }, Cut { band: :lip, shavings: 1 }]))
+  == :action(:cut(none, [Cut { band: :hip, shavings: 3 }, Cut { band: :lip, shavings: 1 }]))
 
 expect parse(
   each("cut", "cut hip", "cut hip 0", "cut hip -1", "cut hip 1000", "cut hip 1 lip", "cut toe 1")
 ) fails :misused(:cut)
 
 expect parse("TRIM Hip 19.5  lip 6.0")
-  == :action(:trim(Map.of_pairs([(Band.hip, 195), (Band.lip, 60)])))
+  == :action(:trim(none, Map.of_pairs([(Band.hip, 195), (Band.lip, 60)])))
 
 expect parse("trim lip 06.0") == parse("trim lip 6.0")
 
@@ -28,6 +28,18 @@ test "a thickness is one or two digits, a point and one digit" {
 expect parse(
   each("trim hip 19.5 lip", "trim 19.5 hip", "trim hip 19.5 lip 6.0 HIP 19.5")
 ) fails :misused(:trim)
+
+test "cut and trim read a bell's number as mount does" {
+  word = each("0", "7", "007", "9223372036854775807", "9223372036854775808", "-1", "+1", "1.0", "x")
+  mounting: Command? = parse("mount {word}") catch _ { none }
+  if mounting is some(:action(:mount(id))) {
+    expect parse("cut {word} hip 3") == :action(:cut(id, [Cut { band: :hip, shavings: 3 }]))
+    expect parse("trim {word} hip 19.5") == :action(:trim(id, Map.of_pairs([(Band.hip, 195)])))
+  } else {
+    expect parse("cut {word} hip 3") fails :misused(:cut)
+    expect parse("trim {word} hip 19.5") fails :misused(:trim)
+  }
+}
 
 expect parse("listen hum 100 1000") == :query(:listen(:hum, [100, 1000]))
 

@@ -12,6 +12,7 @@ pub type Refusal =
   | not_hung(Int)
   | not_left
   | nothing_mounted
+  | not_on_lathe(Int)
   | lathes_busy
   | too_thin(Band)
   | already_thinner(Band)
@@ -30,6 +31,7 @@ pub fn Refusal.explain(self) -> Text {
     :not_hung(id) => "bell {id} isn't in the tower."
     :not_left => "that bell hasn't been left in the yard."
     :nothing_mounted => "you have no bell on a lathe. Mount one first."
+    :not_on_lathe(id) => "bell {id} isn't on your lathe. Nothing was cut."
     :lathes_busy => "every lathe is in use. One comes free when it has stood idle for a while."
     :too_thin(band) => "that would leave the {band.name} too thin. Nothing was cut."
     :already_thinner(band) => "the {band.name} is thinner than that already. Nothing was cut."

@@ -75,7 +75,7 @@ class Player:
                 assert verdict.startswith("Every tone"), (verdict, heard)
                 return [(tenths(pitch), tenths(heard[tone])) for tone, pitch, _ in posted]
             assert verdict.endswith(f"out of tolerance: {', '.join(astray)}.\n"), (verdict, heard)
-            reply = self.ask("cut " + plan(chart, heard))
+            reply = self.ask(f"cut {bell} {plan(chart, heard)}")
             assert reply.startswith("Bronze"), reply
         raise AssertionError(f"bell {bell} is still out of tune: {self.measure()}")
 
@@ -114,10 +114,13 @@ def check_the_longest_lines(player):
     player.ask("mount 9")
     assert player.ask("listen hum" + " 120" * 125).count("fork 120") == 125
     assert "too thin" in player.ask("cut" + " hip 999" * 63)
+    assert "too thin" in player.ask("cut 0009" + " hip 999" * 63)
+    assert "bell 8 isn't on your lathe" in player.ask(f"trim {8:0498} hip 19.5")
     walls = re.findall(r"^  (\w+) +(\d+\.\d) +\d+ ", player.ask("show 9"), re.M)
     every_band = " ".join(f"{band} {float(wall) - 0.1:.1f}" for band, wall in walls)
     assert player.ask("trim" + every_band.rjust(508)).count("mm thick") == 6
     assert "measures that already" in player.ask(f"trim {every_band}")
+    assert "measures that already" in player.ask("trim 9" + every_band.rjust(506))
     assert "write `trim" in player.ask("trim" + " hip 19.5" * 56)
     assert "512 bytes at most" in player.ask("x" * 10_000_000)
     for _ in range(21):
