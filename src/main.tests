@@ -1041,6 +1041,58 @@ test "the store lets a player clear another's idle lathe, and the bell stays wit
   })
 }
 
+// ## The limit on adoptions
+
+const adopted_ten = "No: you've adopted ten bells in the last hour. Try later."
+
+fn wheeled(id: Int) -> Text { "You wheel bell {id} to your bench." }
+
+// Ann has left so many bells in the yard, and vic and bo have joined.
+fn with_bells_left(count: Int, scenario: fn()) {
+  with_server(() => {
+    join("ann")
+    lines = List.filled_by(count, at => "cast do\nleave {at + 1}")
+    expect send("ann", lines.join("\n")).count("You leave bell") == count
+    join("vic")
+    join("bo")
+    scenario()
+  })
+}
+
+fn adopt_and_scrap(connection: Str, id: Int) {
+  expect ask(connection, "adopt {id}") == wheeled(id)
+  expect send(connection, "scrap {id}").ends_with("is scrap.")
+}
+
+test "a player who has adopted ten bells has to leave the rest for an hour" {
+  with_bells_left(12, () => {
+    set_clock("10:30:00")
+    expect ask("vic", "adopt 99") == "No: there's no bell 99."
+    for id in 1..=10 { adopt_and_scrap("vic", id) }
+
+    _ = receive("bo")
+    log_in("twin", "vic")
+    for connection in ["vic", "twin"] {
+      expect send(connection, "adopt 11") == adopted_ten
+      expect send(connection, "adopt 99") == "No: there's no bell 99."
+    }
+
+    expect receive("bo") == ""
+    expect send("bo", "yard").ends_with("""
+      Waiting for a keeper:
+        Bell 12 (do) is in the yard, for anyone to adopt.
+        Bell 11 (do) is in the yard, for anyone to adopt.
+      """)
+    expect send("bo", "adopt 12") == wheeled(12)
+    expect send("bo", "hand 12 vic") == "Bell 12 is on vic's bench now."
+
+    wait(50m)
+    expect ask("vic", "adopt 11") == adopted_ten
+    wait(25m)
+    expect ask("vic", "adopt 11") == wheeled(11)
+  })
+}
+
 // ## News
 
 test "others hear of a handover at once, and its receiver is reminded on coming back" {
