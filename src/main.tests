@@ -1093,6 +1093,65 @@ test "a player who has adopted ten bells has to leave the rest for an hour" {
   })
 }
 
+type Adopter = vic | bo
+type Tries = Int where 1 <= it <= 12
+
+// Pauses go by sevens of minutes, so that no sum of them falls at the very edge of an hour.
+type Sevens = Int where 0 <= it <= 9
+
+// After a pause, and a change of the date, a player comes on a new connection to adopt bells.
+data Visit { who: Adopter, pause: Sevens, hours_moved: i8, tries: Tries, has_slips: Bool }
+type Visits = List<Visit> where it.size <= 5
+
+test "however they're spread, a player gets ten adoptions in an hour and no more" (visits: Visits) {
+  set_time_limit(120s)
+  with_bells_left(visits.sum(visit => visit.tries), () => {
+    var adopted = List<(Adopter, MonotonicTime)>()
+    for visit in visits {
+      wait(7m * visit.pause, jumps: 2)
+      move_clock(1h * Int(visit.hours_moved))
+      log_in("visitor", visit.who.name)
+      for _ in 0..visit.tries {
+        if visit.has_slips {
+          expect send("visitor", "adopt 99").contains("there's no bell 99.")
+        }
+
+        (id, now) = (adopted.size + 1, Clock.monotonic())
+        recent = adopted.count(((who, time)) => who == visit.who and now - time < 1h)
+        expect send("visitor", "adopt {id}\nscrap {id}")
+          .contains(if recent < 10 { wheeled(id) } else { adopted_ten })
+        if recent < 10 { adopted.push((visit.who, now)) }
+      }
+
+      scenarios.close("visitor")
+    }
+  })
+}
+
+test "a player whose connections race for the tenth adoption gets just one more bell" {
+  with_bells_left(12, () => {
+    for id in 1..=9 { adopt_and_scrap("vic", id) }
+    for i in 0..3 { log_in("vic-{i}", "vic") }
+    replies = simulate(only: [], () => tasks.map_index(3, i => send("vic-{i}", "adopt {10 + i}")))
+    expect replies.count(reply => reply.starts_with("You wheel")) == 1
+    expect replies.count(reply => reply == adopted_ten) == 2
+    expect send("vic", "bells").count("Bell ") == 1
+  })
+}
+
+test "an eleventh bell can't be adopted while its leaving is still being saved" {
+  with_bells_left(10, () => {
+    for id in 1..=10 { adopt_and_scrap("vic", id) }
+    _ = ask("ann", "cast do")
+    _ = receive("vic")
+    set_disk_fault(:slow(4s))
+    expect write_bytes("ann", "leave 11\n", 100ms).bytes().is_empty()
+    expect send("vic", "adopt 11").starts_with("No:")
+    wait(10s)
+    expect ask("vic", "show 11").starts_with("Bell 11 (do) is in the yard")
+  })
+}
+
 // ## News
 
 test "others hear of a handover at once, and its receiver is reminded on coming back" {
