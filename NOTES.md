@@ -19,6 +19,7 @@
 13. Sending the same trim twice in a row leaves the bell as sending it once does.
 14. Once someone has joined my yard with a code, nobody joins without one unless I start it with `--open`.
 15. A cut or trim that names a bell never takes metal off any other.
+16. While the server runs, nobody adopts more than ten bells in an hour.
 
 ## Other rules
 - Pitches are exact to a tenth of a hertz, which is one pulse in ten seconds.
@@ -59,6 +60,8 @@
 - Five minutes after connecting, anyone who hasn't signed in is sent away, whatever they've sent. A sign-in that's already being checked is still answered.
 - A line has 512 bytes at most, and no control characters. Only `login` allows them, since a saved password may have some.
 - In an hour, a player may try 1,000 commands that change the yard, and an address may try to join 200 times.
+- A player may adopt ten bells in any hour, over all their connections, and that includes bells which they left themselves. A further try is refused, and leaves the bell in the yard, with no news. Setting the clock doesn't shorten or lengthen that hour.
+- An adoption's other refusals come first and don't count among the ten, though a try that loses a race or can't be saved may. Handovers don't count.
 - An address gets five wrong passwords at a name, and then one try every 1.5 seconds. After 30, it gets one every 30 seconds. A name gets 600 from all addresses together, and then one every 6 seconds. In between, even the right password is told that there have been too many, or that the gate is busy.
 - A public address gets ten wrong passwords at all names together, and then its logins wait for a turn, at one a second.
 - With `--invitations FILE`, the yard is by invitation and the form is `join NAME CODE PASSWORD`, as the greeting and the reply to a malformed `join` say. With `--open`, anyone may join for that run. Players log in the same way in both.

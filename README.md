@@ -50,6 +50,8 @@ A `cut` or a `trim` that names its bell is refused unless that bell is on your l
 
 `tower` lists the eight seats, and how many pulses from true each bell is. A truer bell takes the seat, and sends the other to the `gallery`. `rings` lists the rings that have been dedicated.
 
+`leave` puts a bell in the yard, for anyone to `adopt`. A player may adopt ten bells in any hour, and handovers don't count. A restart begins that count afresh, as it does a player's 1,000 commands an hour.
+
 `bench shut` stops other players from handing you bells, until you send `bench open`.
 
 Each message ends with an empty line. A refusal begins with `No:`, and news with `* `. If the disk fails while a command is being saved, the reply begins with `Unsure:`.

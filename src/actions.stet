@@ -39,9 +39,9 @@ fn announce(edit state: State, turn: Turn, deed: Str) {
   state.news.announce(turn.player, "{turn.player} {deed}")
 }
 
-// Call this after giving the player a bell.
-fn check_quota(state: State, player: Name) {
-  if state.bells.count_by(it => it.keeper, player) > max_bells_kept {
+// Call this after giving the player a bell, or else say that one is `arriving`.
+fn check_quota(state: State, player: Name, arriving: Size = 0) {
+  if state.bells.count_by(it => it.keeper, player) + arriving > max_bells_kept {
     fail Refusal.hands_full(player)
   }
 }
@@ -156,9 +156,15 @@ fn leave(edit state: State, turn: Turn, id: BellId) -> Text {
   "You leave bell {id} in the yard, for anyone to finish."
 }
 
+// Makes every refusal of an adoption but the hour's limit, which `talk` counts.
+pub fn check_adoption(state: State, player: Name, id: BellId) fails Refusal {
+  state.bell(id).check_left()
+  check_quota(state, player, arriving: 1)
+}
+
 fn adopt(edit state: State, turn: Turn, id: BellId) -> Text {
+  check_adoption(state, turn.player, id)
   state.edit_bell(id, bell => bell.adopt(turn.player))
-  check_quota(state, turn.player)
   announce(edit state, turn, "adopts bell {id}.")
   "You wheel bell {id} to your bench."
 }

@@ -207,11 +207,15 @@ pub fn Bell.leave(edit self, by: Name) {
   @place = :yard
 }
 
+pub fn Bell.check_left(self) {
+  if @place is not :yard { fail Refusal.not_left }
+}
+
 pub fn Bell.adopt(edit self, by: Name) {
   claim succeeds == (old @place is :yard)
   claim self == if succeeds { Bell { ..old self, place: :bench(by) } } else { old self }
 
-  if @place is not :yard { fail Refusal.not_left }
+  @check_left()
   @place = :bench(by)
 }
 

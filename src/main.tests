@@ -1093,6 +1093,22 @@ test "a player who has adopted ten bells has to leave the rest for an hour" {
   })
 }
 
+test "an adoption's other refusals come before the limit, and don't count toward it" {
+  hands_full = "No: vic already keeps as many unfinished bells as anyone may."
+  with_bells_left(11, () => {
+    _ = send("ann", "cast do\nhand 12 vic")
+    expect ask("vic", "scrap 12").ends_with("is scrap.")
+    for first in [1, 6] {
+      for id in first..first + 5 { expect send("vic", "adopt {id}") == wheeled(id) }
+      expect send("vic", "adopt 11") == hands_full
+      expect send("vic", "adopt 1") == "No: that bell hasn't been left in the yard."
+      for id in first..first + 5 { _ = send("vic", "scrap {id}") }
+    }
+
+    expect send("vic", "adopt 11") == adopted_ten
+  })
+}
+
 type Adopter = vic | bo
 type Tries = Int where 1 <= it <= 12
 

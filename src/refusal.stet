@@ -11,6 +11,7 @@ pub type Refusal =
   | already_yours
   | not_hung(Int)
   | not_left
+  | adopted_ten
   | nothing_mounted
   | not_on_lathe(Int)
   | lathes_busy
@@ -30,6 +31,7 @@ pub fn Refusal.explain(self) -> Text {
     :already_yours => "that bell is in your keeping already."
     :not_hung(id) => "bell {id} isn't in the tower."
     :not_left => "that bell hasn't been left in the yard."
+    :adopted_ten => "you've adopted ten bells in the last hour. Try later."
     :nothing_mounted => "you have no bell on a lathe. Mount one first."
     :not_on_lathe(id) => "bell {id} isn't on your lathe. Nothing was cut."
     :lathes_busy => "every lathe is in use. One comes free when it has stood idle for a while."
