@@ -939,6 +939,25 @@ test "a misplaced number is explained, and cuts nothing" {
   })
 }
 
+// ## When the outcome is unknown
+
+const unsure = "Unsure: that may or may not have been done, and may show only after a restart. "
+  + "If it was a cut, try again with trim."
+
+test "a player whose cut may have been saved is told to trim, and that doesn't cut twice" {
+  with_measured_bell(() => {
+    set_disk_fault(:error)
+    expect send("ann", "cut 1 crown 8") == unsure
+    expect shown("ann", "crown", 2) == 0
+
+    if each(false, true) { power_loss() } else { scenarios.kill() }
+    set_disk_fault(:ok)
+    restart_for(["ann"])
+    expect not send("ann", "trim 1 crown 14.9").starts_with("No:")
+    expect shown("ann", "crown", 2) == 8
+  })
+}
+
 // ## Changing hands
 
 test "whatever fails in a handover, the bell has one keeper and keeps its cuts" {
