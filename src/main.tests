@@ -958,6 +958,36 @@ test "a player whose cut may have been saved is told to trim, and that doesn't c
   })
 }
 
+// The disk takes so many more writes, syncs and truncations, and then fails them all.
+fn break_disk_after(changes: Int) {
+  scenarios.main_host().edit_disk(disk => {
+    disk.failing_changes = List.filled_by(100, at => if at == 0 { changes } else { 0 })
+  })
+}
+
+fn mend_disk() {
+  scenarios.main_host().edit_disk(disk => disk.failing_changes.clear())
+}
+
+test "wherever the disk fails, a player who does as the reply says gets just the cut they wanted" {
+  (changes, retries_at_once, loses_power) = (each(0..4), each(false, true), each(false, true))
+  line = each("cut 1 crown 8", "trim 1 crown 14.9")
+  with_measured_bell(() => {
+    break_disk_after(changes)
+    reply = send("ann", line)
+
+    // Without other advice, a player repeats a cut that doesn't show.
+    should_retry = shown("ann", "crown", 2) == 0
+    retry = if reply.contains("try again with trim") { "trim 1 crown 14.9" } else { line }
+    if should_retry and retries_at_once { _ = send("ann", retry) }
+    if loses_power { power_loss() } else { scenarios.kill() }
+    mend_disk()
+    restart_for(["ann"])
+    if should_retry { _ = send("ann", retry) }
+    expect shown("ann", "crown", 2) == 8
+  })
+}
+
 // ## Changing hands
 
 test "whatever fails in a handover, the bell has one keeper and keeps its cuts" {
