@@ -54,7 +54,7 @@ A `cut` or a `trim` that names its bell is refused unless that bell is on your l
 
 `bench shut` stops other players from handing you bells, until you send `bench open`.
 
-Each message ends with an empty line. A refusal begins with `No:`, and news with `* `. If the disk fails while a command is being saved, the reply begins with `Unsure:`.
+Each message ends with an empty line. A refusal begins with `No:`, and news with `* `. If the disk fails while a command is being saved, the reply begins with `Unsure:`. The command may have been done, and yet show only after a restart, so don't repeat a `cut`. Send a `trim` to the thickness that you wanted.
 
 ## What's proved
 

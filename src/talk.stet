@@ -114,7 +114,9 @@ fn explain_unsaved(failure: error.Error) -> Text {
     return "No: the yard can't record that now, so nothing was done."
   }
 
-  "Unsure: that may or may not have been done. Look before you repeat it."
+  // A look can't settle it, since queries leave out a change that's in the file but wasn't synced.
+  "Unsure: that may or may not have been done, and may show only after a restart. "
+    + "If it was a cut, try again with trim."
 }
 
 pub fn send_goodbye(socket: net.Conn, reason: listener.EndReason) {
