@@ -245,6 +245,24 @@ test "a stranger's first line closes the connection, and the lines after it aren
   })
 }
 
+fn expect_not_text(line: [u8]) {
+  _ = receive("garbled")
+  reply = write_bytes("garbled", concat([line, "\n"]), 10s)
+  expect reply.bytes().utf8_lossy()
+    == "No: a line has to be UTF-8 text, with no control characters.\n\n"
+  expect reply.is_closed()
+  scenarios.close("garbled")
+}
+
+test "the gate says why it hangs up on Latin-1, or on a telnet client that negotiates" {
+  with_server(() => {
+    join("ann")
+    expect_not_text(concat(["join di caf", [0xe9], " au lait"]))
+    expect_not_text(concat([[0xff, 0xfd, 0x03], "login ann tin and copper"]))
+    expect knock("di", "join di café au lait").starts_with("Welcome, di.")
+  })
+}
+
 test "when two players ask for one name at once, only one gets it" {
   with_server(() => {
     replies = simulate(only: [], () => {
