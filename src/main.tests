@@ -263,6 +263,23 @@ test "the gate says why it hangs up on Latin-1, or on a telnet client that negot
   })
 }
 
+table Opening | text: Str {
+  bare        | ""
+  join        | "join di "
+  login       | "login di "
+  help        | "help "
+}
+
+type Noise = List<u8> where it.size <= 500
+
+test "the gate answers every line that isn't blank" (opening: Opening, noise: Noise) {
+  line = concat([opening.text, noise.filter(byte => byte != '\n')])
+  with_server(() => {
+    text = line.utf8() else return expect_not_text(line)
+    expect knock("stranger", text).is_empty() == text.is_blank()
+  })
+}
+
 test "when two players ask for one name at once, only one gets it" {
   with_server(() => {
     replies = simulate(only: [], () => {
