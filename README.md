@@ -23,6 +23,8 @@ Once anyone has joined with a code, the yard won't start without `--invitations`
 
 Connect with `nc 127.0.0.1 7000`, or telnet. `guide` teaches the craft, and `help` lists the commands. Every casting is different, so your numbers will be too.
 
+Lines have to be UTF-8. A telnet client that negotiates sends bytes that aren't, so its first line gets `No: a line has to be UTF-8 text, with no control characters.` and the connection closes. Turn its negotiation off, or use `nc`.
+
     > join ann tin and copper
     > cast sol
     You break the mold off bell 1, a rough sol, and set it on your bench.

@@ -65,12 +65,13 @@ pub fn admit(edit connection: listener.Connection, invited: Invitations?) -> Sig
   deadline = Clock.monotonic() + max_stay
   tell(edit connection, deadline, greeting(invited))
   loop {
-    outcome = if read_line_before(edit connection, deadline) is some(bytes) {
-      line = bytes.utf8() else return none
-      if line.is_blank() { continue }
-      answer(connection, invited, line)  // The deadline doesn't interrupt a sign-in.
-    } else {
-      Outcome.turned_away("You've been at the gate too long. Goodbye.")
+    outcome: Outcome = match read_line_before(edit connection, deadline) {
+      some(bytes) if bytes.utf8() is some(line) => {
+        if line.is_blank() { continue }
+        answer(connection, invited, line)  // The deadline doesn't interrupt a sign-in.
+      }
+      some(_) => :turned_away("No: {protocol.ParseError.unprintable.explain()}")
+      none => :turned_away("You've been at the gate too long. Goodbye.")
     }
 
     match outcome {
