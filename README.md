@@ -74,6 +74,11 @@ Each message ends with an empty line. A refusal begins with `No:`, and news with
 - No two players have joined with the same code, and a code that's been used stays used.
 - Only a bench's owner can shut or open it. While it's shut, nobody else can put a bell in their keeping.
 
+**Of `cut`, `trim` and `adopt`.**
+
+- A cut or a trim that names a bell changes no other bell, and is refused unless that one is on the player's lathe. That the number which was typed is the one that it's given, and that it's accepted when it should be, are only tested.
+- An `adopt` is saved only after the rate library has counted it among that player's ten an hour. That the library keeps the count, and that a refused try isn't counted, are only tested.
+
 The proofs below cover the rules, and not the commands that use them. It's only tested that a command passes on the right bells and what was typed, saves the result, and prints the right answer, such as the counts that `listen` gives.
 
 **Of a bell.**

@@ -106,13 +106,29 @@ fn bell_to_cut(state: State, player: Name, named: BellId?) -> (BellId, Bell) {
   mounted else fail Refusal.nothing_mounted
 }
 
+spec fn is_on_lathe_of(state: State, id: BellId, player: Name) -> Bool {
+  state.bells.row(id) is some(bell) and bell.place is :lathe(keeper, _) and keeper == player
+}
+
 fn cut(edit state: State, turn: Turn, named: BellId?, cuts: [Cut]) -> Text {
+  // If it names a bell, it changes no other, and needs that one on the player's lathe.
+  claim if named is some(wanted) {
+    state.bells.differs_only_at((old state).bells, wanted)
+      and (fails or is_on_lathe_of(old state, wanted, turn.player))
+  }
+
   (id, _) = bell_to_cut(state, turn.player, named)
   state.edit_bell(id, bell => bell.shave(turn.player, cuts, turn.now))
   describe_cut(id, state.bell(id).casting, cuts.map(made => made.band))
 }
 
 fn trim(edit state: State, turn: Turn, named: BellId?, targets: Targets) -> Text {
+  // If it names a bell, it changes no other, and needs that one on the player's lathe.
+  claim if named is some(wanted) {
+    state.bells.differs_only_at((old state).bells, wanted)
+      and (fails or is_on_lathe_of(old state, wanted, turn.player))
+  }
+
   (id, mounted) = bell_to_cut(state, turn.player, named)
   var bell = mounted
   has_cut = bell.trim(turn.player, targets, turn.now)
@@ -178,6 +194,12 @@ fn scrap(edit state: State, turn: Turn, id: BellId) -> Text {
 // ## The tower
 
 fn offer(edit state: State, turn: Turn, id: BellId) -> Text {
+  // The bell has its seat to itself. Saying so here shortens the proof of `State.rules`.
+  claim if succeeds {
+    state.bells.row(id) is some(hung)
+      and state.bells.rows_with(it => it.seat, hung.casting.note.name).size() <= 1
+  }
+
   var bell = state.bell(id)
   bell.hang(turn.player)
   unseated = seats.clear_seat_for(edit state, id, bell.casting)

@@ -17,6 +17,11 @@ pub fn clear_seat_for(edit state: State, id: BellId, offered: Casting) -> BellId
       }
     })
 
+  // The seat is then empty.
+  claim if succeeds {
+    state.bells.rows_with(it => it.seat, offered.note.name).size() == 0
+  }
+
   if tower.is_ring_finished(state) { fail Refusal.ring_finished }
   (sitting_id, sitting) = try state.seated(offered.note)
   (error, sitting_error) = (offered.error(), sitting.casting.error())

@@ -6,6 +6,7 @@ import tasks
 import server/account
 import server/listener
 import server/rate
+import server/saved_state
 import ./actions { Turn }
 import ./bell { BellId }
 import ./gate { SignedIn }
@@ -81,6 +82,13 @@ fn respond(player: SignedIn, line: [u8]) -> Text? {
 
 // Replies only once the action is on disk.
 fn act(player: SignedIn, action: Action) -> Text {
+  // No adoption is saved unless it was counted among its player's ten an hour.
+  claim before saved_state.Database.change(_, _, _) {
+    if action is :adopt(_) {
+      rate.spend(rate.Rate { name: "adoptions", n: 10, per: 1h }, player.name, 1) returned true
+    }
+  }
+
   if not rate.spend(actions_per_player, player.name, 1) {
     return "No: you've done a great deal this hour. Rest a while."
   }
