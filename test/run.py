@@ -137,6 +137,28 @@ def check_a_crowd_hears_the_news(speaker):
         assert message == "* bo notes on the yard: hello, all\n", message
 
 
+def check_left_bells_outlast_a_vandal():
+    founder, vandal = Player("founder"), Player("vic")
+    bells = []
+    for _ in range(500):  # That takes all of an hour's commands.
+        bells.append(re.search(r"bell (\d+)", founder.ask("cast do"))[1])
+        assert founder.ask(f"leave {bells[-1]}").startswith("You leave")
+    for bell in bells[:10]:
+        assert vandal.ask(f"adopt {bell}").startswith("You wheel")
+        assert vandal.ask(f"scrap {bell}").endswith("is scrap.\n")
+    for bell in bells[10:]:
+        assert vandal.ask(f"adopt {bell}").startswith("No: you've adopted ten bells")
+        assert vandal.ask(f"scrap {bell}") == "No: that bell isn't in your keeping.\n"
+
+
+def check_the_gate_explains_bad_bytes():
+    for line in [b"join di caf\xe9 au lait", b"\xff\xfd\x03login ann tin and copper", b"\xff" * 512]:
+        with socket.create_connection(("127.0.0.1", PORT), timeout=60) as stranger:
+            stranger.sendall(line + b"\r\nlogin ann tin and copper\r\n")
+            _, reply = stranger.makefile("rb").read().split(b"\n\n", 1)
+        assert reply == b"No: a line has to be UTF-8 text, with no control characters.\n\n", reply
+
+
 def unpack(archive, folder):
     with tarfile.open(os.path.join(os.path.dirname(__file__), archive)) as old:
         old.extractall(folder)
@@ -223,6 +245,8 @@ def main():
         ann = Player("ann")
         check_the_longest_lines(ann)
         check_a_crowd_hears_the_news(Player("bo"))
+        check_left_bells_outlast_a_vandal()
+        check_the_gate_explains_bad_bytes()
 
         assert ann.ask("cut crown 3").startswith("Bronze")
         views = ["tower", "show 9", "strike", "notes yard"]
