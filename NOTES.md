@@ -1,7 +1,7 @@
 # Notes
 
 ## Open questions
-- What should a `trim` say when it asks for a band to be thicker than it is? The ticket gives it only the refusals of `cut`, and none of them fits. Obeying would break rule 1, and skipping the band would break rule 12. So the whole trim is refused, with `No: the crown is thinner than that already. Nothing was cut.`
+None.
 
 ## Rules that must always hold
 1. Metal that has been shaved off never comes back, even if the server crashes.
@@ -20,6 +20,7 @@
 14. Once someone has joined my yard with a code, nobody joins without one unless I start it with `--open`.
 15. A cut or trim that names a bell never takes metal off any other.
 16. While the server runs, nobody adopts more than ten bells in an hour.
+17. A trim that asks for a band to be thicker than it is takes nothing off any band. Unless another refusal comes first, it gets `No: the crown is thinner than that already. Nothing was cut.`, with that band's name.
 
 ## Other rules
 - Pitches are exact to a tenth of a hertz, which is one pulse in ten seconds.
@@ -57,7 +58,7 @@
 - A name is 2 to 16 letters or digits, and its case is ignored. A password has at least 8 characters, at most 256 bytes and no control characters. It can't be a common one, and can't be changed.
 - A new password can't be the name, ignoring case, and is refused for that however short it is. One that's already saved still works.
 - Before signing in, a wrong password, a line that isn't a command, a line that's too long or two minutes of silence closes the connection. Afterward, slips are explained and silence is fine, but a line has to be finished within five minutes.
-- Before signing in, a line that isn't UTF-8 is told so, and then the connection closes. One that begins as HTTP, TLS or STUN does is closed with no reply, since a web page can make a browser send those.
+- Before signing in, a line that isn't UTF-8 is told so, and then the connection closes. A connection that begins as HTTP, TLS or STUN does is closed with no reply, since a web page can make a browser send those.
 - Five minutes after connecting, anyone who hasn't signed in is sent away, whatever they've sent. A sign-in that's already being checked is still answered.
 - A line has 512 bytes at most, and no control characters. Only `login` allows them, since a saved password may have some.
 - In an hour, a player may try 1,000 commands that change the yard, and an address may try to join 200 times.
@@ -72,4 +73,4 @@
 - A well-formed `join` with an unknown or used code is told just that, even if the name is taken or the password poor, and the connection closes. It's well formed if it has a valid name, any word for the code, and a password.
 - In a yard by invitation, every well-formed `join` counts among the address's 200 tries. Past those, good and bad codes get the same reply.
 - A code is used exactly when it makes a player. It stays used through a crash, and if it's taken out of the file and put back.
-- No reply, news or log line shows a code, except that one which a player types into a note, or takes as a name, is shown like any other words.
+- No reply, news or log line shows a code, except that one which a player types into a note, or takes as a name, is shown like any other words. A refusal may also echo a code to whoever typed it.

@@ -58,6 +58,13 @@ A `cut` or a `trim` that names its bell is refused unless that bell is on your l
 
 Each message ends with an empty line. A refusal begins with `No:`, and news with `* `. If the disk fails while a command is being saved, the reply begins with `Unsure:`. The command may have been done, and yet show only after a restart, so don't repeat a `cut`. Send a `trim` to the thickness that you wanted.
 
+## Limits
+
+- **A mistyped password** at `join` loses the account and its invitation. It's typed only once, and nobody can reset it or free the bells that the player keeps.
+- **A mistaken handover** can be undone only by its receiver. If they never come back, nobody can finish that bell.
+- **A clock that's set back** is followed. Hours are played again, a ring may be dated before an earlier one, and a lathe that was used while the clock was fast takes that much longer to count as idle.
+- **Guessers at many addresses** can keep a player from logging in for as long as they keep guessing at that name. They need no invitation.
+
 ## What's proved
 
 **Of every change that the server saves,** including any command that's added later. These assume that the store library works, and are checked again on every save.
@@ -117,12 +124,13 @@ That the tower really plays every hour, and that the players then hear its repor
 
 - Reading commands and wording replies. The posted pitches and tolerances and the guide's chart are compared with fixed numbers, and each tone of each note is offered at both edges of its tolerance and just past them.
 - That a player can log in with the password that they joined with, up to the longest.
-- That a new password can't be the name, the limits on one address's guesses at a name, and the five minutes at the gate.
-- That an unused code lets its holder join, that a refused join leaves it unused, and that no code reaches a reply, the news or the log. Races and crashes are simulated.
+- That a new password can't be the name, the limits on one address's guesses at a name, the five minutes at the gate, and its reply to a line that isn't UTF-8.
+- That an unused code lets its holder join, that a refused join leaves it unused, and that joining puts no code in a reply, the news or the log. A refusal of another command may echo a code to whoever typed it. Races and crashes are simulated.
 - That a yard that was saved before there were invitations, shut benches or seats still opens, and that its truest bells are the ones that are seated.
 - That commands are accepted when they should be. Generated games, and generated offers and hours, are compared with a plain list of bells.
 - Sharing the lathes, the quotas, notes, news and the pages of a list.
 - That confirmed cuts, trims, handovers and offers survive a crash or a power failure, that a dedication is all or nothing through one, that nobody sees a cut before it's saved, and that players who race get one winner. These are simulated.
+- That a player who follows the advice after `Unsure:` gets just the cut that they wanted. The disk's failures are simulated.
 - That the tower plays every hour, through a restart or a full disk, and names the widest disagreement at each pitch. The words of `tower` and `ring` are compared with trying every pair of tones, and the hourly report with `tower`'s.
 - That a player who knows only what the server says can get a bell of each note accepted, and that the tower's verdicts and report agree with that player's forks. test/run.py does so against the built program.
 

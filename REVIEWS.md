@@ -1,5 +1,7 @@
 # Reviews
 
+The owner has since decided all nine questions below. Five were mended, and README.md gives the other four as limits.
+
 ## 2027-01-08, at c273070
 
 **No bug was found.**
