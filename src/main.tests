@@ -280,6 +280,15 @@ test "the gate answers every line that isn't blank" (opening: Opening, noise: No
   })
 }
 
+test "a player's line is answered even if it looks like HTTP" {
+  with_server(() => {
+    expect knock("ann", "help  HTTP/").starts_with("The Bell Tuners' Yard")
+    expect send("ann", "join ann HTTP/2 and copper").starts_with("Welcome, ann.")
+    expect knock("back", "login ann HTTP/2 and copper").starts_with("Welcome, ann.")
+    expect_not_text(concat(["join di HTTP/caf", [0xe9]]))
+  })
+}
+
 test "when two players ask for one name at once, only one gets it" {
   with_server(() => {
     replies = simulate(only: [], () => {
