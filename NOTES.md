@@ -58,7 +58,7 @@ None.
 - A name is 2 to 16 letters or digits, and its case is ignored. A password has at least 8 characters, at most 256 bytes and no control characters. It can't be a common one, and can't be changed.
 - A new password can't be the name, ignoring case, and is refused for that however short it is. One that's already saved still works.
 - Before signing in, a wrong password, a line that isn't a command, a line that's too long or two minutes of silence closes the connection. Afterward, slips are explained and silence is fine, but a line has to be finished within five minutes.
-- Before signing in, a line that isn't UTF-8 is told so, and then the connection closes. A connection that begins as HTTP, TLS or STUN does is closed with no reply, since a web page can make a browser send those.
+- Before signing in, a line that isn't UTF-8 is told so, and then the connection closes.
 - Five minutes after connecting, anyone who hasn't signed in is sent away, whatever they've sent. A sign-in that's already being checked is still answered.
 - A line has 512 bytes at most, and no control characters. Only `login` allows them, since a saved password may have some.
 - In an hour, a player may try 1,000 commands that change the yard, and an address may try to join 200 times.

@@ -289,6 +289,22 @@ test "a player's line is answered even if it looks like HTTP" {
   })
 }
 
+test "a web page can't make a browser send commands" {
+  opening = each(
+    "POST / HTTP/1.1\r\nHost: yard\r\n\r",
+    "help / HTTP/1.1\r\nHost: yard\r\n\r",
+    "join /ann HTTP/1.1\r\nHost: yard\r\n\r",
+    "\u{16}\u{3}\u{1}\u{0}\u{44}\u{1}\u{0}\u{0}\u{40}\u{3}\u{3}",  // TLS
+    "\u{0}\u{1}\u{0}\u{0}!\u{12}",                                 // STUN
+  )
+  with_server(() => {
+    _ = receive("browser")
+    reply = write_bytes("browser", "{opening}\njoin ann tin and copper\n", 10s)
+    expect reply.bytes().ends_with("No: begin with join or login.\n\n") and reply.is_closed()
+    join("ann")
+  })
+}
+
 test "when two players ask for one name at once, only one gets it" {
   with_server(() => {
     replies = simulate(only: [], () => {

@@ -28,6 +28,10 @@ pub const options: listener.Options = listener.Options {
   files_per_connection: 0,
   memory_per_connection: 320 << 10,  // A player who has fallen behind is sent all the news at once.
   limits: tasks.Limits { cpu: :per_slice(10s), memory: (2 << 20) + account.hash_memory_bytes },
+
+  // Otherwise the listener drops a line such as `login ann HTTP/2 and copper`, with no reply. A web
+  // page still can't send commands, since the gate closes at the first line that isn't one.
+  http: true,
 }
 
 pub fn handle_connection(edit connection: listener.Connection, invited: Invitations?) {
