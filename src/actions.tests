@@ -50,6 +50,18 @@ test "mounting a second bell takes the first off, and cuts go to the second" {
   expect game.wall(1, :bow) == game.wall(2, :bow) + 4
 }
 
+test "a bell that's mounted again goes to the first empty lathe, which may be its own" {
+  var game = Game()
+  game.play_all("ann", ["cast do", "mount 1"])
+  _ = game.play("bo", "cast do")
+  for _ in 0..2 {
+    expect game.play("bo", "mount 2") == "Bell 2 turns on lathe 2."
+  }
+
+  _ = game.play("ann", "unmount")
+  expect game.play("bo", "mount 2") == "Bell 2 turns on lathe 1."
+}
+
 test "when every lathe is taken, the one idle the longest is cleared after half an hour" {
   var game = Game()
   for number in 1..=24 {

@@ -236,6 +236,21 @@ test "the longest password that join takes can log in, whatever the name and the
   })
 }
 
+test "the gate explains a login with no password, and reads lines of up to 512 bytes" {
+  with_server(() => {
+    greeting = receive("ann")
+    expect send("ann", "login ann")
+      == "No: give a name of 2 to 16 letters or digits, and then a password."
+    expect send("ann", "help".pad_end(512)) == greeting
+    farewell = write_bytes("ann", "QUIT\n", 1s)
+    expect farewell.bytes() == "Goodbye.\n\n" and farewell.is_closed()
+
+    _ = receive("wordy")
+    reply = write_bytes("wordy", "{"x".repeat(513)}\n", 1s)
+    expect reply.bytes() == "No: that line is too long.\n\n" and reply.is_closed()
+  })
+}
+
 test "a stranger's first line closes the connection, and the lines after it aren't run" {
   with_server(() => {
     _ = receive("stranger")
@@ -1218,6 +1233,22 @@ test "an adoption's other refusals come before the limit, and don't count toward
   })
 }
 
+test "taking back your own bell is an adoption, and a refused one counts as a command" {
+  with_server(() => {
+    join("vic")
+    expect send("vic", "cast do\nleave 1").contains("You leave bell 1")
+    for _ in 0..10 {
+      expect send("vic", "adopt 1") == wheeled(1)
+      expect send("vic", "leave 1").starts_with("You leave bell 1")
+    }
+
+    for _ in 0..978 { expect send("vic", "adopt 1") == adopted_ten }
+    for id in [1, 99] {
+      expect send("vic", "adopt {id}") == "No: you've done a great deal this hour. Rest a while."
+    }
+  })
+}
+
 type Adopter = vic | bo
 type Tries = Int where 1 <= it <= 12
 
@@ -1290,6 +1321,23 @@ test "others hear of a handover at once, and its receiver is reminded on coming 
     expect send("ann", "scrap 1") == "No: that bell isn't in your keeping."
     expect receive("bo") == "* ann notes on bell 1: mind the hum\n\n* ann hands bell 1 to bo."
     expect knock("later", "login bo tin and copper").ends_with("\nBell 1 (do) is on bo's bench.")
+  })
+}
+
+test "a bell's casting, leaving, adoption and scrapping are news to all but whoever did them" {
+  by_ann =
+    "* ann casts bell 1, a rough do.\n\n* ann leaves bell 1 in the yard, for anyone to finish."
+  by_bo = "* bo adopts bell 1.\n\n* bo scraps bell 1."
+  with_server(() => {
+    for name in ["ann", "bo", "cy"] { join(name) }
+    expect not send("ann", "cast do\nleave 1").contains("* ")
+    expect receive("bo") == by_ann
+    expect not send("bo", "adopt 1\nscrap 1").contains("* ")
+    expect receive("ann") == by_bo and receive("bo") == ""
+    expect receive("cy") == "{by_ann}\n\n{by_bo}"
+
+    expect send("cy", "ring 1 2") == "No: bell 1 isn't in the tower."
+    expect send("cy", "ring 2 1") == "No: there's no bell 2."
   })
 }
 
@@ -1630,6 +1678,29 @@ test "one address can't try to join without end" {
     replies = knock("greedy", "join ann tin\n".repeat(200) + "join ann tin and copper")
     expect replies.count("No: a password needs") == 200
     expect replies.ends_with("No: too many have joined from your address. Try later.")
+  })
+}
+
+test "in an open yard, a taken name or an overlong password isn't counted as a try to join" {
+  overlong = "join ann {"q".repeat(257)}"
+  with_server(() => {
+    join("ann")
+    _ = receive("greedy")
+    for _ in 0..200 {
+      expect send("greedy", "join ann tin") == "No: that name is taken."
+      expect send("greedy", overlong) == "No: a password can have 256 bytes at most."
+    }
+
+    for _ in 0..199 {
+      expect send("greedy", "join bo tin")
+        == "No: a password needs 8 characters or more, and can't be a common one."
+    }
+
+    expect send("greedy", "join ann tin") == "No: that name is taken."
+    expect send("greedy", overlong) == "No: a password can have 256 bytes at most."
+    reply = write_bytes("greedy", "join bo tin and copper\n", 10s)
+    expect reply.bytes() == "No: too many have joined from your address. Try later.\n\n"
+    expect reply.is_closed()
   })
 }
 

@@ -24,6 +24,20 @@ test "the replies give a tone's nearest fork and its pulses" (seed: Int, tone: T
   expect heard.ends_with("fork {below + 15}: too fast to count")
 }
 
+test "a bell sours with two or three tones out of tolerance, and clangs with four" {
+  (cuts, astray, sound) = each<(Str, List<Tone>, Str)>(
+    ("crown 10", [:hum, :prime], "It rings, but something in it sours."),
+    ("crown 10 bow 2", [:hum, :prime, :nominal], "It rings, but something in it sours."),
+    ("crown 10 bow 2 hip 2", [:hum, :prime, :tierce, :nominal], "It clangs like a bucket."),
+  )
+
+  var game = Game { ..Game(), seed: playing.ordinary_seed }
+  _ = game.make_true_bell("ann", :do)
+  _ = game.play("ann", "cut {cuts}")
+  expect game.play("ann", "offer 1") fails Refusal.out_of_tolerance(tones) and tones == astray
+  expect game.play("ann", "strike").starts_with("You strike the bell. {sound}\n")
+}
+
 type Slip = Int where -10 <= it <= 10
 
 test "each tone of a worked bell is heard as it is, against every fork" (
@@ -81,6 +95,16 @@ test "each band has just the shavings left that show says" (seed: Int, band: Ban
   expect shaved == 3 and wall == game.state.bell(1).casting.thickness(band)
   expect game.play("ann", "cut {band.name} {left + 1}") fails Refusal.too_thin(band)
   expect game.play("ann", "cut {band.name} {left}").ends_with("with 0 shavings left.")
+}
+
+test "show draws the shavings that a band has left, and those that are off" {
+  var game = Game { ..Game(), seed: playing.measured_seed }
+  game.play_all("ann", ["cast do", "mount 1"])
+  expect game.play("ann", "show 1")
+    .contains("\n  crown          15.7             0             37  #############\n")
+  _ = game.play("ann", "cut crown 8")
+  expect game.play("ann", "show 1")
+    .contains("\n  crown          14.9             8             29  ##########...\n")
 }
 
 test "the yard lists the lathes, and pages through the bells that were left" {
