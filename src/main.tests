@@ -1,44 +1,18 @@
 // These tests run the real main on a simulated network, disk and clock.
 import tasks
-import time
 import server/scenarios {
   move_clock, power_loss, send_sigterm, set_disk_fault, start, wait, write_bytes,
 }
 import ./casting { Casting }
 import ./playing
 import ./scale { Note }
+import ./scenes/helpers {
+  Admission, ask, expect_not_invited, join, join_and_mount, join_with, knock, log_in, not_invited,
+  receive, refused_start, restart_for, send, set_clock, shown, start_with, three_codes,
+  with_invitations, with_measured_bell, with_server,
+}
 
 with scenarios
-
-fn with_server(scenario: fn()) {
-  scenarios.run(main, settings: ["--listen", "127.0.0.1:8090"], () => {
-    move_clock(10m)  // A scene begins on the hour, when the tower would play.
-    scenario()
-  })
-}
-
-// Sends a line on the named connection, which stays open, and returns whatever comes back.
-fn send(connection: Str, line: Str) -> Text {
-  write_bytes(connection, "{line}\n", 10s).bytes().utf8_lossy().trim_end()
-}
-
-fn receive(connection: Str) -> Text {
-  write_bytes(connection, "", 1s).bytes().utf8_lossy().trim_end()
-}
-
-// Opens a connection, reads the greeting and sends a first line.
-fn knock(connection: Str, line: Str) -> Text {
-  expect receive(connection).starts_with("The Bell Tuners' Yard")
-  send(connection, line)
-}
-
-fn join(name: Str) {
-  expect knock(name, "join {name} tin and copper").starts_with("Welcome")
-}
-
-fn log_in(connection: Str, name: Str) {
-  expect knock(connection, "login {name} tin and copper").starts_with("Welcome, {name}.")
-}
 
 // ## The gate
 
@@ -337,28 +311,6 @@ test "when two players ask for one name at once, only one gets it" {
 
 // ## Invitations
 
-const three_codes = "Bronze2027a\n\nBronze2027b\nBronze2027a\nBronze2027c\n"
-const not_invited = "No: that invitation isn't valid."
-
-fn with_invitations(scenario: fn()) {
-  settings = ["--listen", "127.0.0.1:8090", "--invitations", "codes"]
-  scenarios.run(main, settings: settings, files: [("codes", three_codes)], () => {
-    move_clock(10m)
-    scenario()
-  })
-}
-
-fn expect_not_invited(line: Str) {
-  _ = receive("uninvited")
-  reply = write_bytes("uninvited", "{line}\n", 10s)
-  expect reply.bytes() == "{not_invited}\n\n" and reply.is_closed()
-  scenarios.close("uninvited")
-}
-
-fn join_with(name: Str, code: Str) {
-  expect knock(name, "join {name} {code} tin and copper").starts_with("Welcome, {name}.")
-}
-
 test "an unknown or used code is turned away, whatever the name and the password" {
   with_invitations(() => {
     join_with("ann", "Bronze2027a")
@@ -524,15 +476,6 @@ test "no code reaches a reply, the news, the log or the saved data" {
 const needs_an_option =
   "This yard is by invitation. Give --invitations FILE, or --open to let anyone join."
 
-// Expects the server to fail before it listens, and returns its standard error.
-fn refused_start(options: Str) -> Text {
-  server = scenarios.start_command("--listen 127.0.0.1:8090 {options}")
-  exit_code = server.wait_for_exit(10s)
-  expect server.stdout() == ""
-  expect exit_code is some(code) and code != 0
-  server.stderr()
-}
-
 test "a yard where a code has been used doesn't start if --invitations is forgotten" {
   with_invitations(() => {
     join_with("ann", "Bronze2027a")
@@ -551,16 +494,6 @@ test "no yard starts with both --invitations and --open" {
     expect refused_start("--open --invitations codes")
       .contains("--invitations and --open can't be given together")
   })
-}
-
-table Admission | options: Str {
-  neither       | ""
-  open          | "--open"
-  invitations   | "--invitations codes"
-}
-
-fn start_with(admission: Admission) {
-  start("--listen 127.0.0.1:8090 {admission.options}".words().map(word => copy word))
 }
 
 test "--open lets anyone join, for that run only" {
@@ -766,19 +699,6 @@ test "a player has five minutes to finish a line, whether or not there's news" {
 
 // ## Cuts
 
-// Reads a column of a band's row in `show 1`: 2 for the shavings off, or 3 for those left.
-fn shown(connection: Str, band: Str, column: Int) -> Int {
-  reply = send(connection, "show 1")
-  row = reply.lines().first_where(line => line.starts_with("  {band} ")) else panic("no such row")
-  row.words().list()[column].to_int() else panic("not a number")
-}
-
-fn join_and_mount(name: Str) {
-  join(name)
-  _ = send(name, "cast do")
-  expect send(name, "mount 1") == "Bell 1 turns on lathe 1."
-}
-
 test "when two cuts race for the last of the wall, only one is made" {
   with_server(() => {
     join_and_mount("ann")
@@ -827,15 +747,6 @@ test "nobody is shown a cut that a power failure could still take back" {
 // ## Trims
 
 const measures_that = "Bell 1 measures that already. Nothing was cut."
-
-fn with_measured_bell(scenario: fn()) {
-  with_server(() => {
-    join("ann")
-    Random.below.answer_next(playing.measured_seed)
-    expect send("ann", "cast do\nmount 1").ends_with("Bell 1 turns on lathe 1.")
-    scenario()
-  })
-}
 
 test "a trim that's repeated after a crash cuts nothing more" {
   with_measured_bell(() => {
@@ -1395,17 +1306,6 @@ test "an hour that can't be saved is played as soon as it can be, unless that's 
 
 // ## Seats and rings
 
-fn set_clock(time_of_day: Str) {
-  wanted = time.parse("2027-01-08T{time_of_day}Z") else panic("that isn't a time")
-  move_clock(wanted - Clock.now())
-}
-
-// Returns the reply, without any news that came before it.
-fn ask(connection: Str, line: Str) -> Text {
-  _ = receive(connection)
-  send(connection, line)
-}
-
 // Casts and mounts a bell, and cuts it to be so many pulses sharp in each tone.
 fn make_bell(connection: Str, id: Int, note: Note, sharpness: [Int; 5] = [0; 5]) {
   _ = receive(connection)
@@ -1425,14 +1325,6 @@ fn offer_new(connection: Str, id: Int, note: Note, sharpness: [Int; 5] = [0; 5])
 
 fn hoisted(id: Int) -> Text {
   "Every tone is within tolerance. Bell {id} is hoisted into the tower, and will ring every hour."
-}
-
-fn restart_for(names: [Str]) {
-  start([])
-  for name in names {
-    scenarios.close(name)
-    log_in(name, name)
-  }
 }
 
 const ring_finished = "No: the ring is finished. Offer that bell after its dedication, on the hour."

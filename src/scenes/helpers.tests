@@ -1,0 +1,128 @@
+// Helpers for scenes, which run the real main on a simulated network, disk and clock.
+import time
+import server/scenarios { move_clock, start, write_bytes }
+import ../main
+import ../playing
+
+// ## The server
+
+pub fn with_server(scenario: fn()) {
+  scenarios.run(main.main, settings: ["--listen", "127.0.0.1:8090"], () => {
+    move_clock(10m)  // A scene begins on the hour, when the tower would play.
+    scenario()
+  })
+}
+
+pub const three_codes = "Bronze2027a\n\nBronze2027b\nBronze2027a\nBronze2027c\n"
+
+pub fn with_invitations(scenario: fn()) {
+  settings = ["--listen", "127.0.0.1:8090", "--invitations", "codes"]
+  scenarios.run(main.main, settings: settings, files: [("codes", three_codes)], () => {
+    move_clock(10m)
+    scenario()
+  })
+}
+
+// Starts the server again, and logs each player in on a new connection under their own name.
+pub fn restart_for(names: [Str]) {
+  start([])
+  for name in names {
+    scenarios.close(name)
+    log_in(name, name)
+  }
+}
+
+pub table Admission | options: Str {
+  neither           | ""
+  open              | "--open"
+  invitations       | "--invitations codes"
+}
+
+pub fn start_with(admission: Admission) {
+  start("--listen 127.0.0.1:8090 {admission.options}".words().map(word => copy word))
+}
+
+// Expects the server to fail before it listens, and returns its standard error.
+pub fn refused_start(options: Str) -> Text {
+  server = scenarios.start_command("--listen 127.0.0.1:8090 {options}")
+  exit_code = server.wait_for_exit(10s)
+  expect server.stdout() == ""
+  expect exit_code is some(code) and code != 0
+  server.stderr()
+}
+
+pub fn set_clock(time_of_day: Str) {
+  wanted = time.parse("2027-01-08T{time_of_day}Z") else panic("that isn't a time")
+  move_clock(wanted - Clock.now())
+}
+
+// ## A connection
+
+// Sends a line on the named connection, which stays open, and returns whatever comes back.
+pub fn send(connection: Str, line: Str) -> Text {
+  write_bytes(connection, "{line}\n", 10s).bytes().utf8_lossy().trim_end()
+}
+
+pub fn receive(connection: Str) -> Text {
+  write_bytes(connection, "", 1s).bytes().utf8_lossy().trim_end()
+}
+
+// Returns the reply, without any news that came before it.
+pub fn ask(connection: Str, line: Str) -> Text {
+  _ = receive(connection)
+  send(connection, line)
+}
+
+// ## The gate
+
+// Opens a connection, reads the greeting and sends a first line.
+pub fn knock(connection: Str, line: Str) -> Text {
+  expect receive(connection).starts_with("The Bell Tuners' Yard")
+  send(connection, line)
+}
+
+pub fn join(name: Str) {
+  expect knock(name, "join {name} tin and copper").starts_with("Welcome")
+}
+
+pub fn join_with(name: Str, code: Str) {
+  expect knock(name, "join {name} {code} tin and copper").starts_with("Welcome, {name}.")
+}
+
+pub fn log_in(connection: Str, name: Str) {
+  expect knock(connection, "login {name} tin and copper").starts_with("Welcome, {name}.")
+}
+
+pub const not_invited = "No: that invitation isn't valid."
+
+pub fn expect_not_invited(line: Str) {
+  _ = receive("uninvited")
+  reply = write_bytes("uninvited", "{line}\n", 10s)
+  expect reply.bytes() == "{not_invited}\n\n" and reply.is_closed()
+  scenarios.close("uninvited")
+}
+
+// ## A bell on a lathe
+
+pub fn join_and_mount(name: Str) {
+  join(name)
+  _ = send(name, "cast do")
+  expect send(name, "mount 1") == "Bell 1 turns on lathe 1."
+}
+
+// Ann has joined, and mounted an uncut bell 1 whose walls are those of `playing.measured_seed`.
+pub fn with_measured_bell(scenario: fn()) {
+  with_server(() => {
+    join("ann")
+    Random.below.answer_next(playing.measured_seed)
+    expect send("ann", "cast do\nmount 1").ends_with("Bell 1 turns on lathe 1.")
+    scenario()
+  })
+}
+
+// Reads a column of a band's row in `show 1`: 2 for the shavings off, or 3 for those left.
+pub fn shown(connection: Str, band: Str, column: Int) -> Int {
+  reply = send(connection, "show 1")
+  row = reply.lines().first_where(line => line.starts_with("  {band} ")) else panic("no such row")
+  row.words().list()[column].to_int() else panic("not a number")
+}
