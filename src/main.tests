@@ -1,15 +1,22 @@
 // These tests run the real main on a simulated network, disk and clock.
 import tasks
 import server/scenarios {
-  move_clock, power_loss, send_sigterm, set_disk_fault, start, wait, write_bytes,
+  kill, move_clock, power_loss, send_sigterm, set_disk_fault, start, wait, write_bytes,
 }
 import ./casting { Casting }
 import ./playing
 import ./scale { Note }
 import ./scenes/helpers {
-  Admission, ask, expect_not_invited, join, join_and_mount, join_with, knock, log_in, not_invited,
+  Admission, ask, come_back, expect_turned_away, join, join_and_mount, join_with, knock, log_in,
   receive, refused_start, restart_for, send, set_clock, shown, start_with, three_codes,
   with_invitations, with_measured_bell, with_server,
+}
+import ./scenes/wording {
+  adopted_ten, bench_shut, eight_off_the_crown, empty_gallery, handed_over, hoisted, long_password,
+  measures_that, name_taken, needs_an_option, no_rings, no_such_bell, not_invited, not_left,
+  not_on_lathe, not_signed_in, not_text, not_yours, nothing_mounted, password_is_name, rest_a_while,
+  ring_finished, too_long_at_gate, too_many_guesses, too_many_joins, trim_usage, weak_password,
+  wheeled, wrong_password,
 }
 
 with scenarios
@@ -21,9 +28,9 @@ test "a player can come back after a power failure, but only with the password" 
     join("ann")
     power_loss()
     start([])
-    expect knock("thief", "login ann lead and zinc") == "No: wrong name or password."
-    expect knock("stranger", "login bo tin and copper") == "No: wrong name or password."
-    expect knock("copycat", "join ANN lead and zinc") == "No: that name is taken."
+    expect knock("thief", "login ann lead and zinc") == wrong_password
+    expect knock("stranger", "login bo tin and copper") == wrong_password
+    expect knock("copycat", "join ANN lead and zinc") == name_taken
     log_in("back", "ann")
   })
 }
@@ -36,15 +43,10 @@ test "one player's password doesn't open another's name, even just after it was 
     expect knock("bo-again", "login BO lead and zinc").starts_with("Welcome, bo.")
 
     guess = each("lead and zinc", "tin and coppe", "tin and copper!", "Tin And Copper")
-    _ = receive("thief")
-    reply = write_bytes("thief", "login ann {guess}\ncast do\n", 10s)
-    expect reply.bytes() == "No: wrong name or password.\n\n" and reply.is_closed()
+    expect_turned_away("login ann {guess}\ncast do", wrong_password)
     expect send("ann", "bells") == "You keep no bells."
   })
 }
-
-const wrong_password = "No: wrong name or password."
-const too_many_guesses = "No: too many wrong passwords, or the gate is busy. Try later."
 
 test "a sixth wrong password is told that there have been too many" {
   with_server(() => {
@@ -80,7 +82,7 @@ test "a thief who keeps guessing is slowed down, and never let in" {
     replies = tasks.map_index(12, i => knock("thief-{i}", "login ann guess number {i}"))
     slowed = replies.count(reply => reply == too_many_guesses)
     expect slowed > 0
-    expect slowed + replies.count(reply => reply == "No: wrong name or password.") == 12
+    expect slowed + replies.count(reply => reply == wrong_password) == 12
   })
 }
 
@@ -89,7 +91,7 @@ test "a player whose joining can't be saved isn't let in" {
     set_disk_fault(:full)
     expect knock("ann", "join ann tin and copper")
       == "No: the yard can't take you on now. Try later."
-    expect send("ann", "bells") == "No: begin with join or login."
+    expect send("ann", "bells") == not_signed_in
   })
 }
 
@@ -108,14 +110,14 @@ test "a bad name or a weak password can be tried again" {
   with_server(() => {
     expect knock("ann", "join a! tin and copper").starts_with("No: give a name")
     expect send("ann", "join ann").starts_with("No: give a name")
-    expect send("ann", "join ann tin").starts_with("No: a password needs")
+    expect send("ann", "join ann tin") == weak_password
     expect send("ann", "join ann tin and copper\r").starts_with("Welcome, ann.")
   })
 }
 
 test "a password can't be the player's name, but it can have the name in it" {
   with_server(() => {
-    expect knock("new", "join wilhelmina9 WILHELMINA9") == "No: a password can't be your name."
+    expect knock("new", "join wilhelmina9 WILHELMINA9") == password_is_name
     expect send("new", "join wilhelmina9 wilhelmina9 rings").starts_with("Welcome, wilhelmina9.")
   })
 }
@@ -135,14 +137,14 @@ test "no name is taken as its own password, whatever its length or case" (drawn:
   }
 
   with_server(() => {
-    expect knock("new", "join {name} {password}") == "No: a password can't be your name."
+    expect knock("new", "join {name} {password}") == password_is_name
   })
 }
 
 // The account library would save the Kelvin sign as a K.
 test "a name can't pass as another password by way of Unicode" {
   with_server(() => {
-    expect knock("new", "join katherine9 \u{212a}atherine9") == "No: a password can't be your name."
+    expect knock("new", "join katherine9 \u{212a}atherine9") == password_is_name
   })
 }
 
@@ -183,8 +185,7 @@ test "a player who joins with a line of 256 bytes can log in" {
 
 test "a password can have 256 bytes, and no more" {
   with_server(() => {
-    expect knock("ann", "join ann {"q".repeat(257)}")
-      == "No: a password can have 256 bytes at most."
+    expect knock("ann", "join ann {"q".repeat(257)}") == long_password
     expect send("ann", "join ann {"q".repeat(256)}").starts_with("Welcome, ann.")
   })
 }
@@ -219,35 +220,22 @@ test "the gate explains a login with no password, and reads lines of up to 512 b
     farewell = write_bytes("ann", "QUIT\n", 1s)
     expect farewell.bytes() == "Goodbye.\n\n" and farewell.is_closed()
 
-    _ = receive("wordy")
-    reply = write_bytes("wordy", "{"x".repeat(513)}\n", 1s)
-    expect reply.bytes() == "No: that line is too long.\n\n" and reply.is_closed()
+    expect_turned_away("{"x".repeat(513)}", "No: that line is too long.")
   })
 }
 
 test "a stranger's first line closes the connection, and the lines after it aren't run" {
   with_server(() => {
-    _ = receive("stranger")
-    reply = write_bytes("stranger", "EHLO yard\njoin ann tin and copper\n", 1s)
-    expect reply.bytes() == "No: begin with join or login.\n\n" and reply.is_closed()
+    expect_turned_away("EHLO yard\njoin ann tin and copper", not_signed_in)
     join("ann")
   })
-}
-
-fn expect_not_text(line: [u8]) {
-  _ = receive("garbled")
-  reply = write_bytes("garbled", concat([line, "\n"]), 10s)
-  expect reply.bytes().utf8_lossy()
-    == "No: a line has to be UTF-8 text, with no control characters.\n\n"
-  expect reply.is_closed()
-  scenarios.close("garbled")
 }
 
 test "the gate says why it hangs up on Latin-1, or on a telnet client that negotiates" {
   with_server(() => {
     join("ann")
-    expect_not_text(concat(["join di caf", [0xe9], " au lait"]))
-    expect_not_text(concat([[0xff, 0xfd, 0x03], "login ann tin and copper"]))
+    expect_turned_away(concat(["join di caf", [0xe9], " au lait"]), not_text)
+    expect_turned_away(concat([[0xff, 0xfd, 0x03], "login ann tin and copper"]), not_text)
     expect knock("di", "join di café au lait").starts_with("Welcome, di.")
   })
 }
@@ -264,7 +252,7 @@ type Noise = List<u8> where it.size <= 500
 test "the gate answers every line that isn't blank" (opening: Opening, noise: Noise) {
   line = concat([opening.text, noise.filter(byte => byte != '\n')])
   with_server(() => {
-    text = line.utf8() else return expect_not_text(line)
+    text = line.utf8() else return expect_turned_away(line, not_text)
     expect knock("stranger", text).is_empty() == text.is_blank()
   })
 }
@@ -274,7 +262,7 @@ test "a player's line is answered even if it looks like HTTP" {
     expect knock("ann", "help  HTTP/").starts_with("The Bell Tuners' Yard")
     expect send("ann", "join ann HTTP/2 and copper").starts_with("Welcome, ann.")
     expect knock("back", "login ann HTTP/2 and copper").starts_with("Welcome, ann.")
-    expect_not_text(concat(["join di HTTP/caf", [0xe9]]))
+    expect_turned_away(concat(["join di HTTP/caf", [0xe9]]), not_text)
   })
 }
 
@@ -289,7 +277,7 @@ test "a web page can't make a browser send commands" {
   with_server(() => {
     _ = receive("browser")
     reply = write_bytes("browser", "{opening}\njoin ann tin and copper\n", 10s)
-    expect reply.bytes().ends_with("No: begin with join or login.\n\n") and reply.is_closed()
+    expect reply.bytes().ends_with("{not_signed_in}\n\n") and reply.is_closed()
     join("ann")
   })
 }
@@ -301,7 +289,7 @@ test "when two players ask for one name at once, only one gets it" {
     })
 
     expect replies.count(reply => reply.starts_with("Welcome")) == 1
-    expect replies.has("No: that name is taken.")
+    expect replies.has(name_taken)
     for i, reply in replies {
       expect knock("again-{i}", "login ann secret number {i}").starts_with("Welcome")
         == reply.starts_with("Welcome")
@@ -314,10 +302,12 @@ test "when two players ask for one name at once, only one gets it" {
 test "an unknown or used code is turned away, whatever the name and the password" {
   with_invitations(() => {
     join_with("ann", "Bronze2027a")
-    expect_not_invited("join bo tin and copper")
+    expect_turned_away("join bo tin and copper", not_invited)
     for code in ["Bronze2027a", "bronze2027b", "Bronze2027z"] {
       for password in ["tin and copper", "short", "bo", "tin\tand copper", "q".repeat(257)] {
-        for name in ["ann", "bo"] { expect_not_invited("join {name} {code} {password}") }
+        for name in ["ann", "bo"] {
+          expect_turned_away("join {name} {code} {password}", not_invited)
+        }
       }
     }
 
@@ -328,10 +318,9 @@ test "an unknown or used code is turned away, whatever the name and the password
 test "a join that's refused for its name or password leaves the code unused" {
   with_invitations(() => {
     join_with("ann", "Bronze2027a")
-    expect knock("bo", "join ann Bronze2027b tin and copper") == "No: that name is taken."
-    expect send("bo", "join bo Bronze2027b short")
-      == "No: a password needs 8 characters or more, and can't be a common one."
-    expect send("bo", "join bo Bronze2027b BO") == "No: a password can't be your name."
+    expect knock("bo", "join ann Bronze2027b tin and copper") == name_taken
+    expect send("bo", "join bo Bronze2027b short") == weak_password
+    expect send("bo", "join bo Bronze2027b BO") == password_is_name
     expect send("bo", "join bo Bronze2027b tin and copper").starts_with("Welcome, bo.")
   })
 }
@@ -386,25 +375,24 @@ test "the loser of a race for a name can still use their code" {
       tasks.map_index(2, i => knock("client-{i}", "join ann {codes[i]} tin and copper"))
     })
 
-    loser = replies.find("No: that name is taken.") else panic("nobody lost")
+    loser = replies.find(name_taken) else panic("nobody lost")
     join_with("bo", codes[loser])
-    expect_not_invited("join cy {codes[1 - loser]} tin and copper")
+    expect_turned_away("join cy {codes[1 - loser]} tin and copper", not_invited)
   })
 }
 
 test "a code stays used through a crash, and if it's taken out of the file and put back" {
   with_invitations(() => {
     join_with("ann", "Bronze2027a")
-    scenarios.kill()
+    kill()
     scenarios.write_file("codes", "")
-    start([])
-    log_in("back", "ann")
+    restart_for(["ann"])
 
     // The file is read only at the start.
     scenarios.write_file("codes", three_codes)
-    expect_not_invited("join bo Bronze2027b tin and copper")
+    expect_turned_away("join bo Bronze2027b tin and copper", not_invited)
     start([])
-    expect_not_invited("join ed Bronze2027a tin and copper")
+    expect_turned_away("join ed Bronze2027a tin and copper", not_invited)
     join_with("bo", "Bronze2027b")
 
     start_with(:open)
@@ -423,8 +411,8 @@ test "whatever fails, a code is used exactly if it made a player" {
     has_joined = knock("back", "login ann tin and copper").starts_with("Welcome")
     expect not reply.starts_with(if has_joined { "No:" } else { "Welcome" })
     if has_joined {
-      expect_not_invited("join bo Bronze2027a tin and copper")
-      scenarios.kill()
+      expect_turned_away("join bo Bronze2027a tin and copper", not_invited)
+      kill()
       expect refused_start("").lines().has(needs_an_option)
     } else {
       join_with("bo", "Bronze2027a")
@@ -435,14 +423,13 @@ test "whatever fails, a code is used exactly if it made a player" {
 test "bad codes use up an address's tries, and then no reply tells a good code from a bad one" {
   with_invitations(() => {
     for guess in 1..=199 {
-      expect_not_invited("join ann Copper{guess}xx tin and copper")
+      expect_turned_away("join ann Copper{guess}xx tin and copper", not_invited)
     }
 
     join_with("ann", "Bronze2027a")
     for code in ["Bronze2027a", "Bronze2027b", "Bronze2027z"] {
       for rest in ["bo {code} tin and copper", "ann {code} tin", "bo {code} {"q".repeat(257)}"] {
-        expect knock("late", "join {rest}")
-          == "No: too many have joined from your address. Try later."
+        expect knock("late", "join {rest}") == too_many_joins
         scenarios.close("late")
       }
     }
@@ -473,13 +460,10 @@ test "no code reaches a reply, the news, the log or the saved data" {
 
 // ## Starting a yard that's by invitation
 
-const needs_an_option =
-  "This yard is by invitation. Give --invitations FILE, or --open to let anyone join."
-
 test "a yard where a code has been used doesn't start if --invitations is forgotten" {
   with_invitations(() => {
     join_with("ann", "Bronze2027a")
-    scenarios.kill()
+    kill()
     expect refused_start("").lines().has(needs_an_option)
 
     scenarios.write_file("codes", "")
@@ -490,7 +474,7 @@ test "a yard where a code has been used doesn't start if --invitations is forgot
 test "no yard starts with both --invitations and --open" {
   with_invitations(() => {
     if each(false, true) { join_with("ann", "Bronze2027a") }
-    scenarios.kill()
+    kill()
     expect refused_start("--open --invitations codes")
       .contains("--invitations and --open can't be given together")
   })
@@ -534,7 +518,7 @@ test "whatever its history, a yard needs an option exactly if a code has been us
 
       start_with(run.admission)
       if run.admission is :invitations {
-        expect_not_invited("join vic tin and copper")
+        expect_turned_away("join vic tin and copper", not_invited)
         if run.has_newcomer {
           join_with("p{at}", codes[at])
           is_code_used = true
@@ -545,7 +529,7 @@ test "whatever its history, a yard needs an option exactly if a code has been us
 
       match run.ending {
         :sigterm => send_sigterm()
-        :kill => scenarios.kill()
+        :kill => kill()
         :power_loss => power_loss()
       }
     }
@@ -553,8 +537,6 @@ test "whatever its history, a yard needs an option exactly if a code has been us
 }
 
 // ## Time at the gate
-
-const too_long_at_gate = "You've been at the gate too long. Goodbye.\n\n"
 
 fn wait_until(time: MonotonicTime) { wait(time - Clock.monotonic()) }
 
@@ -573,7 +555,7 @@ test "a stranger who keeps talking is sent away at five minutes, and one who log
     expect send("late", "login ann tin and copper").starts_with("Welcome, ann.")
     wait_until(arrived + 5m)
     reply = write_bytes("lingerer", "", 1s)
-    expect reply.bytes() == too_long_at_gate and reply.is_closed()
+    expect reply.bytes() == "{too_long_at_gate}\n\n" and reply.is_closed()
 
     wait_until(arrived + 10m)
     expect send("late", "bells") == "You keep no bells."
@@ -604,7 +586,7 @@ test "whatever a stranger sends, and whenever, the stay ends at five minutes" (s
     }
 
     reply = write_bytes("stranger", "", 2s)
-    expect reply.bytes() == too_long_at_gate and reply.is_closed()
+    expect reply.bytes() == "{too_long_at_gate}\n\n" and reply.is_closed()
   })
 }
 
@@ -627,7 +609,7 @@ test "a sign-in that's being checked at five minutes is answered, and no later o
     })
 
     expect replies.any(reply => reply.starts_with("Welcome, ann."))
-    expect replies.has("No: that name is taken.\n\n{too_long_at_gate.trim_end()}")
+    expect replies.has("{name_taken}\n\n{too_long_at_gate}")
   })
 }
 
@@ -650,7 +632,7 @@ test "a player's slips are explained, and don't close the connection" {
     join("ann")
     expect send("ann", "dance") == "No: that isn't a command. Try help."
     expect send("ann", "show").starts_with("No: write `show BELL` to ")
-    expect send("ann", "show 1") == "No: there's no bell 1."
+    expect send("ann", "show 1") == no_such_bell(1)
     expect send("ann", "{"x".repeat(600)} cast do") == "No: a line can have 512 bytes at most."
     expect send("ann", "\nbells") == "You keep no bells."
 
@@ -717,9 +699,8 @@ test "whatever fails, cuts are made whole or not at all, and the reply is honest
     reply = simulate(() => send("ann", "cut hip 2 bow 3"))
 
     power_loss()
-    start([])
-    log_in("back", "ann")
-    shaved = (shown("back", "hip", 2), shown("back", "bow", 2))
+    restart_for(["ann"])
+    shaved = (shown("ann", "hip", 2), shown("ann", "bow", 2))
     expect (shaved == (2, 3) and not reply.starts_with("No:"))
       or (shaved == (0, 0) and not reply.starts_with("Bronze"))
   })
@@ -738,29 +719,24 @@ test "nobody is shown a cut that a power failure could still take back" {
 
     power_loss()
     set_disk_fault(:ok)
-    start([])
-    log_in("back", "bo")
-    expect shown("back", "hip", 2) == 2
+    restart_for(["bo"])
+    expect shown("bo", "hip", 2) == 2
   })
 }
 
 // ## Trims
 
-const measures_that = "Bell 1 measures that already. Nothing was cut."
-
 test "a trim that's repeated after a crash cuts nothing more" {
   with_measured_bell(() => {
-    crown_reply =
-      "Bronze curls away from bell 1.\n  The crown is 14.9 mm thick, with 29 shavings left."
-    expect send("ann", "trim crown 14.9") == crown_reply
+    expect send("ann", "trim crown 14.9") == eight_off_the_crown
     expect shown("ann", "crown", 2) == 8
 
-    scenarios.kill()
+    kill()
     restart_for(["ann"])
     expect send("ann", "trim crown 14.9") == measures_that
     expect shown("ann", "crown", 2) == 8
     expect send("ann", "TRIM Hip 19.5 crown 14.9")
-      == "{crown_reply}\n  The hip is 19.5 mm thick, with 35 shavings left."
+      == "{eight_off_the_crown}\n  The hip is 19.5 mm thick, with 35 shavings left."
   })
 }
 
@@ -787,8 +763,7 @@ test "a trim that's too thin, too thick or miswritten changes nothing" {
       "trim clapper 14.5",
       "trim crown 14.5 crown 14.0",
     ] {
-      expect send("ann", line)
-        == "No: write `trim [BELL] BAND MM ...` to bring each band named to MM millimeters."
+      expect send("ann", line) == trim_usage
     }
 
     expect send("ann", "show 1") == before
@@ -843,13 +818,11 @@ test "every well-formed trim counts toward the hour's commands, even if it cuts 
     // Casting and mounting took two of the thousand.
     replies = send("ann", "trim crown 15.7\ntrim crown 0.0\ntrim crown\n".repeat(499))
     expect replies.count(measures_that) == 499 and replies.count("too thin") == 499
-    expect send("ann", "trim crown 14.9") == "No: you've done a great deal this hour. Rest a while."
+    expect send("ann", "trim crown 14.9") == rest_a_while
   })
 }
 
 // ## Naming the bell
-
-fn not_on_lathe(id: Int) -> Text { "No: bell {id} isn't on your lathe. Nothing was cut." }
 
 test "after a mount that's refused, a cut that names its bell doesn't go to another" {
   with_measured_bell(() => {
@@ -858,21 +831,20 @@ test "after a mount that's refused, a cut that names its bell doesn't go to anot
     expect send("bo", "cast mi\nmount 3").ends_with("Bell 3 turns on lathe 2.")
     uncut = ask("ann", "show 1\nshow 2\nshow 3")
 
-    expect send("ann", "mount 22") == "No: there's no bell 22."
+    expect send("ann", "mount 22") == no_such_bell(22)
     for id in [2, 3, 22] {
       expect send("ann", "cut {id} crown 8") == not_on_lathe(id)
       expect send("ann", "trim {id} crown 0.0") == not_on_lathe(id)
     }
 
     expect send("ann", "show 1\nshow 2\nshow 3") == uncut
-    expect send("ann", "cut 1 crown 8")
-      == "Bronze curls away from bell 1.\n  The crown is 14.9 mm thick, with 29 shavings left."
+    expect send("ann", "cut 1 crown 8") == eight_off_the_crown
     expect send("ann", "cut crown 1")
       == "Bronze curls away from bell 1.\n  The crown is 14.8 mm thick, with 28 shavings left."
 
     _ = send("ann", "unmount")
     expect send("ann", "cut 1 crown 1") == not_on_lathe(1)
-    expect send("ann", "cut crown 1") == "No: you have no bell on a lathe. Mount one first."
+    expect send("ann", "cut crown 1") == nothing_mounted
     expect shown("ann", "crown", 2) == 9
   })
 }
@@ -916,10 +888,7 @@ test "a misplaced number is explained, and cuts nothing" {
         == "No: write `cut [BELL] BAND N ...` to shave N tenths of a millimeter off each band named."
     }
 
-    for line in ["trim 1", "trim 1 crown 14"] {
-      expect send("ann", line)
-        == "No: write `trim [BELL] BAND MM ...` to bring each band named to MM millimeters."
-    }
+    for line in ["trim 1", "trim 1 crown 14"] { expect send("ann", line) == trim_usage }
 
     expect send("ann", "show 1") == uncut
   })
@@ -936,7 +905,7 @@ test "a player whose cut may have been saved is told to trim, and that doesn't c
     expect send("ann", "cut 1 crown 8") == unsure
     expect shown("ann", "crown", 2) == 0
 
-    if each(false, true) { power_loss() } else { scenarios.kill() }
+    if each(false, true) { power_loss() } else { kill() }
     set_disk_fault(:ok)
     restart_for(["ann"])
     expect not send("ann", "trim 1 crown 14.9").starts_with("No:")
@@ -966,7 +935,7 @@ test "wherever the disk fails, a player who does as the reply says gets just the
     should_retry = shown("ann", "crown", 2) == 0
     retry = if reply.contains("try again with trim") { "trim 1 crown 14.9" } else { line }
     if should_retry and retries_at_once { _ = send("ann", retry) }
-    if loses_power { power_loss() } else { scenarios.kill() }
+    if loses_power { power_loss() } else { kill() }
     mend_disk()
     restart_for(["ann"])
     if should_retry { _ = send("ann", retry) }
@@ -985,9 +954,9 @@ test "whatever fails in a handover, the bell has one keeper and keeps its cuts" 
 
     power_loss()
     start([])
-    ann_has_it = knock("ann-back", "login ann tin and copper").contains("Bell 1")
-    bo_has_it = knock("bo-back", "login bo tin and copper").contains("Bell 1")
-    expect ann_has_it != bo_has_it and shown("bo-back", "hip", 2) == 2
+    ann_has_it = come_back("ann").contains("Bell 1")
+    bo_has_it = come_back("bo").contains("Bell 1")
+    expect ann_has_it != bo_has_it and shown("bo", "hip", 2) == 2
     expect not reply.starts_with(if bo_has_it { "No:" } else { "Bell 1 is on bo's bench" })
   })
 }
@@ -998,8 +967,8 @@ test "when two players adopt a bell at once, only one gets it" {
     join("bo")
     _ = send("ann", "leave 1")
     replies = simulate(only: [], () => tasks.map(["ann", "bo"], at => send(at, "adopt 1")))
-    expect replies.count(reply => reply.contains("You wheel bell 1")) == 1
-    expect replies.count(reply => reply.contains("No: that bell hasn't been left")) == 1
+    expect replies.count(reply => reply.contains(wheeled(1))) == 1
+    expect replies.count(reply => reply.contains(not_left)) == 1
   })
 }
 
@@ -1012,8 +981,8 @@ test "a cut that races a handover lands before it, or not at all" {
       tasks.all(() => send("ann", "cut hip 2"), () => send("twin", "hand 1 bo"))
     })
 
-    expect handed == "Bell 1 is on bo's bench now."
-    expect cut.starts_with("Bronze") or cut.starts_with("No: you have no bell on a lathe.")
+    expect handed == handed_over(1, "bo")
+    expect cut.starts_with("Bronze") or cut == nothing_mounted
     expect shown("ann", "hip", 2) == if cut.starts_with("Bronze") { 2 } else { 0 }
     expect send("ann", "show 1").starts_with("Bell 1 (do) is on bo's bench.")
   })
@@ -1024,23 +993,21 @@ test "a shut bench takes no handover, even after a crash, and its owner plays on
     join_and_mount("bo")
     join("ann")
     expect send("ann", "bench shut") == "Your bench is shut to handovers."
-    scenarios.kill()
-    start([])
-    expect knock("ann-back", "login ann tin and copper")
-      .ends_with("\nYour bench is shut to handovers.")
-    log_in("bo-back", "bo")
+    kill()
+    restart_for(["bo"])
+    expect come_back("ann").ends_with("\nYour bench is shut to handovers.")
     join("cy")
-    expect send("bo-back", "hand 1 ann") == "No: ann's bench is shut to handovers."
-    expect send("bo-back", "bells") == "Bell 1 (do) is with bo on lathe 1."
-    expect send("cy", "hand 1 ann") == "No: that bell isn't in your keeping."
+    expect send("bo", "hand 1 ann") == bench_shut("ann")
+    expect send("bo", "bells") == "Bell 1 (do) is with bo on lathe 1."
+    expect send("cy", "hand 1 ann") == not_yours
 
-    _ = send("bo-back", "leave 1")
-    expect send("ann-back", "adopt 1").ends_with("You wheel bell 1 to your bench.")
-    expect send("ann-back", "bells")
+    _ = send("bo", "leave 1")
+    expect send("ann", "adopt 1").ends_with(wheeled(1))
+    expect send("ann", "bells")
       == "Bell 1 (do) is on ann's bench.\nYour bench is shut to handovers."
-    expect send("ann-back", "hand 1 bo") == "Bell 1 is on bo's bench now."
-    expect send("ann-back", "bench open") == "Your bench is open to handovers."
-    expect send("bo-back", "hand 1 ann").ends_with("Bell 1 is on ann's bench now.")
+    expect send("ann", "hand 1 bo") == handed_over(1, "bo")
+    expect send("ann", "bench open") == "Your bench is open to handovers."
+    expect send("bo", "hand 1 ann").ends_with(handed_over(1, "ann"))
   })
 }
 
@@ -1053,11 +1020,7 @@ test "a handover that races the shutting of a bench lands before it, or not at a
     })
 
     expect handed
-      == if seen.contains("You keep no bells.") {
-        "No: ann's bench is shut to handovers."
-      } else {
-        "Bell 1 is on ann's bench now."
-      }
+      == if seen.contains("You keep no bells.") { bench_shut("ann") } else { handed_over(1, "ann") }
   })
 }
 
@@ -1077,10 +1040,6 @@ test "the store lets a player clear another's idle lathe, and the bell stays wit
 }
 
 // ## The limit on adoptions
-
-const adopted_ten = "No: you've adopted ten bells in the last hour. Try later."
-
-fn wheeled(id: Int) -> Text { "You wheel bell {id} to your bench." }
 
 // Ann has left so many bells in the yard, and vic and bo have joined.
 fn with_bells_left(count: Int, scenario: fn()) {
@@ -1102,14 +1061,14 @@ fn adopt_and_scrap(connection: Str, id: Int) {
 test "a player who has adopted ten bells has to leave the rest for an hour" {
   with_bells_left(12, () => {
     set_clock("10:30:00")
-    expect ask("vic", "adopt 99") == "No: there's no bell 99."
+    expect ask("vic", "adopt 99") == no_such_bell(99)
     for id in 1..=10 { adopt_and_scrap("vic", id) }
 
     _ = receive("bo")
     log_in("twin", "vic")
     for connection in ["vic", "twin"] {
       expect send(connection, "adopt 11") == adopted_ten
-      expect send(connection, "adopt 99") == "No: there's no bell 99."
+      expect send(connection, "adopt 99") == no_such_bell(99)
     }
 
     expect receive("bo") == ""
@@ -1119,7 +1078,7 @@ test "a player who has adopted ten bells has to leave the rest for an hour" {
         Bell 11 (do) is in the yard, for anyone to adopt.
       """)
     expect send("bo", "adopt 12") == wheeled(12)
-    expect send("bo", "hand 12 vic") == "Bell 12 is on vic's bench now."
+    expect send("bo", "hand 12 vic") == handed_over(12, "vic")
 
     wait(50m)
     expect ask("vic", "adopt 11") == adopted_ten
@@ -1136,7 +1095,7 @@ test "an adoption's other refusals come before the limit, and don't count toward
     for first in [1, 6] {
       for id in first..first + 5 { expect send("vic", "adopt {id}") == wheeled(id) }
       expect send("vic", "adopt 11") == hands_full
-      expect send("vic", "adopt 1") == "No: that bell hasn't been left in the yard."
+      expect send("vic", "adopt 1") == not_left
       for id in first..first + 5 { _ = send("vic", "scrap {id}") }
     }
 
@@ -1154,9 +1113,7 @@ test "taking back your own bell is an adoption, and a refused one counts as a co
     }
 
     for _ in 0..978 { expect send("vic", "adopt 1") == adopted_ten }
-    for id in [1, 99] {
-      expect send("vic", "adopt {id}") == "No: you've done a great deal this hour. Rest a while."
-    }
+    for id in [1, 99] { expect send("vic", "adopt {id}") == rest_a_while }
   })
 }
 
@@ -1180,7 +1137,7 @@ test "however they're spread, a player gets ten adoptions in an hour and no more
       log_in("visitor", visit.who.name)
       for _ in 0..visit.tries {
         if visit.has_slips {
-          expect send("visitor", "adopt 99").contains("there's no bell 99.")
+          expect send("visitor", "adopt 99").contains(no_such_bell(99))
         }
 
         (id, now) = (adopted.size + 1, Clock.monotonic())
@@ -1228,8 +1185,8 @@ test "others hear of a handover at once, and its receiver is reminded on coming 
     expect receive("bo") == "* ann casts bell 1, a rough do."
 
     expect send("ann", "note 1 mind the hum") == "Your note on bell 1 is pinned up."
-    expect send("ann", "hand 1 bo") == "Bell 1 is on bo's bench now."
-    expect send("ann", "scrap 1") == "No: that bell isn't in your keeping."
+    expect send("ann", "hand 1 bo") == handed_over(1, "bo")
+    expect send("ann", "scrap 1") == not_yours
     expect receive("bo") == "* ann notes on bell 1: mind the hum\n\n* ann hands bell 1 to bo."
     expect knock("later", "login bo tin and copper").ends_with("\nBell 1 (do) is on bo's bench.")
   })
@@ -1248,7 +1205,7 @@ test "a bell's casting, leaving, adoption and scrapping are news to all but whoe
     expect receive("cy") == "{by_ann}\n\n{by_bo}"
 
     expect send("cy", "ring 1 2") == "No: bell 1 isn't in the tower."
-    expect send("cy", "ring 2 1") == "No: there's no bell 2."
+    expect send("cy", "ring 2 1") == no_such_bell(2)
   })
 }
 
@@ -1278,12 +1235,11 @@ test "everyone hears the tower once an hour, and a restart doesn't repeat it" {
     expect receive("bo") == heard
 
     power_loss()
-    start([])
-    log_in("back", "ann")
+    restart_for(["ann"])
     wait(58m)
-    expect receive("back") == ""
+    expect receive("ann") == ""
     wait(3m)
-    expect receive("back").count("empty tower") == 1
+    expect receive("ann").count("empty tower") == 1
   })
 }
 
@@ -1323,16 +1279,10 @@ fn offer_new(connection: Str, id: Int, note: Note, sharpness: [Int; 5] = [0; 5])
   send(connection, "offer {id}")
 }
 
-fn hoisted(id: Int) -> Text {
-  "Every tone is within tolerance. Bell {id} is hoisted into the tower, and will ring every hour."
-}
-
-const ring_finished = "No: the ring is finished. Offer that bell after its dedication, on the hour."
-
 fn compete_for_the_first_seat() {
   expect offer_new("ann", 1, :do, [0, 0, 3, 1, 1]) == hoisted(1)
-  expect ask("ann", "gallery") == "The gallery is empty."
-  expect ask("ann", "rings") == "No ring has been dedicated yet."
+  expect ask("ann", "gallery") == empty_gallery
+  expect ask("ann", "rings") == no_rings
   expect ask("ann", "tower").contains("\n  do: bell 1, 5 pulses from true, tuned by ann.\n")
 
   expect offer_new("bo", 2, :do, [0, 3, 0, 0, 0]) == "{hoisted(2)}\nBell 1 goes to the gallery."
@@ -1352,10 +1302,8 @@ fn visit_the_gallery() {
       Bell 2 (do) is in the gallery, tuned by bo.
       Bell 1 (do) is in the gallery, tuned by ann.
     """
-  expect ask("ann", "adopt 1") == "No: that bell hasn't been left in the yard."
-  for verb in ["mount", "scrap", "offer"] {
-    expect ask("ann", "{verb} 1") == "No: that bell isn't in your keeping."
-  }
+  expect ask("ann", "adopt 1") == not_left
+  for verb in ["mount", "scrap", "offer"] { expect ask("ann", "{verb} 1") == not_yours }
 
   expect ask("ann", "ring 1 2").ends_with("""
     ten seconds:
@@ -1381,7 +1329,7 @@ fn fill_the_seats_with_a_flat_ti() {
   heard = hear_the_hour("ann", "13:00:00")
   expect heard.starts_with("* It's 13:00 UTC, and the tower plays its 8 bells:")
   expect heard.ends_with("seconds:\n  450.0 Hz, 1 pulse: bell 9's prime is flat of bell 5's quint")
-  expect ask("ann", "rings") == "No ring has been dedicated yet."
+  expect ask("ann", "rings") == no_rings
 }
 
 fn hear_the_hour(connection: Str, time_of_day: Str) -> Text {
@@ -1403,7 +1351,7 @@ fn finish_the_ring() {
 
 fn dedicate_after_an_outage() {
   set_clock("13:59:00")
-  scenarios.kill()
+  kill()
   set_clock("14:06:00")
   restart_for(["ann"])
   wait(2s)
@@ -1441,14 +1389,14 @@ test "three players finish a ring, through crashes and a skipped hour" {
     for name in ["ann", "bo", "cy"] { join(name) }
     compete_for_the_first_seat()
 
-    scenarios.kill()
+    kill()
     restart_for(["ann", "bo"])
     visit_the_gallery()
     fill_the_seats_with_a_flat_ti()
     finish_the_ring()
     dedicate_after_an_outage()
 
-    scenarios.kill()
+    kill()
     set_clock("15:01:00")
     restart_for(["ann"])
     wait(5m)
@@ -1475,7 +1423,7 @@ test "when two true bells are offered for one seat at once, only one is seated" 
 
     expect ask(names[loser], "bells").starts_with("Bell {loser + 1} (sol) is with {names[loser]}")
     expect ask("ann", "tower").contains("sol: bell {winner + 1}, 0 pulses")
-    expect ask("ann", "gallery") == "The gallery is empty."
+    expect ask("ann", "gallery") == empty_gallery
   })
 }
 
@@ -1544,7 +1492,7 @@ test "an offer that races the dedication is refused, or begins the next ring" {
     wait(5s)
     heard += receive("ann")
 
-    expect ask("ann", "rings") == first_ring and ask("ann", "gallery") == "The gallery is empty."
+    expect ask("ann", "rings") == first_ring and ask("ann", "gallery") == empty_gallery
     is_seated = ask("ann", "tower").contains("re: bell 9,")
     expect heard.contains(if is_seated { hoisted(9) } else { ring_finished })
   })
@@ -1557,9 +1505,9 @@ test "a player who floods the yard is made to rest, and others play on" {
     join("ann")
     join("bo")
     replies = send("ann", "unmount\n".repeat(1000) + "cast do")
-    expect replies.count("No: you have no bell on a lathe.") == 1000
-    expect replies.ends_with("No: you've done a great deal this hour. Rest a while.")
-    expect send("ann", "bench shut") == "No: you've done a great deal this hour. Rest a while."
+    expect replies.count(nothing_mounted) == 1000
+    expect replies.ends_with(rest_a_while)
+    expect send("ann", "bench shut") == rest_a_while
     expect send("ann", "bells") == "You keep no bells."
     expect send("bo", "cast do").starts_with("You break the mold")
   })
@@ -1568,8 +1516,8 @@ test "a player who floods the yard is made to rest, and others play on" {
 test "one address can't try to join without end" {
   with_server(() => {
     replies = knock("greedy", "join ann tin\n".repeat(200) + "join ann tin and copper")
-    expect replies.count("No: a password needs") == 200
-    expect replies.ends_with("No: too many have joined from your address. Try later.")
+    expect replies.count(weak_password) == 200
+    expect replies.ends_with(too_many_joins)
   })
 }
 
@@ -1579,19 +1527,16 @@ test "in an open yard, a taken name or an overlong password isn't counted as a t
     join("ann")
     _ = receive("greedy")
     for _ in 0..200 {
-      expect send("greedy", "join ann tin") == "No: that name is taken."
-      expect send("greedy", overlong) == "No: a password can have 256 bytes at most."
+      expect send("greedy", "join ann tin") == name_taken
+      expect send("greedy", overlong) == long_password
     }
 
-    for _ in 0..199 {
-      expect send("greedy", "join bo tin")
-        == "No: a password needs 8 characters or more, and can't be a common one."
-    }
+    for _ in 0..199 { expect send("greedy", "join bo tin") == weak_password }
 
-    expect send("greedy", "join ann tin") == "No: that name is taken."
-    expect send("greedy", overlong) == "No: a password can have 256 bytes at most."
+    expect send("greedy", "join ann tin") == name_taken
+    expect send("greedy", overlong) == long_password
     reply = write_bytes("greedy", "join bo tin and copper\n", 10s)
-    expect reply.bytes() == "No: too many have joined from your address. Try later.\n\n"
+    expect reply.bytes() == "{too_many_joins}\n\n"
     expect reply.is_closed()
   })
 }

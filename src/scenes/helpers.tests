@@ -23,13 +23,10 @@ pub fn with_invitations(scenario: fn()) {
   })
 }
 
-// Starts the server again, and logs each player in on a new connection under their own name.
+// Starts the server again, and has these players come back.
 pub fn restart_for(names: [Str]) {
   start([])
-  for name in names {
-    scenarios.close(name)
-    log_in(name, name)
-  }
+  for name in names { _ = come_back(name) }
 }
 
 pub table Admission | options: Str {
@@ -93,13 +90,20 @@ pub fn log_in(connection: Str, name: Str) {
   expect knock(connection, "login {name} tin and copper").starts_with("Welcome, {name}.")
 }
 
-pub const not_invited = "No: that invitation isn't valid."
+// Logs in on a new connection that has the player's name, and returns the welcome.
+pub fn come_back(name: Str) -> Text {
+  scenarios.close(name)
+  welcome = knock(name, "login {name} tin and copper")
+  expect welcome.starts_with("Welcome, {name}.")
+  welcome
+}
 
-pub fn expect_not_invited(line: Str) {
-  _ = receive("uninvited")
-  reply = write_bytes("uninvited", "{line}\n", 10s)
-  expect reply.bytes() == "{not_invited}\n\n" and reply.is_closed()
-  scenarios.close("uninvited")
+// Expects a new connection that sends this to get just that reply, and then to be closed.
+pub fn expect_turned_away(line: [u8], reply: Str) {
+  _ = receive("unwelcome")
+  heard = write_bytes("unwelcome", concat([line, "\n"]), 1s)
+  expect heard.bytes().utf8_lossy() == "{reply}\n\n" and heard.is_closed()
+  scenarios.close("unwelcome")
 }
 
 // ## A bell on a lathe
