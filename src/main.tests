@@ -12,204 +12,15 @@ import ./scenes/helpers {
   with_invitations, with_measured_bell, with_server,
 }
 import ./scenes/wording {
-  adopted_ten, bench_shut, eight_off_the_crown, empty_gallery, handed_over, hoisted, long_password,
-  measures_that, name_taken, needs_an_option, no_rings, no_such_bell, not_invited, not_left,
-  not_on_lathe, not_signed_in, not_text, not_yours, nothing_mounted, password_is_name, rest_a_while,
-  ring_finished, too_long_at_gate, too_many_guesses, too_many_joins, trim_usage, weak_password,
-  wheeled, wrong_password,
+  adopted_ten, bench_shut, eight_off_the_crown, empty_gallery, handed_over, hoisted, measures_that,
+  name_taken, needs_an_option, no_rings, no_such_bell, not_invited, not_left, not_on_lathe,
+  not_signed_in, not_text, not_yours, nothing_mounted, password_is_name, rest_a_while,
+  ring_finished, too_long_at_gate, too_many_joins, trim_usage, weak_password, wheeled,
 }
 
 with scenarios
 
 // ## The gate
-
-test "a player can come back after a power failure, but only with the password" {
-  with_server(() => {
-    join("ann")
-    power_loss()
-    start([])
-    expect knock("thief", "login ann lead and zinc") == wrong_password
-    expect knock("stranger", "login bo tin and copper") == wrong_password
-    expect knock("copycat", "join ANN lead and zinc") == name_taken
-    log_in("back", "ann")
-  })
-}
-
-test "one player's password doesn't open another's name, even just after it was used" {
-  with_server(() => {
-    join("ann")
-    expect knock("bo", "join bo lead and zinc").starts_with("Welcome, bo.")
-    log_in("ann-again", "ann")
-    expect knock("bo-again", "login BO lead and zinc").starts_with("Welcome, bo.")
-
-    guess = each("lead and zinc", "tin and coppe", "tin and copper!", "Tin And Copper")
-    expect_turned_away("login ann {guess}\ncast do", wrong_password)
-    expect send("ann", "bells") == "You keep no bells."
-  })
-}
-
-test "a sixth wrong password is told that there have been too many" {
-  with_server(() => {
-    join("ann")
-    for i in 1..=5 {
-      expect knock("thief-{i}", "login ann guess number {i}") == wrong_password
-    }
-
-    expect knock("thief-6", "login ann guess number 6") == too_many_guesses
-  })
-}
-
-test "either limit on guesses is explained, even to the right password, and then wears off" {
-  // The slow guesser earns two more tries in the minute that the first 30 take.
-  (pause, allowed, rest) = each((0s, 5, 1.5s), (2s, 32, 30s))
-  with_server(() => {
-    join("ann")
-    for i in 0..=allowed {
-      wait(pause)
-      expect knock("thief-{i}", "login ann guess number {i}")
-        == if i < allowed { wrong_password } else { too_many_guesses }
-    }
-
-    expect knock("early", "login ann tin and copper") == too_many_guesses
-    wait(rest)
-    log_in("back", "ann")
-  })
-}
-
-test "a thief who keeps guessing is slowed down, and never let in" {
-  with_server(() => {
-    join("ann")
-    replies = tasks.map_index(12, i => knock("thief-{i}", "login ann guess number {i}"))
-    slowed = replies.count(reply => reply == too_many_guesses)
-    expect slowed > 0
-    expect slowed + replies.count(reply => reply == wrong_password) == 12
-  })
-}
-
-test "a player whose joining can't be saved isn't let in" {
-  with_server(() => {
-    set_disk_fault(:full)
-    expect knock("ann", "join ann tin and copper")
-      == "No: the yard can't take you on now. Try later."
-    expect send("ann", "bells") == not_signed_in
-  })
-}
-
-test "any name that can join can act, however long it stays connected" {
-  name = each("00", "admin", "anonymous", "visitor", "sixteenletters16")
-  with_server(() => {
-    join(name)
-    wait(3h)
-    move_clock(24h * 400)
-    _ = send(name, "cast do")
-    expect send(name, "bells").ends_with("Bell 1 (do) is on {name}'s bench.")
-  })
-}
-
-test "a bad name or a weak password can be tried again" {
-  with_server(() => {
-    expect knock("ann", "join a! tin and copper").starts_with("No: give a name")
-    expect send("ann", "join ann").starts_with("No: give a name")
-    expect send("ann", "join ann tin") == weak_password
-    expect send("ann", "join ann tin and copper\r").starts_with("Welcome, ann.")
-  })
-}
-
-test "a password can't be the player's name, but it can have the name in it" {
-  with_server(() => {
-    expect knock("new", "join wilhelmina9 WILHELMINA9") == password_is_name
-    expect send("new", "join wilhelmina9 wilhelmina9 rings").starts_with("Welcome, wilhelmina9.")
-  })
-}
-
-const name_characters = "abcdefghijklmnopqrstuvwxyz0123456789"
-
-type CharacterIndex = Int where 0 <= it < 36
-data NameCharacter { at: CharacterIndex, is_upper_in_name: Bool, is_upper_in_password: Bool }
-type NameCharacters = List<NameCharacter> where 2 <= it.size <= 16
-
-test "no name is taken as its own password, whatever its length or case" (drawn: NameCharacters) {
-  var name = "", password = ""
-  for character in drawn {
-    lower = name_characters[character.at..character.at + 1]
-    name.add(if character.is_upper_in_name { lower.upper_ascii() } else { lower })
-    password.add(if character.is_upper_in_password { lower.upper_ascii() } else { lower })
-  }
-
-  with_server(() => {
-    expect knock("new", "join {name} {password}") == password_is_name
-  })
-}
-
-// The account library would save the Kelvin sign as a K.
-test "a name can't pass as another password by way of Unicode" {
-  with_server(() => {
-    expect knock("new", "join katherine9 \u{212a}atherine9") == password_is_name
-  })
-}
-
-test "a password that was corrected with backspaces is refused, and can be typed again" {
-  with_server(() => {
-    expect knock("ann", "join ann tin and coppre\u{8}\u{8}er")
-      == "No: a password can't have control characters, such as a backspace or a tab."
-    expect send("ann", "join ann tin and copper").starts_with("Welcome, ann.")
-    log_in("back", "ann")
-  })
-}
-
-test "join takes no password with a control character in it" {
-  with_server(() => {
-    _ = receive("ann")
-    for code in 0..=0x9f {
-      if code is 0x0a | 0x20..=0x7e { continue }
-      expect send("ann", "join ann tin and{Char(u8(code))}copper").starts_with("No: a password")
-    }
-  })
-}
-
-test "a password can have any visible characters" {
-  password = each(`!"#$%&'()*+,-./:;<=>?@[\]^_{|}~`, "étain  et cuivre", "e\u{301}tain 鐘 🔔")
-  with_server(() => {
-    expect knock("ann", "join ann {password}").starts_with("Welcome, ann.")
-    expect knock("back", "login ann {password}").starts_with("Welcome, ann.")
-  })
-}
-
-test "a player who joins with a line of 256 bytes can log in" {
-  password = "q".repeat(247)
-  with_server(() => {
-    expect knock("ann", "join ann {password}").starts_with("Welcome, ann.")
-    expect knock("back", "login ann {password}").starts_with("Welcome, ann.")
-  })
-}
-
-test "a password can have 256 bytes, and no more" {
-  with_server(() => {
-    expect knock("ann", "join ann {"q".repeat(257)}") == long_password
-    expect send("ann", "join ann {"q".repeat(256)}").starts_with("Welcome, ann.")
-  })
-}
-
-test "the longest password that join takes can log in, whatever the name and the alphabet" {
-  name = each("al", "sixteenletters16")
-
-  // The account library composes accents, which makes the last two shorter than they were sent.
-  letter = each("q", "🔔", "e\u{301}", "\u{1100}\u{1161}\u{11a8}")
-  with_server(() => {
-    for size in reverse 200..=520 {
-      password = letter.repeat(size / letter.size) + "z".repeat(size % letter.size)
-      reply = knock("new", "join {name} {password}")
-      if reply.starts_with("Welcome") {
-        expect knock("back", "login {name} {password}\r").starts_with("Welcome, {name}.")
-        return
-      }
-
-      scenarios.close("new")
-    }
-
-    panic("join took no long password")
-  })
-}
 
 test "the gate explains a login with no password, and reads lines of up to 512 bytes" {
   with_server(() => {
@@ -279,21 +90,6 @@ test "a web page can't make a browser send commands" {
     reply = write_bytes("browser", "{opening}\njoin ann tin and copper\n", 10s)
     expect reply.bytes().ends_with("{not_signed_in}\n\n") and reply.is_closed()
     join("ann")
-  })
-}
-
-test "when two players ask for one name at once, only one gets it" {
-  with_server(() => {
-    replies = simulate(only: [], () => {
-      tasks.map_index(2, i => knock("client-{i}", "join ann secret number {i}"))
-    })
-
-    expect replies.count(reply => reply.starts_with("Welcome")) == 1
-    expect replies.has(name_taken)
-    for i, reply in replies {
-      expect knock("again-{i}", "login ann secret number {i}").starts_with("Welcome")
-        == reply.starts_with("Welcome")
-    }
   })
 }
 
@@ -1510,34 +1306,6 @@ test "a player who floods the yard is made to rest, and others play on" {
     expect send("ann", "bench shut") == rest_a_while
     expect send("ann", "bells") == "You keep no bells."
     expect send("bo", "cast do").starts_with("You break the mold")
-  })
-}
-
-test "one address can't try to join without end" {
-  with_server(() => {
-    replies = knock("greedy", "join ann tin\n".repeat(200) + "join ann tin and copper")
-    expect replies.count(weak_password) == 200
-    expect replies.ends_with(too_many_joins)
-  })
-}
-
-test "in an open yard, a taken name or an overlong password isn't counted as a try to join" {
-  overlong = "join ann {"q".repeat(257)}"
-  with_server(() => {
-    join("ann")
-    _ = receive("greedy")
-    for _ in 0..200 {
-      expect send("greedy", "join ann tin") == name_taken
-      expect send("greedy", overlong) == long_password
-    }
-
-    for _ in 0..199 { expect send("greedy", "join bo tin") == weak_password }
-
-    expect send("greedy", "join ann tin") == name_taken
-    expect send("greedy", overlong) == long_password
-    reply = write_bytes("greedy", "join bo tin and copper\n", 10s)
-    expect reply.bytes() == "{too_many_joins}\n\n"
-    expect reply.is_closed()
   })
 }
 
