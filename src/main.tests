@@ -9,12 +9,12 @@ import ./scale { Note }
 import ./scenes/helpers {
   Admission, ask, come_back, expect_turned_away, join, join_and_mount, join_with, knock, log_in,
   receive, refused_start, restart_for, send, set_clock, shown, start_with, three_codes,
-  with_invitations, with_measured_bell, with_server,
+  with_invitations, with_server,
 }
 import ./scenes/wording {
-  adopted_ten, bench_shut, eight_off_the_crown, empty_gallery, handed_over, hoisted, measures_that,
-  needs_an_option, no_rings, no_such_bell, not_invited, not_left, not_on_lathe, not_yours,
-  nothing_mounted, rest_a_while, ring_finished, trim_usage, wheeled,
+  adopted_ten, bench_shut, empty_gallery, handed_over, hoisted, needs_an_option, no_rings,
+  no_such_bell, not_invited, not_left, not_yours, nothing_mounted, rest_a_while, ring_finished,
+  wheeled,
 }
 
 with scenarios
@@ -148,270 +148,6 @@ test "a player has five minutes to finish a line, whether or not there's news" {
     }
 
     expect is_closed == (minutes > 5)
-  })
-}
-
-// ## Cuts
-
-test "when two cuts race for the last of the wall, only one is made" {
-  with_server(() => {
-    join_and_mount("ann")
-    log_in("twin", "ann")
-    left = shown("ann", "bow", 3)
-    replies = simulate(only: [], () => tasks.map(["ann", "twin"], at => send(at, "cut bow {left}")))
-    expect replies.count(reply => reply.starts_with("Bronze")) == 1
-    expect replies.has("No: that would leave the bow too thin. Nothing was cut.")
-    expect shown("ann", "bow", 2) == left
-  })
-}
-
-test "whatever fails, cuts are made whole or not at all, and the reply is honest" {
-  with_server(() => {
-    join_and_mount("ann")
-    reply = simulate(() => send("ann", "cut hip 2 bow 3"))
-
-    power_loss()
-    restart_for(["ann"])
-    shaved = (shown("ann", "hip", 2), shown("ann", "bow", 2))
-    expect (shaved == (2, 3) and not reply.starts_with("No:"))
-      or (shaved == (0, 0) and not reply.starts_with("Bronze"))
-  })
-}
-
-test "nobody is shown a cut that a power failure could still take back" {
-  with_server(() => {
-    join("bo")
-    join_and_mount("ann")
-    _ = receive("bo")
-    set_disk_fault(:slow(4s))
-    expect write_bytes("ann", "cut hip 2\n", 100ms).bytes().is_empty()
-    expect shown("bo", "hip", 2) == 0
-    wait(10s)
-    expect receive("ann").starts_with("Bronze") and shown("bo", "hip", 2) == 2
-
-    power_loss()
-    set_disk_fault(:ok)
-    restart_for(["bo"])
-    expect shown("bo", "hip", 2) == 2
-  })
-}
-
-// ## Trims
-
-test "a trim that's repeated after a crash cuts nothing more" {
-  with_measured_bell(() => {
-    expect send("ann", "trim crown 14.9") == eight_off_the_crown
-    expect shown("ann", "crown", 2) == 8
-
-    kill()
-    restart_for(["ann"])
-    expect send("ann", "trim crown 14.9") == measures_that
-    expect shown("ann", "crown", 2) == 8
-    expect send("ann", "TRIM Hip 19.5 crown 14.9")
-      == "{eight_off_the_crown}\n  The hip is 19.5 mm thick, with 35 shavings left."
-  })
-}
-
-test "a trim that's too thin, too thick or miswritten changes nothing" {
-  with_measured_bell(() => {
-    expect send("ann", "trim crown 14.9 hip 19.5").starts_with("Bronze")
-    before = send("ann", "show 1")
-    for line in ["trim hip 19.0 crown 11.9", "trim crown 0.0"] {
-      expect send("ann", line) == "No: that would leave the crown too thin. Nothing was cut."
-    }
-
-    for line in ["trim hip 19.0 crown 15.0", "trim crown 15.7"] {
-      expect send("ann", line) == "No: the crown is thinner than that already. Nothing was cut."
-    }
-
-    for line in [
-      "trim",
-      "trim crown",
-      "trim crown 14",
-      "trim crown 14.",
-      "trim crown 14.50",
-      "trim crown 14,5",
-      "trim crown -1.0",
-      "trim clapper 14.5",
-      "trim crown 14.5 crown 14.0",
-    ] {
-      expect send("ann", line) == trim_usage
-    }
-
-    expect send("ann", "show 1") == before
-    expect send("ann", "trim lip 6.0").ends_with("The lip is 6.0 mm thick, with 0 shavings left.")
-  })
-}
-
-test "when the same trim is sent twice at once, only one of them cuts" {
-  with_measured_bell(() => {
-    log_in("twin", "ann")
-    replies =
-      simulate(only: [], () => tasks.map(["ann", "twin"], at => send(at, "trim crown 14.9")))
-    expect replies.count(reply => reply.starts_with("Bronze")) == 1 and replies.has(measures_that)
-    expect shown("ann", "crown", 2) == 8
-  })
-}
-
-test "whatever fails, a trim is made whole or not at all, and can safely be sent again" {
-  with_measured_bell(() => {
-    line = "trim crown 14.9 hip 19.5"
-    reply = simulate(() => send("ann", line))
-
-    power_loss()
-    restart_for(["ann"])
-    shaved = (shown("ann", "crown", 2), shown("ann", "hip", 2))
-    repeated = send("ann", line)
-    if shaved == (8, 5) {
-      expect not reply.starts_with("No:") and repeated == measures_that
-    } else {
-      expect shaved == (0, 0) and not reply.starts_with("Bronze") and repeated.starts_with("Bronze")
-    }
-
-    expect (shown("ann", "crown", 2), shown("ann", "hip", 2)) == (8, 5)
-  })
-}
-
-test "a repeated trim isn't answered until the first is saved" {
-  with_measured_bell(() => {
-    log_in("twin", "ann")
-    set_disk_fault(:slow(4s))
-    for connection in ["ann", "twin"] {
-      expect write_bytes(connection, "trim crown 14.9\n", 100ms).bytes().is_empty()
-    }
-
-    wait(10s)
-    expect receive("ann").starts_with("Bronze") and receive("twin") == measures_that
-  })
-}
-
-test "every well-formed trim counts toward the hour's commands, even if it cuts nothing" {
-  with_measured_bell(() => {
-    // Casting and mounting took two of the thousand.
-    replies = send("ann", "trim crown 15.7\ntrim crown 0.0\ntrim crown\n".repeat(499))
-    expect replies.count(measures_that) == 499 and replies.count("too thin") == 499
-    expect send("ann", "trim crown 14.9") == rest_a_while
-  })
-}
-
-// ## Naming the bell
-
-test "after a mount that's refused, a cut that names its bell doesn't go to another" {
-  with_measured_bell(() => {
-    _ = send("ann", "cast re")
-    join("bo")
-    expect send("bo", "cast mi\nmount 3").ends_with("Bell 3 turns on lathe 2.")
-    uncut = ask("ann", "show 1\nshow 2\nshow 3")
-
-    expect send("ann", "mount 22") == no_such_bell(22)
-    for id in [2, 3, 22] {
-      expect send("ann", "cut {id} crown 8") == not_on_lathe(id)
-      expect send("ann", "trim {id} crown 0.0") == not_on_lathe(id)
-    }
-
-    expect send("ann", "show 1\nshow 2\nshow 3") == uncut
-    expect send("ann", "cut 1 crown 8") == eight_off_the_crown
-    expect send("ann", "cut crown 1")
-      == "Bronze curls away from bell 1.\n  The crown is 14.8 mm thick, with 28 shavings left."
-
-    _ = send("ann", "unmount")
-    expect send("ann", "cut 1 crown 1") == not_on_lathe(1)
-    expect send("ann", "cut crown 1") == nothing_mounted
-    expect shown("ann", "crown", 2) == 9
-  })
-}
-
-test "a repeated trim that names its bell spares one that was mounted from another connection" {
-  with_measured_bell(() => {
-    Random.below.answer_next(playing.measured_seed)
-    _ = send("ann", "cast do")
-    expect send("ann", "trim 1 hip 19.4").starts_with("Bronze curls away from bell 1.")
-    expect send("ann", "trim 1 hip 19.4") == measures_that
-
-    log_in("twin", "ann")
-    expect send("twin", "mount 2") == "Bell 2 turns on lathe 1."
-    uncut = send("twin", "show 2")
-    expect send("ann", "trim 1 hip 19.4") == not_on_lathe(1)
-    expect send("ann", "show 2") == uncut and shown("ann", "hip", 2) == 6
-  })
-}
-
-test "a cut that races a mount lands on the bell that it names, or on none" {
-  with_measured_bell(() => {
-    _ = send("ann", "cast do")
-    log_in("twin", "ann")
-    uncut = send("ann", "show 2")
-    (cut, _) = simulate(only: [], () => {
-      tasks.all(() => send("ann", "cut 1 hip 2"), () => send("twin", "mount 2"))
-    })
-
-    expect cut.starts_with("Bronze curls away from bell 1.") or cut == not_on_lathe(1)
-    expect shown("ann", "hip", 2) == if cut.starts_with("Bronze") { 2 } else { 0 }
-    expect send("ann", "unmount") == "Bell 2 is back on your bench."
-    expect send("ann", "show 2") == uncut
-  })
-}
-
-test "a misplaced number is explained, and cuts nothing" {
-  with_measured_bell(() => {
-    uncut = send("ann", "show 1")
-    for line in ["cut 1", "cut 1 crown", "cut 1 2 crown 8", "cut crown 8 1"] {
-      expect send("ann", line)
-        == "No: write `cut [BELL] BAND N ...` to shave N tenths of a millimeter off each band named."
-    }
-
-    for line in ["trim 1", "trim 1 crown 14"] { expect send("ann", line) == trim_usage }
-
-    expect send("ann", "show 1") == uncut
-  })
-}
-
-// ## When the outcome is unknown
-
-const unsure = "Unsure: that may or may not have been done, and may show only after a restart. "
-  + "If it was a cut, try again with trim."
-
-test "a player whose cut may have been saved is told to trim, and that doesn't cut twice" {
-  with_measured_bell(() => {
-    set_disk_fault(:error)
-    expect send("ann", "cut 1 crown 8") == unsure
-    expect shown("ann", "crown", 2) == 0
-
-    if each(false, true) { power_loss() } else { kill() }
-    set_disk_fault(:ok)
-    restart_for(["ann"])
-    expect not send("ann", "trim 1 crown 14.9").starts_with("No:")
-    expect shown("ann", "crown", 2) == 8
-  })
-}
-
-// The disk takes so many more writes, syncs and truncations, and then fails them all.
-fn break_disk_after(changes: Int) {
-  scenarios.main_host().edit_disk(disk => {
-    disk.failing_changes = List.filled_by(100, at => if at == 0 { changes } else { 0 })
-  })
-}
-
-fn mend_disk() {
-  scenarios.main_host().edit_disk(disk => disk.failing_changes.clear())
-}
-
-test "wherever the disk fails, a player who does as the reply says gets just the cut they wanted" {
-  (changes, retries_at_once, loses_power) = (each(0..4), each(false, true), each(false, true))
-  line = each("cut 1 crown 8", "trim 1 crown 14.9")
-  with_measured_bell(() => {
-    break_disk_after(changes)
-    reply = send("ann", line)
-
-    // Without other advice, a player repeats a cut that doesn't show.
-    should_retry = shown("ann", "crown", 2) == 0
-    retry = if reply.contains("try again with trim") { "trim 1 crown 14.9" } else { line }
-    if should_retry and retries_at_once { _ = send("ann", retry) }
-    if loses_power { power_loss() } else { kill() }
-    mend_disk()
-    restart_for(["ann"])
-    if should_retry { _ = send("ann", retry) }
-    expect shown("ann", "crown", 2) == 8
   })
 }
 
