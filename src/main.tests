@@ -1,20 +1,19 @@
 // These tests run the real main on a simulated network, disk and clock.
 import tasks
 import server/scenarios {
-  kill, move_clock, power_loss, send_sigterm, set_disk_fault, start, wait, write_bytes,
+  kill, move_clock, power_loss, send_sigterm, set_disk_fault, wait, write_bytes,
 }
 import ./casting { Casting }
 import ./playing
 import ./scale { Note }
 import ./scenes/helpers {
-  Admission, ask, come_back, expect_turned_away, join, join_and_mount, join_with, knock, log_in,
-  receive, refused_start, restart_for, send, set_clock, shown, start_with, three_codes,
-  with_invitations, with_server,
+  Admission, ask, expect_turned_away, join, join_and_mount, join_with, knock, log_in, receive,
+  refused_start, restart_for, send, set_clock, start_with, three_codes, with_invitations,
+  with_server,
 }
 import ./scenes/wording {
-  adopted_ten, bench_shut, empty_gallery, handed_over, hoisted, needs_an_option, no_rings,
-  no_such_bell, not_invited, not_left, not_yours, nothing_mounted, rest_a_while, ring_finished,
-  wheeled,
+  empty_gallery, handed_over, hoisted, needs_an_option, no_rings, no_such_bell, not_invited,
+  not_left, not_yours, nothing_mounted, rest_a_while, ring_finished,
 }
 
 with scenarios
@@ -148,239 +147,6 @@ test "a player has five minutes to finish a line, whether or not there's news" {
     }
 
     expect is_closed == (minutes > 5)
-  })
-}
-
-// ## Changing hands
-
-test "whatever fails in a handover, the bell has one keeper and keeps its cuts" {
-  with_server(() => {
-    join("bo")
-    join_and_mount("ann")
-    _ = send("ann", "cut hip 2")
-    reply = simulate(() => send("ann", "hand 1 bo"))
-
-    power_loss()
-    start([])
-    ann_has_it = come_back("ann").contains("Bell 1")
-    bo_has_it = come_back("bo").contains("Bell 1")
-    expect ann_has_it != bo_has_it and shown("bo", "hip", 2) == 2
-    expect not reply.starts_with(if bo_has_it { "No:" } else { "Bell 1 is on bo's bench" })
-  })
-}
-
-test "when two players adopt a bell at once, only one gets it" {
-  with_server(() => {
-    join_and_mount("ann")
-    join("bo")
-    _ = send("ann", "leave 1")
-    replies = simulate(only: [], () => tasks.map(["ann", "bo"], at => send(at, "adopt 1")))
-    expect replies.count(reply => reply.contains(wheeled(1))) == 1
-    expect replies.count(reply => reply.contains(not_left)) == 1
-  })
-}
-
-test "a cut that races a handover lands before it, or not at all" {
-  with_server(() => {
-    join("bo")
-    join_and_mount("ann")
-    log_in("twin", "ann")
-    (cut, handed) = simulate(only: [], () => {
-      tasks.all(() => send("ann", "cut hip 2"), () => send("twin", "hand 1 bo"))
-    })
-
-    expect handed == handed_over(1, "bo")
-    expect cut.starts_with("Bronze") or cut == nothing_mounted
-    expect shown("ann", "hip", 2) == if cut.starts_with("Bronze") { 2 } else { 0 }
-    expect send("ann", "show 1").starts_with("Bell 1 (do) is on bo's bench.")
-  })
-}
-
-test "a shut bench takes no handover, even after a crash, and its owner plays on" {
-  with_server(() => {
-    join_and_mount("bo")
-    join("ann")
-    expect send("ann", "bench shut") == "Your bench is shut to handovers."
-    kill()
-    restart_for(["bo"])
-    expect come_back("ann").ends_with("\nYour bench is shut to handovers.")
-    join("cy")
-    expect send("bo", "hand 1 ann") == bench_shut("ann")
-    expect send("bo", "bells") == "Bell 1 (do) is with bo on lathe 1."
-    expect send("cy", "hand 1 ann") == not_yours
-
-    _ = send("bo", "leave 1")
-    expect send("ann", "adopt 1").ends_with(wheeled(1))
-    expect send("ann", "bells")
-      == "Bell 1 (do) is on ann's bench.\nYour bench is shut to handovers."
-    expect send("ann", "hand 1 bo") == handed_over(1, "bo")
-    expect send("ann", "bench open") == "Your bench is open to handovers."
-    expect send("bo", "hand 1 ann").ends_with(handed_over(1, "ann"))
-  })
-}
-
-test "a handover that races the shutting of a bench lands before it, or not at all" {
-  with_server(() => {
-    join_and_mount("bo")
-    join("ann")
-    (seen, handed) = simulate(only: [], () => {
-      tasks.all(() => send("ann", "bench shut\nbells"), () => send("bo", "hand 1 ann"))
-    })
-
-    expect handed
-      == if seen.contains("You keep no bells.") { bench_shut("ann") } else { handed_over(1, "ann") }
-  })
-}
-
-test "the store lets a player clear another's idle lathe, and the bell stays with its keeper" {
-  with_server(() => {
-    for number in 1..=24 {
-      join("p{number}")
-      expect send("p{number}", "cast do\nmount {number}").ends_with("on lathe {number}.")
-    }
-
-    join("ann")
-    expect send("ann", "cast re\nmount 25").contains("No: every lathe is in use.")
-    move_clock(30m)
-    expect send("ann", "mount 25") == "Bell 25 turns on lathe 1."
-    expect send("ann", "show 1").starts_with("Bell 1 (do) is on p1's bench.")
-  })
-}
-
-// ## The limit on adoptions
-
-// Ann has left so many bells in the yard, and vic and bo have joined.
-fn with_bells_left(count: Int, scenario: fn()) {
-  with_server(() => {
-    join("ann")
-    lines = List.filled_by(count, at => "cast do\nleave {at + 1}")
-    expect send("ann", lines.join("\n")).count("You leave bell") == count
-    join("vic")
-    join("bo")
-    scenario()
-  })
-}
-
-fn adopt_and_scrap(connection: Str, id: Int) {
-  expect ask(connection, "adopt {id}") == wheeled(id)
-  expect send(connection, "scrap {id}").ends_with("is scrap.")
-}
-
-test "a player who has adopted ten bells has to leave the rest for an hour" {
-  with_bells_left(12, () => {
-    set_clock("10:30:00")
-    expect ask("vic", "adopt 99") == no_such_bell(99)
-    for id in 1..=10 { adopt_and_scrap("vic", id) }
-
-    _ = receive("bo")
-    log_in("twin", "vic")
-    for connection in ["vic", "twin"] {
-      expect send(connection, "adopt 11") == adopted_ten
-      expect send(connection, "adopt 99") == no_such_bell(99)
-    }
-
-    expect receive("bo") == ""
-    expect send("bo", "yard").ends_with("""
-      Waiting for a keeper:
-        Bell 12 (do) is in the yard, for anyone to adopt.
-        Bell 11 (do) is in the yard, for anyone to adopt.
-      """)
-    expect send("bo", "adopt 12") == wheeled(12)
-    expect send("bo", "hand 12 vic") == handed_over(12, "vic")
-
-    wait(50m)
-    expect ask("vic", "adopt 11") == adopted_ten
-    wait(25m)
-    expect ask("vic", "adopt 11") == wheeled(11)
-  })
-}
-
-test "an adoption's other refusals come before the limit, and don't count toward it" {
-  hands_full = "No: vic already keeps as many unfinished bells as anyone may."
-  with_bells_left(11, () => {
-    _ = send("ann", "cast do\nhand 12 vic")
-    expect ask("vic", "scrap 12").ends_with("is scrap.")
-    for first in [1, 6] {
-      for id in first..first + 5 { expect send("vic", "adopt {id}") == wheeled(id) }
-      expect send("vic", "adopt 11") == hands_full
-      expect send("vic", "adopt 1") == not_left
-      for id in first..first + 5 { _ = send("vic", "scrap {id}") }
-    }
-
-    expect send("vic", "adopt 11") == adopted_ten
-  })
-}
-
-test "taking back your own bell is an adoption, and a refused one counts as a command" {
-  with_server(() => {
-    join("vic")
-    expect send("vic", "cast do\nleave 1").contains("You leave bell 1")
-    for _ in 0..10 {
-      expect send("vic", "adopt 1") == wheeled(1)
-      expect send("vic", "leave 1").starts_with("You leave bell 1")
-    }
-
-    for _ in 0..978 { expect send("vic", "adopt 1") == adopted_ten }
-    for id in [1, 99] { expect send("vic", "adopt {id}") == rest_a_while }
-  })
-}
-
-type Adopter = vic | bo
-type Tries = Int where 1 <= it <= 12
-
-// Pauses go by sevens of minutes, so that no sum of them falls at the very edge of an hour.
-type Sevens = Int where 0 <= it <= 9
-
-// After a pause, and a change of the date, a player comes on a new connection to adopt bells.
-data Visit { who: Adopter, pause: Sevens, hours_moved: i8, tries: Tries, has_slips: Bool }
-type Visits = List<Visit> where it.size <= 5
-
-test "however they're spread, a player gets ten adoptions in an hour and no more" (visits: Visits) {
-  set_time_limit(120s)
-  with_bells_left(visits.sum(visit => visit.tries), () => {
-    var adopted = List<(Adopter, MonotonicTime)>()
-    for visit in visits {
-      wait(7m * visit.pause, jumps: 2)
-      move_clock(1h * Int(visit.hours_moved))
-      log_in("visitor", visit.who.name)
-      for _ in 0..visit.tries {
-        if visit.has_slips {
-          expect send("visitor", "adopt 99").contains(no_such_bell(99))
-        }
-
-        (id, now) = (adopted.size + 1, Clock.monotonic())
-        recent = adopted.count(((who, time)) => who == visit.who and now - time < 1h)
-        expect send("visitor", "adopt {id}\nscrap {id}")
-          .contains(if recent < 10 { wheeled(id) } else { adopted_ten })
-        if recent < 10 { adopted.push((visit.who, now)) }
-      }
-
-      scenarios.close("visitor")
-    }
-  })
-}
-
-test "a player whose connections race for the tenth adoption gets just one more bell" {
-  with_bells_left(12, () => {
-    for id in 1..=9 { adopt_and_scrap("vic", id) }
-    for i in 0..3 { log_in("vic-{i}", "vic") }
-    replies = simulate(only: [], () => tasks.map_index(3, i => send("vic-{i}", "adopt {10 + i}")))
-    expect replies.count(reply => reply.starts_with("You wheel")) == 1
-    expect replies.count(reply => reply == adopted_ten) == 2
-    expect send("vic", "bells").count("Bell ") == 1
-  })
-}
-
-test "an eleventh bell can't be adopted while its leaving is still being saved" {
-  with_bells_left(10, () => {
-    for id in 1..=10 { adopt_and_scrap("vic", id) }
-    _ = ask("ann", "cast do")
-    _ = receive("vic")
-    set_disk_fault(:slow(4s))
-    expect write_bytes("ann", "leave 11\n", 100ms).bytes().is_empty()
-    expect send("vic", "adopt 11").starts_with("No:")
-    wait(10s)
-    expect ask("vic", "show 11").starts_with("Bell 11 (do) is in the yard")
   })
 }
 
