@@ -11,10 +11,9 @@ import server/rules
 import server/saved_state
 import ./invitations { CodeHash, Invitations, hash_code }
 import ./player { Name, Player, parse_name }
-import ./protocol
+import ./protocol { max_line_size }
 import ./state { State, database }
 
-const max_line_size = 512
 const max_password_size = 256  // Any name and password have to fit on a `login` line.
 const max_stay = 5m
 const late_reply_timeout = 2s
@@ -105,95 +104,132 @@ fn tell(edit connection: listener.Connection, deadline: MonotonicTime, message: 
 }
 
 fn answer(connection: listener.Connection, invited: Invitations?, line: Str) -> Outcome {
-  (verb, rest) = line.trim().cut(' ')
-  (word, after_name) = (rest else "").trim().cut(' ')
-  match (verb.lower_ascii()[..], parse_name(word), after_name) {
-    ("join", some(name), some(given)) if invited is none =>
-      join(connection, invited, name, none, given.trim())
-    ("join", some(name), some(given)) if given.trim().cut(' ') is (code, some(password)) =>
-      join(connection, invited, name, hash_code(code), password.trim())
-    ("join", _, _) if invited is not none =>
-      :try_again("No: write `join NAME CODE PASSWORD`, with a name of 2 to 16 letters or digits.")
-    ("login", some(name), some(given)) => log_in(connection, name, given.trim())
-    ("join" | "login", _, _) =>
-      :try_again("No: give a name of 2 to 16 letters or digits, and then a password.")
-    ("help", _, _) => :try_again(greeting(invited))
-    ("quit", _, _) => :turned_away("Goodbye.")
+  (verb, arguments) = split_first_word(line)
+  match verb.lower_ascii()[..] {
+    "join" => {
+      applicant = parse_applicant(invited, arguments) else return explain_join(invited)
+      join(connection, applicant)
+    }
+    "login" => {
+      (name, password) = parse_name_and_rest(arguments) else return needs_name_and_password
+      log_in(connection, name, password)
+    }
+    "help" => :try_again(greeting(invited))
+    "quit" => :turned_away("Goodbye.")
 
     // The client may be speaking another protocol, so its later lines mustn't run as commands.
     else => :turned_away("No: begin with join or login.")
   }
 }
 
-const name_taken = Outcome.try_again("No: that name is taken.")
-const not_invited = Outcome.turned_away("No: that invitation isn't valid.")
-const out_of_tries = Outcome.turned_away("No: too many have joined from your address. Try later.")
+fn split_first_word(text: Str) -> (Str, Str) {
+  (word, rest) = text.trim().cut(' ')
+  (word, (rest else "").trim())
+}
 
-fn join(
-  connection: listener.Connection,
-  invited: Invitations?,
-  name: Name,
-  code: CodeHash?,
-  password: Str,
-) -> Outcome {
+// Returns none unless the text is a name with something after it.
+fn parse_name_and_rest(text: Str) -> (Name, Str)? {
+  (word, rest) = split_first_word(text)
+  if rest.is_empty() { return none }
+  (try parse_name(word), rest)
+}
+
+const needs_name_and_password =
+  Outcome.try_again("No: give a name of 2 to 16 letters or digits, and then a password.")
+
+fn explain_join(invited: Invitations?) -> Outcome {
+  if invited is none { return needs_name_and_password }
+  :try_again("No: write `join NAME CODE PASSWORD`, with a name of 2 to 16 letters or digits.")
+}
+
+// ## Joining
+
+// What the file of invitations says of an applicant's code. One that's listed may have been used.
+type Code = not_needed | listed(CodeHash) | unlisted
+
+data Applicant { name: Name, code: Code, password: Str }
+
+fn parse_applicant(invited: Invitations?, arguments: Str) -> Applicant? {
+  (name, rest) = try parse_name_and_rest(arguments)
+  codes = invited else return Applicant { name, code: :not_needed, password: rest }
+  (word, password) = split_first_word(rest)
+  if password.is_empty() { return none }
+  hash = hash_code(word)
+  Applicant { name, code: if codes.lists(hash) { :listed(hash) } else { :unlisted }, password }
+}
+
+// A join gets the first of these that applies.
+table JoinRefusal | reason: Str {
+  out_of_tries    | "too many have joined from your address. Try later."
+  not_invited     | "that invitation isn't valid."
+  too_long        | "a password can have {max_password_size} bytes at most."
+  name_taken      | "that name is taken."
+  unprintable     | "a password can't have control characters, such as a backspace or a tab."
+  same_as_name    | "a password can't be your name."
+  too_weak        | "a password needs 8 characters or more, and can't be a common one."
+}
+
+fn refuse(refusal: JoinRefusal) -> Outcome {
+  reply = "No: {refusal.reason}"
+  if refusal is :out_of_tries | :not_invited { :turned_away(reply) } else { :try_again(reply) }
+}
+
+fn join(connection: listener.Connection, applicant: Applicant) -> Outcome {
   // Joining lets a player in only if the store took the name as a new one.
   claim if result is :admitted(who) {
-    who == name and any saved_state.Database<State>.change<Addition>(_, _) returned addition {
-      addition is :added
-    }
+    who == applicant.name
+      and any saved_state.Database<State>.change<Addition>(_, _) returned addition {
+        addition is :added
+      }
   }
 
   // That answer came from `add_player`, so the name was nobody's before.
   claim if result is :admitted(who) { add_player(name: who) returned :added }
 
-  if invited is some(codes) {
-    // The try is counted first, so that past the limit no reply depends on the code.
-    if not spend_a_try(connection) { return out_of_tries }
-    given = code else return not_invited
-    if not codes.lists(given) or database.state().is_code_used(given) { return not_invited }
+  // The try is counted first, so that past the limit no reply depends on the code.
+  if applicant.uses_a_try(database.state())
+      and not rate.spend(joins_per_address, "{connection.source()}", 1) {
+    return refuse(:out_of_tries)
   }
 
-  // `PasswordRules` has a limit too, but what has to fit is the password as it's sent.
-  if password.size > max_password_size {
-    return :try_again("No: a password can have {max_password_size} bytes at most.")
-  }
-
-  if database.state().players.has(name) { return name_taken }
-  if invited is none and not spend_a_try(connection) { return out_of_tries }
-
-  if flaw_in_password(name, password) is some(flaw) { return :try_again(flaw) }
-  password_hash = account.check_and_hash(password, account.PasswordRules {}) catch e {
-    if e.status != 400 { return trouble(e) }
-    return :try_again("No: a password needs 8 characters or more, and can't be a common one.")
+  if applicant.refusal(database.state()) is some(refusal) { return refuse(refusal) }
+  password_hash = account.check_and_hash(applicant.password, account.PasswordRules {}) catch e {
+    return if e.status == 400 { refuse(:too_weak) } else { trouble(e) }
   }
 
   // Someone else may have taken the name or the code while the password was being hashed.
+  code: CodeHash? = if applicant.code is :listed(hash) { hash } else { none }
   addition = database.change(rules.no_caller(), (state, _) => {
-    add_player(edit state, name, password_hash, code)
+    add_player(edit state, applicant.name, password_hash, code)
   }) catch e {
     return trouble(e)
   }
 
   match addition {
-    :added => :admitted(name)
-    :code_used => not_invited
-    :name_taken => name_taken
+    :added => :admitted(applicant.name)
+    :code_used => refuse(:not_invited)
+    :name_taken => refuse(:name_taken)
   }
 }
 
-fn spend_a_try(connection: listener.Connection) -> Bool {
-  rate.spend(joins_per_address, "{connection.source()}", 1)
+// Any join that has a code could be a guess at one, so only an open yard lets some go uncounted.
+fn Applicant.uses_a_try(self, state: State) -> Bool {
+  @code is not :not_needed or @refusal(state) is not some(:too_long | :name_taken)
 }
 
-// Returns the reply to a new password that the account library would take, but shouldn't.
-fn flaw_in_password(name: Name, password: Str) -> Text? {
+// Finds what's wrong before the account library is asked to judge the password and hash it.
+fn Applicant.refusal(self, state: State) -> JoinRefusal? {
+  if @code is :unlisted { return :not_invited }
+  if @code is :listed(hash) and state.is_code_used(hash) { return :not_invited }
+
+  // `PasswordRules` has a limit too, but what has to fit is the password as it's sent.
+  if @password.size > max_password_size { return :too_long }
+  if state.players.has(@name) { return :name_taken }
+
   // Some clients send their editing keys, and then the password isn't the one that the player saw.
   // `log_in` doesn't test this, since a saved password may have such characters.
-  if not protocol.is_printable(password) {
-    return "No: a password can't have control characters, such as a backspace or a tab."
-  }
-
-  if unicode.fold_simple(password) == name { return "No: a password can't be your name." }
+  if not protocol.is_printable(@password) { return :unprintable }
+  if unicode.fold_simple(@password) == @name { return :same_as_name }
   none
 }
 
@@ -225,6 +261,8 @@ fn trouble(failure: error.Error) -> Outcome {
 
   :try_again("Unsure: you may have joined. Try to log in.")
 }
+
+// ## Logging in
 
 fn log_in(connection: listener.Connection, name: Name, password: Str) -> Outcome {
   // A password that couldn't be checked lets nobody in.

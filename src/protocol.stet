@@ -6,6 +6,8 @@ import ./notebook { Topic }
 import ./player { Bench, Name, parse_name }
 import ./scale { Note, Tone }
 
+pub const max_line_size = 512
+
 pub table Verb | arguments: Str       | summary: Str {
   guide        | ""                   | "learn how to tune a bell"
   cast         | "NOTE"               | "pour a rough bell: do re mi fa sol la ti high-do"

@@ -12,12 +12,11 @@ import ./bell { BellId }
 import ./gate { SignedIn }
 import ./invitations { Invitations }
 import ./player { Name }
-import ./protocol { Action }
+import ./protocol { Action, max_line_size }
 import ./queries
 import ./refusal { Refusal }
 import ./state { database }
 
-const max_line_size = 512
 const actions_per_player = rate.Rate { name: "actions", n: 1_000, per: 1h }
 const adoptions_per_player = rate.Rate { name: "adoptions", n: 10, per: 1h }
 
