@@ -5,12 +5,12 @@ import ./casting { Band, Casting, Cut, Targets }
 import ./notebook { Entry, Topic }
 import ./player { Bench, Name }
 import ./protocol { Action }
+import ./quotas
 import ./refusal { Refusal }
 import ./scale { Note, decimal }
 import ./seats
 import ./state { State }
 
-const max_bells_kept = 5
 const lathe_count = 24
 
 // Who is acting and when. `seed` decides how a casting comes out.
@@ -39,17 +39,10 @@ fn announce(edit state: State, turn: Turn, deed: Str) {
   state.news.announce(turn.player, "{turn.player} {deed}")
 }
 
-// Call this after giving the player a bell, or else say that one is `arriving`.
-fn check_quota(state: State, player: Name, arriving: Size = 0) {
-  if state.bells.count_by(it => it.keeper, player) + arriving > max_bells_kept {
-    fail Refusal.hands_full(player)
-  }
-}
-
 fn cast(edit state: State, turn: Turn, note: Note) -> Text {
+  quotas.check_room(state, turn.player)
   id = state.bells.size() + 1  // Bells are never removed.
   state.bells.insert(id, Bell(Casting.rough(note, turn.seed), turn.player))
-  check_quota(state, turn.player)
   announce(edit state, turn, "casts bell {id}, a rough {note.label}.")
   "You break the mold off bell {id}, a rough {note.label}, and set it on your bench."
 }
@@ -153,9 +146,10 @@ fn describe_cut(id: BellId, metal: Casting, named: [Band]) -> Text {
 
 fn hand_over(edit state: State, turn: Turn, id: BellId, to: Name) -> Text {
   if not state.players.has(to) { fail Refusal.no_such_player(to) }
-  state.edit_bell(id, bell => bell.hand_over(turn.player, to))
+  state.bell(id).check_handover(turn.player, to)
   if state.is_bench_shut(to) { fail Refusal.bench_shut(to) }
-  check_quota(state, to)
+  quotas.check_room(state, to)
+  state.edit_bell(id, bell => bell.hand_over(turn.player, to))
   announce(edit state, turn, "hands bell {id} to {to}.")
   "Bell {id} is on {to}'s bench now."
 }
@@ -172,14 +166,8 @@ fn leave(edit state: State, turn: Turn, id: BellId) -> Text {
   "You leave bell {id} in the yard, for anyone to finish."
 }
 
-// Makes every refusal of an adoption but the hour's limit, which `talk` counts.
-pub fn check_adoption(state: State, player: Name, id: BellId) fails Refusal {
-  state.bell(id).check_left()
-  check_quota(state, player, arriving: 1)
-}
-
 fn adopt(edit state: State, turn: Turn, id: BellId) -> Text {
-  check_adoption(state, turn.player, id)
+  quotas.check_adoption(state, turn.player, id)
   state.edit_bell(id, bell => bell.adopt(turn.player))
   announce(edit state, turn, "adopts bell {id}.")
   "You wheel bell {id} to your bench."

@@ -190,12 +190,16 @@ fn Bell.after_trim(self, by: Name, targets: Targets, now: Moment) -> Bell {
 
 // ## Changing hands
 
+pub fn Bell.check_handover(self, by: Name, to: Name) {
+  @check_keeper(by)
+  if to == by { fail Refusal.already_yours }
+}
+
 pub fn Bell.hand_over(edit self, by: Name, to: Name) {
   claim succeeds == ((old self).keeper() == by and to != by)
   claim self == if succeeds { Bell { ..old self, place: :bench(to) } } else { old self }
 
-  @check_keeper(by)
-  if to == by { fail Refusal.already_yours }
+  @check_handover(by, to)
   @place = :bench(to)
 }
 

@@ -3,6 +3,7 @@ import ./casting { Band }
 import ./scale { Tenths, Tone, pulses }
 
 pub type Refusal =
+  | needs_rest
   | no_such_bell(Int)
   | no_such_player(Text)
   | hands_full(keeper: Text)
@@ -23,6 +24,7 @@ pub type Refusal =
 
 pub fn Refusal.explain(self) -> Text {
   match self {
+    :needs_rest => "you've done a great deal this hour. Rest a while."
     :no_such_bell(id) => "there's no bell {id}."
     :no_such_player(name) => "nobody here is called {name}."
     :hands_full(keeper) => "{keeper} already keeps as many unfinished bells as anyone may."

@@ -8,17 +8,14 @@ import server/listener
 import server/rate
 import server/saved_state
 import ./actions { Turn }
-import ./bell { BellId }
 import ./gate { SignedIn }
 import ./invitations { Invitations }
 import ./player { Name }
 import ./protocol { Action, max_line_size }
 import ./queries
+import ./quotas
 import ./refusal { Refusal }
 import ./state { database }
-
-const actions_per_player = rate.Rate { name: "actions", n: 1_000, per: 1h }
-const adoptions_per_player = rate.Rate { name: "adoptions", n: 10, per: 1h }
 
 pub const options: listener.Options = listener.Options {
   idle_timeout: 2m,
@@ -92,14 +89,7 @@ fn act(player: SignedIn, action: Action) -> Text {
     }
   }
 
-  if not rate.spend(actions_per_player, player.name, 1) {
-    return "No: you've done a great deal this hour. Rest a while."
-  }
-
-  if action is :adopt(id) {
-    count_adoption(player.name, id) catch refusal { return "No: {refusal.explain()}" }
-  }
-
+  quotas.count_action(player.name, action) catch refusal { return "No: {refusal.explain()}" }
   seed = Random.below(Int.max_value())
   database.change(player.author, (state, tx) => {
     name = Name.of(tx.user_id) else panic("only a player's name is signed in")
@@ -110,13 +100,6 @@ fn act(player: SignedIn, action: Action) -> Text {
       error.Error(failure) => explain_unsaved(failure)
     }
   }
-}
-
-// A count can't be given back, or made inside a change, so the other refusals are looked for first.
-// One that's found here has to be final, or a bell that's left just afterward would go uncounted.
-fn count_adoption(player: Name, id: BellId) {
-  actions.check_adoption(database.state(), player, id)
-  if not rate.spend(adoptions_per_player, player, 1) { fail Refusal.adopted_ten }
 }
 
 fn explain_unsaved(failure: error.Error) -> Text {
