@@ -99,29 +99,37 @@ fn bell_to_cut(state: State, player: Name, named: BellId?) -> (BellId, Bell) {
   mounted else fail Refusal.nothing_mounted
 }
 
+// A cut or a trim that names a bell changes no other, and needs that one on the player's lathe.
+spec fn keeps_to_named_bell(
+  before: State,
+  after: State,
+  player: Name,
+  named: BellId?,
+  is_refused: Bool,
+) -> Bool {
+  id = named else return true
+  after.bells.differs_only_at(before.bells, id)
+    and (is_refused or is_on_lathe_of(before, id, player))
+}
+
 spec fn is_on_lathe_of(state: State, id: BellId, player: Name) -> Bool {
   state.bells.row(id) is some(bell) and bell.place is :lathe(keeper, _) and keeper == player
 }
 
 fn cut(edit state: State, turn: Turn, named: BellId?, cuts: [Cut]) -> Text {
-  // If it names a bell, it changes no other, and needs that one on the player's lathe.
-  claim if named is some(wanted) {
-    state.bells.differs_only_at((old state).bells, wanted)
-      and (fails or is_on_lathe_of(old state, wanted, turn.player))
-  }
+  claim keeps_to_named_bell(old state, state, turn.player, named, fails)
 
-  (id, _) = bell_to_cut(state, turn.player, named)
-  state.edit_bell(id, bell => bell.shave(turn.player, cuts, turn.now))
-  describe_cut(id, state.bell(id).casting, cuts.map(made => made.band))
+  (id, mounted) = bell_to_cut(state, turn.player, named)
+  var bell = mounted
+  bell.shave(turn.player, cuts, turn.now)
+  state.bells.put(id, bell)
+  describe_cut(id, bell.casting, cuts.map(made => made.band))
 }
 
 fn trim(edit state: State, turn: Turn, named: BellId?, targets: Targets) -> Text {
-  // If it names a bell, it changes no other, and needs that one on the player's lathe.
-  claim if named is some(wanted) {
-    state.bells.differs_only_at((old state).bells, wanted)
-      and (fails or is_on_lathe_of(old state, wanted, turn.player))
-  }
+  claim keeps_to_named_bell(old state, state, turn.player, named, fails)
 
+  // This works on a copy, since `edit_bell` would write to the disk even if nothing was cut.
   (id, mounted) = bell_to_cut(state, turn.player, named)
   var bell = mounted
   has_cut = bell.trim(turn.player, targets, turn.now)

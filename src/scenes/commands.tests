@@ -1,7 +1,7 @@
 // A player's connection, once they've signed in.
 import server/scenarios { send_sigterm, set_disk_fault, wait, write_bytes }
 import ./helpers { join, receive, send, with_server }
-import ./wording { no_such_bell, nothing_mounted, rest_a_while }
+import ./wording { no_such_bell, not_recorded, nothing_mounted, rest_a_while }
 
 with scenarios
 
@@ -23,7 +23,7 @@ test "an action that can't be saved is refused" {
   with_server(() => {
     join("ann")
     set_disk_fault(:full)
-    expect send("ann", "cast do") == "No: the yard can't record that now, so nothing was done."
+    expect send("ann", "cast do") == not_recorded
     set_disk_fault(:ok)
     expect send("ann", "bells") == "You keep no bells."
   })

@@ -2,7 +2,7 @@
 import tasks
 import server/scenarios { kill, power_loss, set_disk_fault, wait, write_bytes }
 import ./helpers { log_in, receive, restart_for, send, shown, with_measured_bell }
-import ./wording { eight_off_the_crown, measures_that, rest_a_while, trim_usage }
+import ./wording { eight_off_the_crown, measures_that, not_recorded, rest_a_while, trim_usage }
 
 with scenarios
 
@@ -90,6 +90,14 @@ test "a repeated trim isn't answered until the first is saved" {
 
     wait(10s)
     expect receive("ann").starts_with("Bronze") and receive("twin") == measures_that
+  })
+}
+
+test "a trim that cuts nothing has nothing to save, so a full disk doesn't refuse it" {
+  with_measured_bell(() => {
+    set_disk_fault(:full)
+    expect send("ann", "trim crown 15.7") == measures_that
+    expect send("ann", "trim crown 15.6") == not_recorded
   })
 }
 

@@ -21,6 +21,7 @@ pub const password_is_name = "No: a password can't be your name."
 // ## In the yard
 
 pub const rest_a_while = "No: you've done a great deal this hour. Rest a while."
+pub const not_recorded = "No: the yard can't record that now, so nothing was done."
 pub const not_yours = "No: that bell isn't in your keeping."
 pub const not_left = "No: that bell hasn't been left in the yard."
 pub const adopted_ten = "No: you've adopted ten bells in the last hour. Try later."
