@@ -1,4 +1,5 @@
 // The commands that only look at the yard.
+import server/store
 import ./bell { Bell, BellId }
 import ./casting { Band, Casting }
 import ./forks { Fork }
@@ -9,7 +10,7 @@ import ./protocol { Query }
 import ./refusal { Refusal }
 import ./rings
 import ./scale { Note, Tone, decimal, posted_pitch, pulses }
-import ./state { State }
+import ./state { BellIndexes, State }
 import ./tower
 
 // Returns the reply.
@@ -65,17 +66,32 @@ fn list_yard(state: State, before: BellId?) -> Text {
     "At the lathes:{mounted.join("")}"
   }
 
-  if state.bells.all_by(it => it.in_yard).first() is none {
-    return "{lathes}\nNo bells are waiting for a keeper."
-  }
+  left = page_of_bells(state, it => it.in_yard, before, "Waiting for a keeper:", "yard")
+    else "No bells are waiting for a keeper."
+  "{lathes}\n{left}"
+}
 
-  left = state.bells
-    .all_by(it => it.in_yard)
+fn list_gallery(state: State, before: BellId?) -> Text {
+  page_of_bells(state, it => it.in_gallery, before, "In the gallery:", "gallery")
+    else "The gallery is empty."
+}
+
+// Returns none if the index has no bells at all.
+fn page_of_bells(
+  state: State,
+  index: pure fn(BellIndexes) -> store.Index<BellId>,
+  before: BellId?,
+  heading: Str,
+  command: Str,
+) -> Text? {
+  if state.bells.all_by(index).first() is none { return none }
+
+  rows = state.bells.all_by(index)
     .before(before)
     .reversed()
     .limit(pages.rows_to_fetch)
     .map(row => (row.key(), summary(row.key(), row.value())))
-  "{lathes}\n{pages.render("Waiting for a keeper:", left, "yard")}"
+  pages.render(heading, rows, command)
 }
 
 fn list_tower(state: State) -> Text {
@@ -93,18 +109,6 @@ fn list_tower(state: State) -> Text {
 fn describe_seat(state: State, note: Note) -> Text {
   (id, bell) = state.seated(note) else return "empty"
   "bell {id}, {pulses(bell.casting.error())} from true, {credit(bell.tuners)}"
-}
-
-fn list_gallery(state: State, before: BellId?) -> Text {
-  if state.bells.all_by(it => it.in_gallery).first() is none { return "The gallery is empty." }
-
-  unseated = state.bells
-    .all_by(it => it.in_gallery)
-    .before(before)
-    .reversed()
-    .limit(pages.rows_to_fetch)
-    .map(row => (row.key(), summary(row.key(), row.value())))
-  pages.render("In the gallery:", unseated, "gallery")
 }
 
 fn show(state: State, id: BellId) -> Text {
