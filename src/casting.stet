@@ -35,20 +35,20 @@ type Temper = Int where 80 <= it <= 120
 // is how strongly it responds, as a percentage of ordinary metal.
 pub type Pour { surplus: Surplus, spare: Spare, temper: Temper }
 
-type Ring { pour: Pour, shaved: Int = 0 } where 0 <= shaved <= pour.surplus + pour.spare
+type BandMetal { pour: Pour, shaved: Int = 0 } where 0 <= shaved <= pour.surplus + pour.spare
 
-pub type Casting { pub readonly note: Note, rings: [Ring; 6] }
+pub type Casting { pub readonly note: Note, bands: [BandMetal; 6] }
 
 pub Pour is store.Row
-pub Ring is store.Row
-pub Casting is store.Row
+pub BandMetal is store.Row
+pub Casting is store.Row { bands as "rings" }  // Saved yards have the field's first name.
 
 pub fn Casting.new(note: Note, pours: [Pour; 6]) -> Casting {
   claim result.note == note and every band: Band { result.shaved(band) == 0 }
 
-  var rings = [Ring { pour: pours[0] }; 6]
-  for index, pour in pours { rings[index] = Ring { pour } }
-  Casting { note, rings }
+  var bands = [BandMetal { pour: pours[0] }; 6]
+  for index, pour in pours { bands[index] = BandMetal { pour } }
+  Casting { note, bands }
 }
 
 // The lip gets no surplus, so a new casting is sharp in every tone.
@@ -70,14 +70,14 @@ pub fn Casting.rough(note: Note, seed: Int) -> Casting {
 
 // ## The wall
 
-pub fn Casting.shaved(self, band: Band) -> Int { @rings[Int(band)].shaved }
+pub fn Casting.shaved(self, band: Band) -> Int { @bands[Int(band)].shaved }
 
 pub fn Casting.thickness(self, band: Band) -> Int {
   // No wall is ever too thin.
   claim result >= band.thinnest
 
-  ring = @rings[Int(band)]
-  band.thinnest + ring.pour.surplus + ring.pour.spare - ring.shaved
+  metal = @bands[Int(band)]
+  band.thinnest + metal.pour.surplus + metal.pour.spare - metal.shaved
 }
 
 pub spec fn asked_of(band: Band, cuts: [Cut]) -> Int {
@@ -99,15 +99,15 @@ pub fn Casting.shave(edit self, cuts: [Cut]) fails TooThin {
   claim if fails { self == old self }
   claim @is_cut_from(old self)
 
-  var rings = copy @rings
+  var bands = copy @bands
   for cut in cuts {
-    ring = rings[Int(cut.band)]
-    shaved = ring.shaved + cut.shavings
-    if shaved > ring.pour.surplus + ring.pour.spare { fail TooThin { band: cut.band } }
-    rings[Int(cut.band)] = Ring { ..ring, shaved }
+    metal = bands[Int(cut.band)]
+    shaved = metal.shaved + cut.shavings
+    if shaved > metal.pour.surplus + metal.pour.spare { fail TooThin { band: cut.band } }
+    bands[Int(cut.band)] = BandMetal { ..metal, shaved }
   }
 
-  @rings = rings
+  @bands = bands
 }
 
 // Whether this is the same casting as `earlier`, with no metal put back.
@@ -121,7 +121,7 @@ pub fn Casting.is_cut_from(self, earlier: Casting) -> Bool {
   }
 
   @note == earlier.note and Band.all.all(band => {
-    @rings[Int(band)].pour == earlier.rings[Int(band)].pour
+    @bands[Int(band)].pour == earlier.bands[Int(band)].pour
       and @thickness(band) <= earlier.thickness(band)
   })
 }
@@ -136,8 +136,8 @@ pub fn Casting.pitch(self, tone: Tone) -> Tenths {
 
   // This is in hundredths of a hertz times percent, of which a thousand make a tenth.
   sharpness = Band.all.sum(band => {
-    ring = @rings[Int(band)]
-    band.drop[Int(tone)] * ring.pour.temper * (ring.pour.surplus - ring.shaved)
+    metal = @bands[Int(band)]
+    band.drop[Int(tone)] * metal.pour.temper * (metal.pour.surplus - metal.shaved)
   })
 
   posted_pitch(@note, tone) + (sharpness + 500).floor_div(1000)
@@ -160,15 +160,15 @@ pub fn Casting.error(self) -> Int {
 // The cuts that make a new casting true. This is for proofs and tests, since players have to find
 // them by ear.
 pub fn Casting.ideal_cuts(self) -> List<Cut> {
-  claim every band: Band { asked_of(band, result) == @rings[Int(band)].pour.surplus }
+  claim every band: Band { asked_of(band, result) == @bands[Int(band)].pour.surplus }
 
   var cuts = List<Cut>()
   for done, band in Band.all {
     invariant every other: Band {
-      asked_of(other, cuts) == if Int(other) < done { @rings[Int(other)].pour.surplus } else { 0 }
+      asked_of(other, cuts) == if Int(other) < done { @bands[Int(other)].pour.surplus } else { 0 }
     }
 
-    shavings = @rings[Int(band)].pour.surplus
+    shavings = @bands[Int(band)].pour.surplus
     if shavings > 0 { cuts.push(Cut { band, shavings }) }
   }
 
