@@ -192,8 +192,8 @@ fn scrap(edit state: State, turn: Turn, id: BellId) -> Text {
 fn offer(edit state: State, turn: Turn, id: BellId) -> Text {
   // The bell has its seat to itself. Saying so here shortens the proof of `State.rules`.
   claim if succeeds {
-    state.bells.row(id) is some(hung)
-      and state.bells.rows_with(it => it.seat, hung.casting.note.name).size() <= 1
+    state.bells.row(id) is some(seated)
+      and state.bells.rows_with(it => it.seat, seated.casting.note.name).size() <= 1
   }
 
   var bell = state.bell(id)

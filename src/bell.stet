@@ -247,7 +247,7 @@ spec fn sharpness(casting: Casting, tone: Tone) -> Int {
 }
 
 // However a bell came to be accepted, it's within those tolerances.
-pub proof fn hung_bells_are_as_posted(bell: Bell) {
+pub proof fn accepted_bells_are_as_posted(bell: Bell) {
   require bell.place.is_accepted()
 
   claim is_as_posted(bell.casting)

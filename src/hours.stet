@@ -60,10 +60,10 @@ pub fn play_if_due(edit state: State, now: Moment) {
 
 fn performance(state: State, hour_of_day: Int) -> Text {
   time = "{hour_of_day.zero_pad(2)}:00 UTC"
-  hung = state.seated_bells().size
-  if hung == 0 { return "It's {time}. The hammers swing in an empty tower." }
+  seated = state.seated_bells().size
+  if seated == 0 { return "It's {time}. The hammers swing in an empty tower." }
 
-  var text = "It's {time}, and the tower plays its {hung.with_noun("bell", "bells")}:"
+  var text = "It's {time}, and the tower plays its {seated.with_noun("bell", "bells")}:"
   for line in 0..rows_per_tune {
     row = plain_hunt(hour_of_day * rows_per_tune + line)
     strokes = row.map(note => if state.seated(note) is none { "." } else { note.label })

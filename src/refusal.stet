@@ -10,7 +10,7 @@ pub type Refusal =
   | bench_shut(owner: Text)
   | not_yours
   | already_yours
-  | not_hung(Int)
+  | not_accepted(Int)
   | not_left
   | adopted_ten
   | nothing_mounted
@@ -31,7 +31,7 @@ pub fn Refusal.explain(self) -> Text {
     :bench_shut(owner) => "{owner}'s bench is shut to handovers."
     :not_yours => "that bell isn't in your keeping."
     :already_yours => "that bell is in your keeping already."
-    :not_hung(id) => "bell {id} isn't in the tower."
+    :not_accepted(id) => "bell {id} isn't in the tower."
     :not_left => "that bell hasn't been left in the yard."
     :adopted_ten => "you've adopted ten bells in the last hour. Try later."
     :nothing_mounted => "you have no bell on a lathe. Mount one first."

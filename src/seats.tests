@@ -11,9 +11,9 @@ const sharpnesses: [[Int; 5]; 5] = [
 type Choice = Int where 0 <= it < 5
 type OldTower = List<(Note, Choice)> where it.size <= 20
 
-test "an old yard seats its truest bell of each note, the first on a tie" (hung: OldTower) {
+test "an old yard seats its truest bell of each note, the first on a tie" (accepted: OldTower) {
   var game = Game()
-  for (note, choice) in hung {
+  for (note, choice) in accepted {
     game.put_in_gallery(game.make_sharp_bell("ann", note, sharpnesses[choice]))
   }
 
@@ -23,10 +23,10 @@ test "an old yard seats its truest bell of each note, the first on a tie" (hung:
   expect game.state.news.latest == before.news.latest and not game.state.predates_seats()
 
   errors = [0, 2, 3, 3, 5]
-  for at, (note, choice) in hung {
-    is_beaten = hung[..at].any(
+  for at, (note, choice) in accepted {
+    is_beaten = accepted[..at].any(
       ((other, rival)) => other == note and errors[rival] <= errors[choice]
-    ) or hung[at..].any(((other, rival)) => other == note and errors[rival] < errors[choice])
+    ) or accepted[at..].any(((other, rival)) => other == note and errors[rival] < errors[choice])
     expect game.state.bell(at + 1).place == if is_beaten { :gallery } else { :seat }
   }
 }

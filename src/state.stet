@@ -214,7 +214,7 @@ pub fn State.bell(self, id: BellId) -> Bell { @bells.get(id) else fail Refusal.n
 
 pub fn State.accepted_bell(self, id: BellId) -> Bell {
   bell = @bell(id)
-  if not bell.place.is_accepted() { fail Refusal.not_hung(id) }
+  if not bell.place.is_accepted() { fail Refusal.not_accepted(id) }
   bell
 }
 

@@ -11,7 +11,7 @@ const keeper_rule = "only its keeper can cut or move a bell"
 const one_shaving: List<Cut> = [Cut { band: :hip, shavings: 1 }]
 
 // Returns the first rule that this edit breaks. Ann has cut bell 1, which has been `idle` on her
-// lathe since. She has hung bell 2, kept 3 on her bench, left 4 in the yard and scrapped 5.
+// lathe since. She has seated bell 2, kept 3 on her bench, left 4 in the yard and scrapped 5.
 fn broken_by(player: Str, make_edit: fn(edit State) fails Refusal, idle: Duration = 0s) -> Text? {
   var game = Game()
   game.play_all("ann", ["cast do", "mount 1", "cut hip 2"])

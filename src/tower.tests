@@ -21,7 +21,7 @@ test "a bell that's only just in tolerance is exposed by its neighbors" {
   _ = game.make_true_bell("ann", :do)
   game.play_all("ann", ["cut waist 1", "offer 1"])
   _ = game.make_true_bell("bo", :sol)
-  expect game.play("bo", "ring 1 2") fails Refusal.not_hung(2)
+  expect game.play("bo", "ring 1 2") fails Refusal.not_accepted(2)
   _ = game.play("bo", "offer 2")
 
   // This waist has a temper of 115%, so its one shaving too many lowers the quint by 0.46 Hz.
@@ -45,8 +45,8 @@ test "the tower's report agrees with trying every pair of tones" (
   // This one is far out of tune, but isn't in the tower.
   game.play_all("bo", ["cast do"])
 
-  hung = game.state.bells.all().values().filter(bell => bell.place is :seat)
-  sounds = hung.flat_map(bell => {
+  seated = game.state.bells.all().values().filter(bell => bell.place is :seat)
+  sounds = seated.flat_map(bell => {
     Tone.all.map(tone => (posted_pitch(bell.casting.note, tone), bell.casting.pitch(tone)))
   })
 
@@ -140,9 +140,9 @@ test "tower and ring tell of the same clashes as trying every pair" (attempts: A
   for (note, band, slip) in attempts { game.try_to_hang(note, band, slip) }
   game.expect_whole_report()
 
-  hung = game.ids_in(:seat) + game.ids_in(:gallery)
-  for at, first in hung {
-    for second in hung[..at] {
+  accepted = game.ids_in(:seat) + game.ids_in(:gallery)
+  for at, first in accepted {
+    for second in accepted[..at] {
       lines = reported_lines(game.play("bo", "ring {first} {second}"))
       expect lines.sorted() == game.clashes_among([first, second]).map(it => it.line).sorted()
     }

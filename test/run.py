@@ -203,8 +203,8 @@ def check_an_old_yard_opens(by_invitation):
 def check_an_old_tower_is_seated():
     """The archive has what the last build without seats left when killed, and what it showed.
 
-    That build's castings were given a fixed seed. It hung do bells 1, 2 and 3, which are 5, 3 and 3
-    pulses from true, and a true sol, bell 4. Bell 5 is a true do that ann keeps.
+    That build's castings were given a fixed seed. It accepted do bells 1, 2 and 3, which are 5, 3
+    and 3 pulses from true, and a true sol, bell 4. Bell 5 is a true do that ann keeps.
     """
     unpack("before-seats.tar.gz", "old-tower")
     with open("old-tower/replies.json") as file:
