@@ -200,15 +200,8 @@ pub proof fn grouping_is_ignored(casting: Casting, first: [Cut], second: [Cut], 
     == if casting.after(first) is some(halfway) { halfway.after(second) } else { none }
 }
 
-// Some cuts that the wall allows bring every tone of a new casting exactly to its posted pitch.
-pub proof fn can_be_made_true(note: Note, seed: Int) {
-  spec rough = Casting.rough(note, seed)
-
-  claim rough.after(rough.ideal_cuts()) is some(tuned)
-    and every tone: Tone { tuned.pitch(tone) == posted_pitch(note, tone) }
-}
-
-// That's so of any casting that hasn't been cut, however it was poured.
+// Some cuts that the wall allows bring every tone of an uncut casting exactly to its posted pitch,
+// however it was poured. `Casting.rough` claims that a new casting is uncut.
 pub proof fn uncut_can_be_made_true(casting: Casting) {
   require every band: Band { casting.shaved(band) == 0 }
 
