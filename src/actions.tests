@@ -1,4 +1,4 @@
-import ./playing { Game }
+import ./playing { Game, Tuning }
 
 test "a casting goes to its founder's bench" {
   var game = Game()
@@ -238,7 +238,7 @@ test "an overcut bell is rescued at the lip, and the tower credits both tuners" 
 
 test "a bell in the tower or the gallery is beyond anyone's reach" {
   var game = Game()
-  _ = game.offer_new("ann", :do, [0, 3, 0, 0, 0])
+  _ = game.offer_new("ann", :do, :shoulder_one_short)
   if each(false, true) { _ = game.offer_new("bo", :do) }
   expect game.play("ann", "cut hip 1") fails Refusal.nothing_mounted
   expect game.play(
@@ -250,12 +250,13 @@ test "a bell in the tower or the gallery is beyond anyone's reach" {
 
 test "a truer bell takes the seat, and the other goes to the gallery with its metal and notes" {
   var game = Game()
-  expect game.offer_new("ann", :do, [0, 0, 3, 1, 1])
+  expect game.offer_new("ann", :do, :hip_one_short)
     == "Every tone is within tolerance. Bell 1 is hoisted into the tower, and will ring every hour."
   _ = game.play("ann", "note 1 the hip is a shaving short")
   (shown, notes) = (game.play("bo", "show 1"), game.play("bo", "notes 1"))
 
-  expect game.offer_new("bo", :do, [0, 3, 0, 0, 0]).ends_with("hour.\nBell 1 goes to the gallery.")
+  expect game.offer_new("bo", :do, :shoulder_one_short)
+    .ends_with("hour.\nBell 1 goes to the gallery.")
   expect game.state.news.since(0, "ann")
     .ends_with("* bo hangs bell 2 (do) in the tower! Bell 1 goes to the gallery.\n\n")
   expect game.play("bo", "show 1") == shown.replace("in the tower", "in the gallery")
@@ -263,9 +264,9 @@ test "a truer bell takes the seat, and the other goes to the gallery with its me
 }
 
 test "a bell that's no truer than the sitting one is refused, whether it's sharp or flat" {
-  (offered, error) = each(([-1, -1, 0, 0, 0], 2), ([2, 1, 0, 0, 0], 3), ([0, 0, 3, 1, 1], 5))
+  (offered, error) = each((Tuning.crown_one_past, 2), (:crown_one_short, 3), (:hip_one_short, 5))
   var game = Game()
-  _ = game.offer_new("ann", :do, [-1, -1, 0, 0, 0])
+  _ = game.offer_new("ann", :do, :crown_one_past)
   expect game.offer_new("bo", :do, offered) fails Refusal.not_truer(2, error, 1, 2)
   expect game.play("ann", "offer 2") fails Refusal.not_yours
 }

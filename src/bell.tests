@@ -50,7 +50,7 @@ fn Game.make_bell_sounding(edit self, note: Note, tone: Tone, pitch: Tenths) -> 
   for seed in 1..=100 {
     for slip in -4..=4 {
       for hip_slip in -1..=1 {
-        var slips = [0, 0, 0, hip_slip, 0, 0]
+        var slips = playing.slip_in(:hip, hip_slip)
         slips[Int(main_band(tone))] = slip
 
         var trial = Casting.rough(note, seed)

@@ -5,7 +5,7 @@ expect plain_hunt(8) == Note.all.map(note => note) and plain_hunt(16) == plain_h
 
 test "the hour's tune has gaps for missing notes, and exposes a disagreement" {
   var game = Game()
-  _ = game.make_bell("ann", :do, [0, 0, 1, 0, 0, 0])
+  _ = game.make_bell("ann", :do, playing.slip_in(:waist, 1))
   _ = game.play("ann", "offer 1")
   _ = game.make_true_bell("ann", :sol)
   _ = game.play("ann", "offer 2")

@@ -53,12 +53,25 @@ pub fn Game.let_tower_play(edit self, now: Moment) -> Text {
   @state.news.since(before.news.latest, "ann").trim_end()
 }
 
-pub fn cuts_past_true(casting: Casting, slips: [Int; 6]) -> List<Cut> {
+// ## Making bells
+
+// How many shavings past true each band is cut, or short of it if the number is negative.
+pub type Slips = [Int; 6]
+
+pub const no_slips: Slips = [0; 6]
+
+pub fn slip_in(band: Band, slip: Int) -> Slips {
+  var slips = no_slips
+  slips[Int(band)] = slip
+  slips
+}
+
+pub fn cuts_past_true(casting: Casting, slips: Slips) -> List<Cut> {
   casting.ideal_cuts().map(cut => Cut { ..cut, shavings: cut.shavings + slips[Int(cut.band)] })
 }
 
 // Casts and mounts a bell, and cuts each band as many shavings past true as `slips` says.
-pub fn Game.make_bell(edit self, player: Name, note: Note, slips: [Int; 6]) -> BellId {
+pub fn Game.make_bell(edit self, player: Name, note: Note, slips: Slips) -> BellId {
   id = @state.bells.size() + 1
   @play_all(player, ["cast {note.label}", "mount {id}"])
   for cut in cuts_past_true(@state.bell(id).casting, slips) {
@@ -69,7 +82,7 @@ pub fn Game.make_bell(edit self, player: Name, note: Note, slips: [Int; 6]) -> B
 }
 
 pub fn Game.make_true_bell(edit self, player: Name, note: Note) -> BellId {
-  @make_bell(player, note, [0; 6])
+  @make_bell(player, note, no_slips)
 }
 
 // This seed's metal is so near to ordinary that a slip moves the tones as the guide's chart says.
@@ -78,37 +91,44 @@ pub const ordinary_seed = 111
 // This seed's crown is 15.7 mm thick, its hip 20.0 and its lip 7.5. The crown is true at 13.5.
 pub const measured_seed = 63_447
 
-// Finds the slips that leave a casting from that seed this many pulses sharp in each tone.
-pub fn slips_for(sharpness: [Int; 5]) -> [Int; 6] {
-  for band in Band.all {
-    for slip in -2..=2 {
-      var slips = [0; 6], trial = Casting.rough(:do, ordinary_seed)
-      slips[Int(band)] = slip
-      trial.shave(cuts_past_true(trial, slips))
-      if Tone.all.all(tone => trial.pitch(tone) == posted_pitch(:do, tone) + sharpness[Int(tone)]) {
-        return slips
-      }
-    }
+// The ways that tests tune a casting from `ordinary_seed`. Each is true but for a slip in one band.
+// That leaves it so many pulses sharp in each tone, from the hum up, and `error` pulses from true.
+pub table Tuning     | band: Band | slip: Int | sharpness: [Int; 5] | error: Int {
+  exact              | :crown     | 0         | [0, 0, 0, 0, 0]     | 0
+  crown_one_past     | :crown     | 1         | [-1, -1, 0, 0, 0]   | 2
+  crown_one_short    | :crown     | -1        | [2, 1, 0, 0, 0]     | 3
+  shoulder_one_short | :shoulder  | -1        | [0, 3, 0, 0, 0]     | 3
+  hip_one_short      | :hip       | -1        | [0, 0, 3, 1, 1]     | 5
+  hip_two_short      | :hip       | -2        | [0, 1, 6, 2, 2]     | 11  // out of tolerance
+}
+
+pub fn Tuning.slips(self) -> Slips { slip_in(@band, @slip) }
+
+test "each tuning sounds as its row says" {
+  (note, tuning) = (each(Note.all), each(Tuning.all))
+  var casting = Casting.rough(note, ordinary_seed)
+  casting.shave(cuts_past_true(casting, tuning.slips()))
+  expect casting.error() == tuning.error
+  for at, tone in Tone.all {
+    expect casting.pitch(tone) == posted_pitch(note, tone) + tuning.sharpness[at]
   }
-
-  panic("no slip in one band gives those tones")
 }
 
-pub fn Game.make_sharp_bell(edit self, player: Name, note: Note, sharpness: [Int; 5]) -> BellId {
+pub fn Game.make_tuned_bell(edit self, player: Name, note: Note, tuning: Tuning) -> BellId {
   @seed = ordinary_seed
-  @make_bell(player, note, slips_for(sharpness))
+  @make_bell(player, note, tuning.slips())
 }
 
-// Makes a bell that's so many pulses sharp in each tone, and returns the reply to offering it.
-pub fn Game.offer_new(edit self, player: Name, note: Note, sharpness: [Int; 5] = [0; 5]) -> Text {
-  @play(player, "offer {@make_sharp_bell(player, note, sharpness)}")
+// Makes a bell, and returns the reply to offering it.
+pub fn Game.offer_new(edit self, player: Name, note: Note, tuning: Tuning = :exact) -> Text {
+  @play(player, "offer {@make_tuned_bell(player, note, tuning)}")
 }
 
 // Notes share a tone at seven pitches, and these eight bells disagree at all of them.
 pub fn Game.fill_seats_at_odds(edit self) {
   for note in Note.all {
-    sharpness = if note is :do | :mi | :sol { [0, 0, 3, 1, 1] } else { [-1, -1, 0, 0, 0] }
-    _ = @offer_new("ann", note, sharpness)
+    tuning: Tuning = if note is :do | :mi | :sol { :hip_one_short } else { :crown_one_past }
+    _ = @offer_new("ann", note, tuning)
   }
 }
 
@@ -123,6 +143,6 @@ pub fn Game.put_in_gallery(edit self, id: BellId) {
 // The re isn't true, but no other note shares the tones in which it's sharp.
 pub fn Game.finish_ring(edit self, player: Name) {
   for note in Note.all {
-    _ = @offer_new(player, note, if note is :re { [2, 1, 0, 0, 0] } else { [0; 5] })
+    _ = @offer_new(player, note, if note is :re { :crown_one_short } else { :exact })
   }
 }

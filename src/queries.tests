@@ -51,7 +51,7 @@ test "each tone of a worked bell is heard as it is, against every fork" (
   game.play_all("bo", ["cast {note.label}", "mount 1"])
   _ = game.play("ann", "cast {note.label}")
 
-  var past_true = [0; 6]
+  var past_true = playing.no_slips
   for at, slip in slips { past_true[at] = slip }
   id = game.make_bell("ann", note, past_true)
   casting = game.state.bell(id).casting
@@ -127,7 +127,7 @@ test "the tower lists its seats, and reports only once one is filled" {
   expect game.play("bo", "tower")
     == "Ring 1, with 0 of its 8 seats filled:{Note.all.map(note => "\n  {note.label}: empty.").join("")}"
 
-  _ = game.offer_new("ann", :do, [0, 0, 3, 1, 1])
+  _ = game.offer_new("ann", :do, :hip_one_short)
   expect game.play("bo", "tower") == """
     Ring 1, with 1 of its 8 seats filled:
       do: bell 1, 5 pulses from true, tuned by ann.
@@ -144,7 +144,7 @@ test "the tower lists its seats, and reports only once one is filled" {
 
 test "a page from before the oldest bell doesn't say that there are none" {
   var game = Game()
-  _ = game.offer_new("ann", :do, [0, 3, 0, 0, 0])
+  _ = game.offer_new("ann", :do, :shoulder_one_short)
   game.play_all("ann", ["cast re", "leave 2", "note 2 free to a good home"])
   _ = game.offer_new("ann", :do)
   expect game.play("bo", "gallery 1") == "In the gallery:\n  None that old. For the newest: gallery"

@@ -35,9 +35,9 @@ test "a ring that's finished just after the hour has been played waits for the n
 
 test "everyone who cut any of the eight is thanked once, in order, and nobody else is" {
   var game = Game(["ann", "bo", "cy", "al", "42"])
-  _ = game.offer_new("ann", :do, [0, 3, 0, 0, 0])
+  _ = game.offer_new("ann", :do, :shoulder_one_short)
   for note in Note.all {
-    id = game.make_sharp_bell("cy", note, [2, 1, 0, 0, 0])
+    id = game.make_tuned_bell("cy", note, :crown_one_short)
     helper: Name = if note is :la { "42" } else { "al" }
     _ = game.play("cy", "hand {id} {helper}")
     game.play_all(helper, ["mount {id}", "cut crown 1", "hand {id} bo"])

@@ -1,20 +1,12 @@
-import ./playing { Game }
+import ./playing { Game, Tuning }
 
-const sharpnesses: [[Int; 5]; 5] = [
-  [0; 5],
-  [-1, -1, 0, 0, 0],
-  [0, 3, 0, 0, 0],
-  [2, 1, 0, 0, 0],
-  [0, 0, 3, 1, 1],
-]
-
-type Choice = Int where 0 <= it < 5
-type OldTower = List<(Note, Choice)> where it.size <= 20
+type Acceptable = Tuning where it is not :hip_two_short
+type OldTower = List<(Note, Acceptable)> where it.size <= 20
 
 test "an old yard seats its truest bell of each note, the first on a tie" (accepted: OldTower) {
   var game = Game()
-  for (note, choice) in accepted {
-    game.put_in_gallery(game.make_sharp_bell("ann", note, sharpnesses[choice]))
+  for (note, tuning) in accepted {
+    game.put_in_gallery(game.make_tuned_bell("ann", note, tuning))
   }
 
   before = copy game.state
@@ -22,11 +14,10 @@ test "an old yard seats its truest bell of each note, the first on a tie" (accep
   expect playing.broken_rule(before, game.state, "", game.now) is none
   expect game.state.news.latest == before.news.latest and not game.state.predates_seats()
 
-  errors = [0, 2, 3, 3, 5]
-  for at, (note, choice) in accepted {
+  for at, (note, tuning) in accepted {
     is_beaten = accepted[..at].any(
-      ((other, rival)) => other == note and errors[rival] <= errors[choice]
-    ) or accepted[at..].any(((other, rival)) => other == note and errors[rival] < errors[choice])
+      ((other, rival)) => other == note and rival.error <= tuning.error
+    ) or accepted[at..].any(((other, rival)) => other == note and rival.error < tuning.error)
     expect game.state.bell(at + 1).place == if is_beaten { :gallery } else { :seat }
   }
 }

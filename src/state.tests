@@ -1,7 +1,7 @@
 // These tests break each rule in `State.rules` on purpose, which the commands never do.
 import ./bell { Mount }
 import ./casting { Casting, Cut }
-import ./playing { Game }
+import ./playing { Game, Tuning }
 
 const metal_rule = "removed metal never returns"
 const accepted_rule = "an accepted bell is never lost, cut or kept"
@@ -37,16 +37,16 @@ test "a bell can't be taken down from the tower" {
 }
 
 test "a seated bell gives way only to a truer one of its own note" {
-  (note, sharpness, rule) = each<(Note, [Int; 5], Text?)>(
-    (:do, [-1, -1, 0, 0, 0], none),
-    (:do, [2, 1, 0, 0, 0], tower_rule),
-    (:do, [0, 0, 3, 1, 1], tower_rule),
-    (:re, [0; 5], tower_rule),
+  (note, tuning, rule) = each<(Note, Tuning, Text?)>(
+    (:do, :crown_one_past, none),
+    (:do, :crown_one_short, tower_rule),
+    (:do, :hip_one_short, tower_rule),
+    (:re, :exact, tower_rule),
   )
 
   var game = Game()
-  _ = game.offer_new("ann", :do, [0, 3, 0, 0, 0])
-  _ = game.make_sharp_bell("bo", note, sharpness)
+  _ = game.offer_new("ann", :do, :shoulder_one_short)
+  _ = game.make_tuned_bell("bo", note, tuning)
 
   var after = copy game.state
   after.edit_bell(1, bell => bell.unseat())
@@ -56,7 +56,7 @@ test "a seated bell gives way only to a truer one of its own note" {
 
 test "two bells can't share a seat" {
   var game = Game()
-  _ = game.offer_new("ann", :do, [0, 3, 0, 0, 0])
+  _ = game.offer_new("ann", :do, :shoulder_one_short)
   _ = game.make_true_bell("bo", :do)
 
   var after = copy game.state
@@ -77,7 +77,7 @@ test "not even a truer bell can break up a finished ring" {
 
 test "a bell can't come back from the gallery" {
   var game = Game()
-  _ = game.offer_new("ann", :do, [0, 3, 0, 0, 0])
+  _ = game.offer_new("ann", :do, :shoulder_one_short)
   game.put_in_gallery(game.make_true_bell("ann", :re))
 
   var after = copy game.state

@@ -32,13 +32,15 @@ test "a bell that's only just in tolerance is exposed by its neighbors" {
 type Slip = Int where -1 <= it <= 1
 
 test "the tower's report agrees with trying every pair of tones" (
-  attempts: List<(Note, [Slip; 2])>,
+  attempts: List<(Note, Slip, Slip)>,
 ) {
   set_time_limit(120s)
   var game = Game()
-  for (note, slips) in attempts {
+  for (note, crown, waist) in attempts {
+    var slips = playing.slip_in(:crown, crown)
+    slips[Int(Band.waist)] = waist
     game.seed += 1
-    id = game.make_bell("ann", note, [slips[0], 0, slips[1], 0, 0, 0])
+    id = game.make_bell("ann", note, slips)
     expect game.offer_or_leave(id) is not some(:out_of_tolerance(_))
   }
 
@@ -68,10 +70,8 @@ test "the tower's report agrees with trying every pair of tones" (
 
 // Hangs a bell that's one shaving off true in one band, if the tower will have it.
 fn Game.try_to_hang(edit self, note: Note, band: Band, slip: Slip) {
-  var slips = [0; 6]
-  slips[Int(band)] = slip
   @seed += 1
-  id = @make_bell("ann", note, slips)
+  id = @make_bell("ann", note, playing.slip_in(band, slip))
   _ = @offer_or_leave(id)
 }
 
@@ -174,15 +174,15 @@ test "two bells can disagree in all five tones at once, and the tower hears only
 
 test "on a tie, the report names the lowest number as flat and the highest as sharp" {
   var game = Game()
-  _ = game.offer_new("ann", :high_do, [0, 3, 0, 0, 0])
+  _ = game.offer_new("ann", :high_do, :shoulder_one_short)
   _ = game.offer_new("ann", :la)
   _ = game.offer_new("ann", :do)
   expect reported_lines(game.play("bo", "tower"))
     == ["  480.0 Hz, 3 pulses: bell 2's tierce is flat of bell 1's prime"]
 
   game = Game()
-  _ = game.offer_new("ann", :la, [0, 0, 3, 1, 1])
-  _ = game.offer_new("ann", :high_do, [0, 3, 0, 0, 0])
+  _ = game.offer_new("ann", :la, :hip_one_short)
+  _ = game.offer_new("ann", :high_do, :shoulder_one_short)
   _ = game.offer_new("ann", :do)
   expect reported_lines(game.play("bo", "tower"))
     == ["  480.0 Hz, 3 pulses: bell 3's nominal is flat of bell 2's prime"]
@@ -198,7 +198,7 @@ test "a ring isn't finished with a seat empty, or with any bell at odds" {
   }
 
   expect game.play("bo", "tower").ends_with("No two of them disagree.")
-  _ = game.offer_new("ann", odd_one, [0, 0, 3, 1, 1])
+  _ = game.offer_new("ann", odd_one, :hip_one_short)
   expect game.play("bo", "tower").contains(" is flat of ") and not is_ring_finished(game.state)
   _ = game.offer_new("ann", odd_one)
   expect game.play("bo", "tower").ends_with(finished)
@@ -208,7 +208,7 @@ test "a finished ring needn't be true, and refuses even a truer bell" {
   var game = Game()
   game.finish_ring("ann")
   expect game.play("bo", "tower").contains("re: bell 2, 3 pulses from true")
-  expect game.offer_new("bo", :re, each([0; 5], [0, 0, 3, 1, 1])) fails Refusal.ring_finished
+  expect game.offer_new("bo", :re, each(:exact, :hip_one_short)) fails Refusal.ring_finished
   expect game.play("ann", "offer 9") fails Refusal.not_yours
-  expect game.offer_new("bo", :re, [0, 1, 6, 2, 2]) fails Refusal.out_of_tolerance([:tierce])
+  expect game.offer_new("bo", :re, :hip_two_short) fails Refusal.out_of_tolerance([:tierce])
 }

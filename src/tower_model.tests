@@ -1,17 +1,8 @@
 // Plays generated offers and hours on the game and on a plain list of bells, which follows
 // NOTES.md. The list knows a bell only by how sharp its tones are.
-import ./playing { Game }
+import ./playing { Game, Tuning }
 import ./refusal { Refusal }
 import ./scale { Note, Tone, posted_pitch }
-
-table Tuning     | sharpness: [Int; 5] {
-  exact          | [0, 0, 0, 0, 0]
-  flat_crown     | [-1, -1, 0, 0, 0]
-  sharp_crown    | [2, 1, 0, 0, 0]
-  sharp_shoulder | [0, 3, 0, 0, 0]
-  sharp_hip      | [0, 0, 3, 1, 1]
-  astray         | [0, 1, 6, 2, 2]
-}
 
 // Chance alone would seldom fill the seats, so one step offers a bell of every note.
 type Step = offer(Note, Tuning) | offer_all(Tuning) | offer_all_true | hour | skipped_hour
@@ -41,7 +32,7 @@ fn Model.is_finished(self) -> Bool {
 fn Model.offer(edit self, note: Note, tuning: Tuning) -> Refusal? {
   bell = PlainBell { note, sharpness: tuning.sharpness, whereabouts: "in the yard" }
   @bells.push(bell)
-  if tuning is :astray { return Refusal.out_of_tolerance([:tierce]) }
+  if tuning is :hip_two_short { return Refusal.out_of_tolerance([:tierce]) }
   if @is_finished() { return Refusal.ring_finished }
   if @bells.find_where(other => other.note == note and other.whereabouts == seated) is some(at) {
     if bell.error() >= @bells[at].error() {
@@ -69,7 +60,7 @@ fn Model.play_hour(edit self) -> Bool {
 fn offer_to_both(edit game: Game, edit model: Model, notes: [Note], tuning: Tuning) {
   for note in notes {
     var refusal: Refusal? = none
-    _ = game.offer_new("ann", note, tuning.sharpness) catch Refusal(reason) {
+    _ = game.offer_new("ann", note, tuning) catch Refusal(reason) {
       refusal = reason
       game.play("ann", "leave {game.state.bells.size()}")
     }

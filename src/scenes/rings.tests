@@ -2,27 +2,27 @@
 import tasks
 import server/scenarios { kill, power_loss, set_disk_fault, wait }
 import ../casting { Casting }
-import ../playing
+import ../playing { Tuning }
 import ../scale { Note }
 import ./helpers { ask, join, receive, restart_for, send, set_clock, with_server }
 import ./wording { empty_gallery, hoisted, no_rings, not_left, not_yours, ring_finished }
 
 with scenarios
 
-// Casts and mounts a bell, and cuts it to be so many pulses sharp in each tone.
-fn make_bell(connection: Str, id: Int, note: Note, sharpness: [Int; 5] = [0; 5]) {
+// Casts and mounts a bell, and cuts it to that tuning.
+fn make_bell(connection: Str, id: Int, note: Note, tuning: Tuning = :exact) {
   _ = receive(connection)
   Random.below.answer_next(playing.ordinary_seed)
   expect send(connection, "cast {note.label}\nmount {id}").contains("Bell {id} turns on lathe")
 
   rough = Casting.rough(note, playing.ordinary_seed)
-  cuts = playing.cuts_past_true(rough, playing.slips_for(sharpness))
+  cuts = playing.cuts_past_true(rough, tuning.slips())
   words = cuts.map(cut => "{cut.band.name} {cut.shavings}").join(" ")
   expect send(connection, "cut {words}").starts_with("Bronze")
 }
 
-fn offer_new(connection: Str, id: Int, note: Note, sharpness: [Int; 5] = [0; 5]) -> Text {
-  make_bell(connection, id, note, sharpness)
+fn offer_new(connection: Str, id: Int, note: Note, tuning: Tuning = :exact) -> Text {
+  make_bell(connection, id, note, tuning)
   send(connection, "offer {id}")
 }
 
@@ -60,7 +60,7 @@ test "when two true bells are offered for one seat at once, only one is seated" 
 test "whatever fails in an unseating, one bell has the seat and the other isn't lost" {
   with_server(() => {
     join("ann")
-    _ = offer_new("ann", 1, :do, [0, 3, 0, 0, 0])
+    _ = offer_new("ann", 1, :do, :shoulder_one_short)
     make_bell("ann", 2, :do)
     reply = simulate(() => send("ann", "offer 2"))
 
@@ -81,7 +81,7 @@ fn with_finished_ring(scenario: fn()) {
     set_clock("12:10:00")
     join("ann")
     for at, note in Note.all {
-      _ = offer_new("ann", at + 1, note, if note is :re { [2, 1, 0, 0, 0] } else { [0; 5] })
+      _ = offer_new("ann", at + 1, note, if note is :re { :crown_one_short } else { :exact })
     }
 
     make_bell("ann", 9, :re)
@@ -133,15 +133,15 @@ test "an offer that races the dedication is refused, or begins the next ring" {
 // ## One ring, from its first bell to its dedication
 
 fn compete_for_the_first_seat() {
-  expect offer_new("ann", 1, :do, [0, 0, 3, 1, 1]) == hoisted(1)
+  expect offer_new("ann", 1, :do, :hip_one_short) == hoisted(1)
   expect ask("ann", "gallery") == empty_gallery
   expect ask("ann", "rings") == no_rings
   expect ask("ann", "tower").contains("\n  do: bell 1, 5 pulses from true, tuned by ann.\n")
 
-  expect offer_new("bo", 2, :do, [0, 3, 0, 0, 0]) == "{hoisted(2)}\nBell 1 goes to the gallery."
+  expect offer_new("bo", 2, :do, :shoulder_one_short) == "{hoisted(2)}\nBell 1 goes to the gallery."
   expect receive("ann")
     .ends_with("* bo hangs bell 2 (do) in the tower! Bell 1 goes to the gallery.")
-  expect offer_new("cy", 3, :do, [2, 1, 0, 0, 0])
+  expect offer_new("cy", 3, :do, :crown_one_short)
     == "No: bell 3 is 3 pulses from true, and has to be truer than bell 2, which is 3."
   expect receive("ann") == "* cy casts bell 3, a rough do."
   expect ask("cy", "bells") == "Bell 3 (do) is with cy on lathe 1."
@@ -170,13 +170,13 @@ fn visit_the_gallery() {
 
 fn fill_the_seats_with_a_flat_ti() {
   for at, note in Note.all[1..] {
-    sharpness = match note {
-      :re => [2, 1, 0, 0, 0]
-      :ti => [-1, -1, 0, 0, 0]
-      else => [0; 5]
+    tuning: Tuning = match note {
+      :re => :crown_one_short
+      :ti => :crown_one_past
+      else => :exact
     }
 
-    expect offer_new("bo", 4 + at, note, sharpness) == hoisted(4 + at)
+    expect offer_new("bo", 4 + at, note, tuning) == hoisted(4 + at)
   }
 
   heard = hear_the_hour("ann", "13:00:00")
@@ -188,7 +188,7 @@ fn fill_the_seats_with_a_flat_ti() {
 fn finish_the_ring() {
   expect offer_new("bo", 11, :ti) == "{hoisted(11)}\nBell 9 goes to the gallery."
   expect ask("bo", "tower").ends_with("\nThe ring is finished, and will be dedicated on the hour.")
-  expect offer_new("ann", 12, :re, [0, 1, 6, 2, 2])
+  expect offer_new("ann", 12, :re, :hip_two_short)
     == "No: the tower finds these out of tolerance: tierce."
   for _ in 0..2 {
     expect ask("ann", "cut hip 1\noffer 12").ends_with(ring_finished)
