@@ -30,10 +30,8 @@ test "show posts each note's pitches, and each tone's own tolerance" {
 fn read_posting(note: Note, tone: Tone) -> (Tenths, Tenths) {
   var game = Game()
   _ = game.play("ann", "cast {note.label}")
-  reply = game.play("ann", "show 1")
-  row = reply.lines().first_where(line => line.starts_with("  {tone.name} ")) else panic("no row")
-  [pitch, tolerance] = row.words().filter_map(word => word.replace(".", "").to_int())[..]
-    else panic("a row has two numbers")
+  [pitch, tolerance] = playing.numbers_in_row(game.play("ann", "show 1"), tone.name)[..]
+    else panic("a tone's row has two numbers")
   (pitch, tolerance)
 }
 

@@ -53,6 +53,22 @@ pub fn Game.let_tower_play(edit self, now: Moment) -> Text {
   @state.news.since(before.news.latest, "ann").trim_end()
 }
 
+// ## Reading `show`
+
+// The numbers in the row for a band or a tone. One that has a decimal point is read in tenths.
+pub fn numbers_in_row(reply: Str, name: Str) -> List<Int> {
+  row = reply.lines().first_where(line => line.starts_with("  {name} ")) else panic("no such row")
+  row.words().filter_map(word => word.replace(".", "").to_int())
+}
+
+pub data BandRow { wall: Int, shaved: Int, left: Int }
+
+pub fn read_band(reply: Str, band: Band) -> BandRow {
+  [wall, shaved, left] =
+    numbers_in_row(reply, band.name)[..] else panic("a band's row has three numbers")
+  BandRow { wall, shaved, left }
+}
+
 // ## Making bells
 
 // How many shavings past true each band is cut, or short of it if the number is negative.

@@ -87,14 +87,10 @@ test "the drawing swells once a second for every ten pulses" {
 test "each band has just the shavings left that show says" (seed: Int, band: Band) {
   var game = Game { ..Game(), seed }
   game.play_all("ann", ["cast do", "mount 1", "cut {band.name} 3"])
-  reply = game.play("bo", "show 1")
-  row = reply.lines().first_where(line => line.starts_with("  {band.name} ")) else panic("no row")
-  [wall, shaved, left] = row.words().filter_map(word => word.replace(".", "").to_int())[..]
-    else panic("a row has three numbers")
-
-  expect shaved == 3 and wall == game.state.bell(1).casting.thickness(band)
-  expect game.play("ann", "cut {band.name} {left + 1}") fails Refusal.too_thin(band)
-  expect game.play("ann", "cut {band.name} {left}").ends_with("with 0 shavings left.")
+  row = playing.read_band(game.play("bo", "show 1"), band)
+  expect row.shaved == 3 and row.wall == game.state.bell(1).casting.thickness(band)
+  expect game.play("ann", "cut {band.name} {row.left + 1}") fails Refusal.too_thin(band)
+  expect game.play("ann", "cut {band.name} {row.left}").ends_with("with 0 shavings left.")
 }
 
 test "show draws the shavings that a band has left, and those that are off" {

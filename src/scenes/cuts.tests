@@ -16,11 +16,11 @@ test "when two cuts race for the last of the wall, only one is made" {
   with_server(() => {
     join_and_mount("ann")
     log_in("twin", "ann")
-    left = shown("ann", "bow", 3)
+    left = shown("ann", :bow).left
     replies = simulate(only: [], () => tasks.map(["ann", "twin"], at => send(at, "cut bow {left}")))
     expect replies.count(reply => reply.starts_with("Bronze")) == 1
     expect replies.has("No: that would leave the bow too thin. Nothing was cut.")
-    expect shown("ann", "bow", 2) == left
+    expect shown("ann", :bow).shaved == left
   })
 }
 
@@ -31,7 +31,7 @@ test "whatever fails, cuts are made whole or not at all, and the reply is honest
 
     power_loss()
     restart_for(["ann"])
-    shaved = (shown("ann", "hip", 2), shown("ann", "bow", 2))
+    shaved = (shown("ann", :hip).shaved, shown("ann", :bow).shaved)
     expect (shaved == (2, 3) and not reply.starts_with("No:"))
       or (shaved == (0, 0) and not reply.starts_with("Bronze"))
   })
@@ -44,14 +44,14 @@ test "nobody is shown a cut that a power failure could still take back" {
     _ = receive("bo")
     set_disk_fault(:slow(4s))
     expect write_bytes("ann", "cut hip 2\n", 100ms).bytes().is_empty()
-    expect shown("bo", "hip", 2) == 0
+    expect shown("bo", :hip).shaved == 0
     wait(10s)
-    expect receive("ann").starts_with("Bronze") and shown("bo", "hip", 2) == 2
+    expect receive("ann").starts_with("Bronze") and shown("bo", :hip).shaved == 2
 
     power_loss()
     set_disk_fault(:ok)
     restart_for(["bo"])
-    expect shown("bo", "hip", 2) == 2
+    expect shown("bo", :hip).shaved == 2
   })
 }
 
@@ -78,7 +78,7 @@ test "after a mount that's refused, a cut that names its bell doesn't go to anot
     _ = send("ann", "unmount")
     expect send("ann", "cut 1 crown 1") == not_on_lathe(1)
     expect send("ann", "cut crown 1") == nothing_mounted
-    expect shown("ann", "crown", 2) == 9
+    expect shown("ann", :crown).shaved == 9
   })
 }
 
@@ -93,7 +93,7 @@ test "a repeated trim that names its bell spares one that was mounted from anoth
     expect send("twin", "mount 2") == "Bell 2 turns on lathe 1."
     uncut = send("twin", "show 2")
     expect send("ann", "trim 1 hip 19.4") == not_on_lathe(1)
-    expect send("ann", "show 2") == uncut and shown("ann", "hip", 2) == 6
+    expect send("ann", "show 2") == uncut and shown("ann", :hip).shaved == 6
   })
 }
 
@@ -107,7 +107,7 @@ test "a cut that races a mount lands on the bell that it names, or on none" {
     })
 
     expect cut.starts_with("Bronze curls away from bell 1.") or cut == not_on_lathe(1)
-    expect shown("ann", "hip", 2) == if cut.starts_with("Bronze") { 2 } else { 0 }
+    expect shown("ann", :hip).shaved == if cut.starts_with("Bronze") { 2 } else { 0 }
     expect send("ann", "unmount") == "Bell 2 is back on your bench."
     expect send("ann", "show 2") == uncut
   })
@@ -136,13 +136,13 @@ test "a player whose cut may have been saved is told to trim, and that doesn't c
   with_measured_bell(() => {
     set_disk_fault(:error)
     expect send("ann", "cut 1 crown 8") == unsure
-    expect shown("ann", "crown", 2) == 0
+    expect shown("ann", :crown).shaved == 0
 
     if each(false, true) { power_loss() } else { kill() }
     set_disk_fault(:ok)
     restart_for(["ann"])
     expect not send("ann", "trim 1 crown 14.9").starts_with("No:")
-    expect shown("ann", "crown", 2) == 8
+    expect shown("ann", :crown).shaved == 8
   })
 }
 
@@ -165,13 +165,13 @@ test "wherever the disk fails, a player who does as the reply says gets just the
     reply = send("ann", line)
 
     // Without other advice, a player repeats a cut that doesn't show.
-    should_retry = shown("ann", "crown", 2) == 0
+    should_retry = shown("ann", :crown).shaved == 0
     retry = if reply.contains("try again with trim") { "trim 1 crown 14.9" } else { line }
     if should_retry and retries_at_once { _ = send("ann", retry) }
     if loses_power { power_loss() } else { kill() }
     mend_disk()
     restart_for(["ann"])
     if should_retry { _ = send("ann", retry) }
-    expect shown("ann", "crown", 2) == 8
+    expect shown("ann", :crown).shaved == 8
   })
 }

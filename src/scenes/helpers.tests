@@ -1,8 +1,9 @@
 // Helpers for scenes, which run the real main on a simulated network, disk and clock.
 import time
 import server/scenarios { move_clock, start, write_bytes }
+import ../casting { Band }
 import ../main
-import ../playing
+import ../playing { BandRow }
 
 // ## The server
 
@@ -124,9 +125,7 @@ pub fn with_measured_bell(scenario: fn()) {
   })
 }
 
-// Reads a column of a band's row in `show 1`: 2 for the shavings off, or 3 for those left.
-pub fn shown(connection: Str, band: Str, column: Int) -> Int {
-  reply = send(connection, "show 1")
-  row = reply.lines().first_where(line => line.starts_with("  {band} ")) else panic("no such row")
-  row.words().list()[column].to_int() else panic("not a number")
+// Reads a band's row in `show 1`.
+pub fn shown(connection: Str, band: Band) -> BandRow {
+  playing.read_band(send(connection, "show 1"), band)
 }

@@ -17,7 +17,7 @@ test "whatever fails in a handover, the bell has one keeper and keeps its cuts" 
     start([])
     ann_has_it = come_back("ann").contains("Bell 1")
     bo_has_it = come_back("bo").contains("Bell 1")
-    expect ann_has_it != bo_has_it and shown("bo", "hip", 2) == 2
+    expect ann_has_it != bo_has_it and shown("bo", :hip).shaved == 2
     expect not reply.starts_with(if bo_has_it { "No:" } else { "Bell 1 is on bo's bench" })
   })
 }
@@ -33,7 +33,7 @@ test "a cut that races a handover lands before it, or not at all" {
 
     expect handed == handed_over(1, "bo")
     expect cut.starts_with("Bronze") or cut == nothing_mounted
-    expect shown("ann", "hip", 2) == if cut.starts_with("Bronze") { 2 } else { 0 }
+    expect shown("ann", :hip).shaved == if cut.starts_with("Bronze") { 2 } else { 0 }
     expect send("ann", "show 1").starts_with("Bell 1 (do) is on bo's bench.")
   })
 }

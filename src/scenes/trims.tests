@@ -9,12 +9,12 @@ with scenarios
 test "a trim that's repeated after a crash cuts nothing more" {
   with_measured_bell(() => {
     expect send("ann", "trim crown 14.9") == eight_off_the_crown
-    expect shown("ann", "crown", 2) == 8
+    expect shown("ann", :crown).shaved == 8
 
     kill()
     restart_for(["ann"])
     expect send("ann", "trim crown 14.9") == measures_that
-    expect shown("ann", "crown", 2) == 8
+    expect shown("ann", :crown).shaved == 8
     expect send("ann", "TRIM Hip 19.5 crown 14.9")
       == "{eight_off_the_crown}\n  The hip is 19.5 mm thick, with 35 shavings left."
   })
@@ -57,7 +57,7 @@ test "when the same trim is sent twice at once, only one of them cuts" {
     replies =
       simulate(only: [], () => tasks.map(["ann", "twin"], at => send(at, "trim crown 14.9")))
     expect replies.count(reply => reply.starts_with("Bronze")) == 1 and replies.has(measures_that)
-    expect shown("ann", "crown", 2) == 8
+    expect shown("ann", :crown).shaved == 8
   })
 }
 
@@ -68,7 +68,7 @@ test "whatever fails, a trim is made whole or not at all, and can safely be sent
 
     power_loss()
     restart_for(["ann"])
-    shaved = (shown("ann", "crown", 2), shown("ann", "hip", 2))
+    shaved = (shown("ann", :crown).shaved, shown("ann", :hip).shaved)
     repeated = send("ann", line)
     if shaved == (8, 5) {
       expect not reply.starts_with("No:") and repeated == measures_that
@@ -76,7 +76,7 @@ test "whatever fails, a trim is made whole or not at all, and can safely be sent
       expect shaved == (0, 0) and not reply.starts_with("Bronze") and repeated.starts_with("Bronze")
     }
 
-    expect (shown("ann", "crown", 2), shown("ann", "hip", 2)) == (8, 5)
+    expect (shown("ann", :crown).shaved, shown("ann", :hip).shaved) == (8, 5)
   })
 }
 
