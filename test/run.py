@@ -7,6 +7,7 @@ import socket
 import subprocess
 import tarfile
 from concurrent.futures import ThreadPoolExecutor
+from contextlib import contextmanager
 
 PORT = int(os.environ["PORT"])
 NOTES = "do re mi fa sol la ti high-do".split()
@@ -18,10 +19,16 @@ def command(data, *options):
     return [os.environ["PROGRAM"], "--listen", f"127.0.0.1:{PORT}", "--data", data, *options]
 
 
-def start_server(*options, data="yard"):
+@contextmanager
+def running_server(*options, data="yard"):
+    """Kills the server when the block ends, as a crash would."""
     server = subprocess.Popen(command(data, *options), stdout=subprocess.PIPE)
-    assert server.stdout.readline().startswith(b"listening")
-    return server
+    try:
+        assert server.stdout.readline().startswith(b"listening")
+        yield server
+    finally:
+        server.kill()
+        server.wait()
 
 
 class Player:
@@ -175,8 +182,7 @@ def check_an_old_yard_opens(by_invitation):
             file.write("\n".join(codes))
         options, code = ["--invitations", "codes"], codes[-1]
 
-    server = start_server(*options, data=f"{folder}/yard")
-    try:
+    with running_server(*options, data=f"{folder}/yard"):
         ann = Player("ann", "login")
         wilhelmina = Player("wilhelmina9", "login", "WILHELMINA9")
         assert ann.ask("bells") == "Bell 1 (do) is with ann on lathe 1.\n"
@@ -188,9 +194,6 @@ def check_an_old_yard_opens(by_invitation):
         # The longest name, code and password fit on a line.
         Player("sixteenletters16", "join", f"{code} {'q' * 256}")
         Player("sixteenletters16", "login", "q" * 256)
-    finally:
-        server.kill()
-        server.wait()
 
     if by_invitation:
         ended = subprocess.run(command(f"{folder}/yard"), capture_output=True, timeout=60)
@@ -213,8 +216,7 @@ def check_an_old_tower_is_seated():
     def in_gallery(player):
         return re.findall(r"Bell (\d+) \(do\) is in the gallery", player.ask("gallery"))
 
-    server = start_server(data="old-tower/yard")
-    try:
+    with running_server(data="old-tower/yard"):
         ann = Player("ann", "login")
         tower = ann.ask("tower")
         assert tower.startswith("Ring 1, with 2 of its 8 seats filled:\n  do: bell 2, 3 pulses"), tower
@@ -226,21 +228,16 @@ def check_an_old_tower_is_seated():
             assert ann.ask(line) == reply, line
 
         assert ann.ask("offer 5").endswith("\nBell 2 goes to the gallery.\n")
-        server.kill()
-        server.wait()
-        server = start_server(data="old-tower/yard")
+
+    with running_server(data="old-tower/yard"):
         assert in_gallery(Player("ann", "login")) == ["3", "2", "1"]
-    finally:
-        server.kill()
-        server.wait()
 
 
 def main():
     check_an_old_tower_is_seated()
     check_an_old_yard_opens(by_invitation=False)
     check_an_old_yard_opens(by_invitation=True)
-    server = start_server()
-    try:
+    with running_server():
         check_a_ring_is_tuned_by_ear()
         ann = Player("ann")
         check_the_longest_lines(ann)
@@ -252,17 +249,14 @@ def main():
         views = ["tower", "show 9", "strike", "notes yard"]
         before = [ann.ask(view) for view in views]
         assert before[0].count(" from true, tuned by ") == len(NOTES)
-        server.kill()
-        server.wait()
-        assert os.listdir("yard") and not os.path.exists("data")
-        server = start_server()
+
+    assert os.listdir("yard") and not os.path.exists("data")
+    with running_server() as server:
         ann = Player("ann", "login")
         assert [ann.ask(view) for view in views] == before
 
         server.terminate()
         assert server.wait(30) == 0
-    finally:
-        server.kill()
 
 
 if __name__ == "__main__":
