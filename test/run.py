@@ -6,6 +6,7 @@ import re
 import socket
 import subprocess
 import tarfile
+import textwrap
 from concurrent.futures import ThreadPoolExecutor
 from contextlib import contextmanager
 
@@ -31,13 +32,11 @@ def running_server(*options, data="yard"):
         server.wait()
 
 
-class Player:
-    def __init__(self, name, verb="join", credentials="tin and copper"):
+class Connection:
+    def __init__(self):
         self.socket = socket.create_connection(("127.0.0.1", PORT), timeout=60)
         self.lines = self.socket.makefile(encoding="utf-8")
         self.read()
-        reply = self.ask(f"{verb} {name} {credentials}")
-        assert reply.startswith("Welcome"), reply
 
     def read(self):
         message = ""
@@ -51,6 +50,13 @@ class Player:
         while (message := self.read()).startswith("* "):
             pass
         return message
+
+
+class Player(Connection):
+    def __init__(self, name, verb="join", credentials="tin and copper"):
+        super().__init__()
+        reply = self.ask(f"{verb} {name} {credentials}")
+        assert reply.startswith("Welcome"), reply
 
     def measure(self):
         """Returns how sharp each tone is, in hertz."""
@@ -233,7 +239,24 @@ def check_an_old_tower_is_seated():
         assert in_gallery(Player("ann", "login")) == ["3", "2", "1"]
 
 
+def check_the_example_in_the_readme():
+    """Only the numbers and the drawing of pulses may differ from one casting to the next."""
+
+    def outline(reply):
+        return re.sub(r"\d+ pulses? .*|\d+", "N", reply.strip())
+
+    with open(os.path.join(os.path.dirname(__file__), "..", "README.md")) as file:
+        example = re.search(r"^    > join .*?^    Goodbye\.$", file.read(), re.M | re.S)[0]
+    with running_server(data="example"):
+        visitor = Connection()
+        for exchange in textwrap.dedent(example).split("\n\n"):
+            line, shown = exchange.removeprefix("> ").split("\n", 1)
+            reply = visitor.ask(line)
+            assert outline(reply) == outline(shown), (line, reply)
+
+
 def main():
+    check_the_example_in_the_readme()
     check_an_old_tower_is_seated()
     check_an_old_yard_opens(by_invitation=False)
     check_an_old_yard_opens(by_invitation=True)
