@@ -253,7 +253,7 @@ pub proof fn accepted_bells_are_as_posted(bell: Bell) {
   claim is_as_posted(bell.casting)
 }
 
-// The error that decides who has a seat, as NOTES.md gives it.
+// The error that decides who has a seat, as README.md gives it.
 pub proof fn error_counts_every_tone(casting: Casting) {
   claim casting.error()
     == sharpness(casting, :hum).abs()

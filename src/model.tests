@@ -1,5 +1,6 @@
-// Plays generated commands on the game and on a plain list of bells, which follows NOTES.md. The
-// list keeps only each band's total of shavings, so the game can't depend on their order either.
+// Plays generated commands on the game and on a plain list of bells, which follows README.md and
+// NOTES.md. The list keeps only each band's total of shavings, so the game can't depend on their
+// order either.
 import ./casting { Band, Casting, Cut }
 import ./playing { Game }
 import ./scale { Tone, decimal, posted_pitch }

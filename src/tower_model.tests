@@ -1,5 +1,5 @@
 // Plays generated offers and hours on the game and on a plain list of bells, which follows
-// NOTES.md. The list knows a bell only by how sharp its tones are.
+// README.md and NOTES.md. The list knows a bell only by how sharp its tones are.
 import ./playing { Game, Tuning }
 import ./refusal { Refusal }
 import ./scale { Note, Tone, posted_pitch }
