@@ -1,5 +1,16 @@
 // The rules that each change to the State has to follow. Each is proved of every change that the
 // program can make, and is checked again on every save.
+//
+// The proof leans on these claims elsewhere:
+// - `State.seated` says which bell has a seat. `seats_hold_one`, `tower_decides` and
+//   `dedicated_when_due` aren't proved without that.
+// - `rings.dedicate` says what becomes of each bell, which `dedicated_when_due` needs too.
+// - `actions.offer` says that its bell has the seat to itself, as a hint for `seats_hold_one`. That
+//   needs the claim that `seats.clear_seat_for` leaves the seat empty.
+//
+// All the commands in `actions.run` are proved in one long search, which a harmless edit can upset.
+// So if several rules fail at once while the tests pass, try the edit in another shape, or give the
+// command a claim as `offer` has. A claim on `run` itself has been tried, and broke four rules.
 part of state
 
 import ./casting { Band }
