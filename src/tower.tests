@@ -32,11 +32,11 @@ test "a bell that's only just in tolerance is exposed by its neighbors" {
 type Slip = Int where -1 <= it <= 1
 
 test "the tower's report agrees with trying every pair of tones" (
-  attempts: List<(Note, Slip, Slip)>,
+  attempts: List<(Note, [Slip; 2])>,
 ) {
   set_time_limit(120s)
   var game = Game()
-  for (note, crown, waist) in attempts {
+  for (note, [crown, waist]) in attempts {
     var slips = playing.slip_in(:crown, crown)
     slips[Int(Band.waist)] = waist
     game.seed += 1
